@@ -1,0 +1,23 @@
+// Facts about characters and spelling that names, the glossary and prose all share.
+import unicode
+
+// The spelling by which words are compared, which ignores case and how an accent was typed.
+pub fn fold(text: Str) -> Text {
+  if text.bytes.is_ascii() { text.lower_ascii() } else { unicode.nfc(unicode.lower(text)) }
+}
+
+// An accent that was typed as a character of its own counts as a letter.
+pub fn is_letter(c: Char) -> Bool { unicode.is_letter(c) or is_accent(c) }
+
+pub fn is_accent(c: Char) -> Bool {
+  unicode.category(c) is :nonspacing_mark | :spacing_mark | :enclosing_mark
+}
+
+// A digit of any script, or a character such as ² or ½.
+pub fn is_digit(c: Char) -> Bool {
+  unicode.category(c) is :decimal_number | :letter_number | :other_number
+}
+
+pub fn is_space(c: Char) -> Bool {
+  unicode.category(c) is :space_separator | :line_separator | :paragraph_separator | :control
+}

@@ -1,0 +1,44 @@
+fn cut(name: Str) -> Text { tokens(name).map(token => token.written).join("|") }
+
+test "separators, capitals and digits divide a name" {
+  expect cut("cust_addr_ln2") == "cust|addr|ln|2"
+  expect cut("CUST-ADDR.LN 02") == "CUST|ADDR|LN|02"
+  expect cut("custAddrLn2b") == "cust|Addr|Ln|2|b"
+  expect cut("__id__") == "id"
+  expect tokens("").is_empty() and tokens("_ -").is_empty()
+}
+
+test "a run of capitals stays together" {
+  expect cut("XMLFileID") == "XML|File|ID"
+  expect cut("imgURLs") == "img|URLs"
+  expect cut("IDsByDBUser") == "IDs|By|DB|User"
+}
+
+test "a number keeps its point, its sign and its ordinal ending" {
+  expect cut("pm2.5_avg") == "pm|2.5|avg"
+  expect cut("temp_-40") == "temp|-40"
+  expect cut("col-5") == "col|5"
+  expect cut("fy2024-01") == "fy|2024-01"
+  expect cut("1st_22ND_3rd_11th_4thQtr") == "1st|22ND|3rd|11th|4th|Qtr"
+  expect cut("addr2st_1_st_11st") == "addr|2|st|1|st|11|st"
+}
+
+test "a symbol is a token" {
+  expect cut("disc%_cust#") == "disc|%|cust|#"
+  expect tokens("a_€2").map(token => token.kind) == [:letters, :symbol, :number]
+}
+
+test "other alphabets are split in the same way" {
+  expect cut("größeÄnd_m²") == "größe|Änd|m|²"
+  expect cut("датаРожд٣") == "дата|Рожд|٣"
+  expect cut("E\u{301}TAT_cafe\u{301}Nm") == "E\u{301}TAT|cafe\u{301}|Nm"
+}
+
+test "only separators are left out" (name: Text) {
+  found = tokens(name)
+  rebuilt = found.map(token => token.gap + token.written).join("")
+  rest = name.strip_prefix(rebuilt) else panic("the tokens aren't the start of the name")
+  dropped = found.map(token => token.gap).join("") + rest
+  expect dropped.char_list().all(c => c is '_' | '-' | '.' or letters.is_space(c))
+  expect found.all(token => not token.written.is_empty())
+}
