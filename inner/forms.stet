@@ -1,0 +1,73 @@
+// The ways in which a piece can stand for words.
+import unicode
+
+pub table Form   | description: Str {
+  glossary       | "in the glossary"
+  whole_word     | "a whole word"
+  prefix         | "a prefix"
+  without_vowels | "a word without its vowels"
+  contraction    | "a word without its vowels and some other letters"
+  initials       | "a set of initials"
+}
+
+pub fn Form.is_guess(self) -> Bool { self is not :glossary and self is not :whole_word }
+
+// A word's letters, prepared once so that it's cheap to try against many others.
+pub type Spelling { pub readonly letters: List<Char>, skeleton: List<Char> }
+
+// The word has to be folded already.
+pub fn Spelling.of(word: Str) -> Spelling {
+  letters = word.char_list()
+  var skeleton = List<Char>()
+  for at, c in letters {
+    if at == 0 or not (is_vowel(c) or c == 'y') { skeleton.push(c) }
+  }
+
+  // Abbreviations often write a doubled letter once, as msg does.
+  skeleton.dedup()
+  Spelling { letters, skeleton }
+}
+
+// How a piece abbreviates one longer word, if it does. A single letter abbreviates nothing, since
+// it's as likely to be a name in itself, as in vitamin_d.
+pub fn shortening(piece: Spelling, word: Spelling) -> Form? {
+  if not (2 <= piece.letters.size < word.letters.size) { return none }
+  if piece.letters[0] != word.letters[0] { return none }
+  if not has_in_order(word.letters, piece.letters) { return none }
+  if word.letters[..piece.letters.size] == piece.letters { return :prefix }
+
+  last = piece.letters.last()
+  keeps_ending = last == word.letters.last() or last == word.skeleton.last()
+  if keeps_a_vowel(piece.letters) {
+    // Many whole words are scattered through longer ones, as "rent" is through "requirement", so
+    // this has to be like dept: the start of the word, and then only its last letter.
+    start = piece.letters[..piece.letters.size - 1]
+    return if keeps_ending and word.letters[..start.size] == start { :contraction } else { none }
+  }
+
+  if piece.skeleton == word.skeleton { return :without_vowels }
+  is_cut_short = word.skeleton.first_items(piece.skeleton.size) == piece.skeleton
+  if keeps_ending or is_cut_short { :contraction } else { none }
+}
+
+// Whether the text has all the wanted letters in order, with anything between them.
+pub fn has_in_order(text: [Char], wanted: [Char]) -> Bool {
+  var found = 0
+  for c in text {
+    if found < wanted.size and c == wanted[found] { found += 1 }
+  }
+
+  found == wanted.size
+}
+
+// Whether there's a vowel after the first letter, which every abbreviation keeps.
+pub fn keeps_a_vowel(letters: [Char]) -> Bool {
+  any at in 1..letters.size { is_vowel(letters[at]) }
+}
+
+// Knows the vowels of the Latin, Greek and Cyrillic alphabets, with any accent.
+pub fn is_vowel(c: Char) -> Bool {
+  if Int(c) < 128 { return c is 'a' | 'e' | 'i' | 'o' | 'u' }
+  base = unicode.nfd("{c}").first_chars(1)
+  c != 'й' and "aeiouæøœıαεηιουωаеиоуыэюяіє".contains(base)
+}

@@ -1,0 +1,73 @@
+fn form(piece: Str, word: Str) -> Form? { shortening(Spelling.of(piece), Spelling.of(word)) }
+
+test "a prefix" {
+  (piece, word) =
+    each(("cust", "customer"), ("addr", "address"), ("st", "state"), ("рож", "рождение"))
+  expect form(piece, word) == :prefix
+}
+
+test "a word without its vowels" {
+  (piece, word) = each(
+    ("ln", "line"),
+    ("msg", "message"),
+    ("avrg", "average"),
+    ("cty", "city"),
+    ("ct", "city"),
+    ("stts", "status"),
+    ("nmr", "numéro"),
+    ("дт", "дата"),
+  )
+
+  expect form(piece, word) == :without_vowels
+}
+
+test "a contraction" {
+  (piece, word) = each(
+    ("amt", "amount"),
+    ("qty", "quantity"),
+    ("pkg", "package"),
+    ("shp", "shipment"),
+    ("dept", "department"),
+    ("custs", "customers"),
+  )
+
+  expect form(piece, word) == :contraction
+}
+
+test "what isn't an abbreviation" {
+  (piece, word) = each(
+    ("line", "line"),
+    ("l", "line"),
+    ("", "line"),
+    ("no", "number"),
+    ("txn", "transaction"),
+    ("mnt", "amount"),
+    ("lnn", "line"),
+    ("rent", "requirement"),
+    ("cm", "customer"),
+  )
+
+  expect form(piece, word) is none
+}
+
+type Letter = a | b | c
+
+fn spelled(letters: [Letter]) -> List<Char> { letters.map(letter => Char(letter.name[0])) }
+
+test "letters are in order exactly when deleting others leaves them" (
+  text: [Letter; 6],
+  wanted: List<Letter>,
+) {
+  short = wanted.first_items(4)
+  var can_be_left = false
+  for mask in 0..64 {
+    var left = List<Letter>()
+    for at, letter in text {
+      if ((mask >> at) & 1) == 1 { left.push(letter) }
+    }
+
+    if left == short { can_be_left = true }
+  }
+
+  expect has_in_order(spelled(text), spelled(short)) == can_be_left
+}
