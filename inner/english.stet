@@ -1,0 +1,32 @@
+// The little that the package knows of English.
+
+// Words that link the parts of a phrase, as in "date of birth".
+const linking_words = word_set("a an and at by for from in of on or per the to with")
+
+// Words that end a phrase, and that nobody abbreviates in a name.
+const function_words = word_set("""
+  about after again also although always am any are as be because been before being between both
+  but can cannot could did do does during each either every had has have he her here him his how
+  however i if into is it its may me might must my neither never nor not only onto other our shall
+  she should since so some such than that their them then there these they this those though through
+  unless until upon us very was we were what when where whether which while who whom whose why will
+  within without would yet you your
+  """)
+
+// Without these, `count` would be taken for "country" whenever the prose didn't use it.
+const common_words = word_set(common_words_file)
+const common_words_file: Str = embed "common_words.txt"
+
+fn word_set(words: Str) -> Set<Text> {
+  var set = Set<Text>()
+  for word in words.words() { set.add(word) }
+  set
+}
+
+pub fn is_linking(word: Str) -> Bool { linking_words.has(word) }
+
+pub fn is_function_word(word: Str) -> Bool { function_words.has(word) }
+
+pub fn is_common(word: Str) -> Bool {
+  common_words.has(word) or is_linking(word) or is_function_word(word)
+}

@@ -1,0 +1,89 @@
+// Reads the words out of ordinary writing.
+import unicode
+import ./english
+import ./forms
+import ./letters
+
+// Folded words that follow each other, with no punctuation or function word between them.
+pub data Run {
+  words: List<Text>,
+  // What stands alone in parentheses after the run, as "dob" does in "date of birth (DOB)".
+  aside: Text? = none,
+}
+
+// What looks like one word of the text, and all that lies between it and the one before.
+data Chunk { gap: Str, text: Str }
+
+// Leaves out whatever looks like a field name or an abbreviation, since writing about a database
+// often quotes those, and they'd then pass for whole words.
+pub fn runs(text: Str) -> List<Run> {
+  has_lower_case = text.char_list().any(c => unicode.is_lower(c))
+  found = chunks(text)
+  var all: List<Run> = [Run { words: [] }]
+  for at, chunk in found {
+    is_closed = found.get(at + 1) is some(next) and next.gap.starts_with(")")
+    if chunk.gap.trim() == "(" and is_closed { all[all.size - 1].aside = letters.fold(chunk.text) }
+
+    word = word_of(chunk, has_lower_case)
+    if word is none or not is_within_phrase(chunk.gap) { all.push(Run { words: [] }) }
+    if word is some(folded) { all[all.size - 1].words.push(folded) }
+  }
+
+  all.retain(run => not run.words.is_empty())
+  all
+}
+
+// The last chunk has no text. It's there for its gap.
+fn chunks(text: Str) -> List<Chunk> {
+  var found = List<Chunk>(), start = 0, end = 0, is_inside = false
+  for (at, c) in unicode.char_indices(text) {
+    belongs = is_word_char(c)
+      or (is_inside and c is '.' | '\'' | '’' and is_word_char_at(text, at + c.utf8_size()))
+    if belongs and not is_inside { start = at }
+    if is_inside and not belongs {
+      found.push(Chunk { gap: text[end..start], text: text[start..at] })
+      end = at
+    }
+
+    is_inside = belongs
+  }
+
+  if is_inside {
+    found.push(Chunk { gap: text[end..start], text: text[start..] })
+    end = text.size
+  }
+
+  found.push(Chunk { gap: text[end..], text: "" })
+  found
+}
+
+fn is_word_char(c: Char) -> Bool { letters.is_letter(c) or letters.is_digit(c) or c == '_' }
+
+fn is_word_char_at(text: Str, at: Size) -> Bool {
+  text.bytes.decode_char(at) is some((c, _)) and is_word_char(c)
+}
+
+// A line may wrap in the middle of a phrase, but a blank line ends one.
+fn is_within_phrase(gap: Str) -> Bool {
+  gap == "-" or (unicode.trim(gap).is_empty() and gap.count("\n") <= 1)
+}
+
+// In a text that's all capitals, they don't mark an abbreviation.
+fn word_of(chunk: Chunk, capitals_abbreviate: Bool) -> Text? {
+  bare = chunk.text.trim_suffix("'s").trim_suffix("’s")
+  chars = bare.char_list()
+  if chars.is_empty() or not chars.all(c => letters.is_letter(c)) { return none }
+  if chunk.gap.ends_with("`") { return none }
+  if capitals_abbreviate and chars[1..].any(c => unicode.is_upper(c)) { return none }
+
+  word = letters.fold(bare)
+  if english.is_function_word(word) or not could_be_word(word) { none } else { word }
+}
+
+// An English word needs a vowel, which rules out qty and mgr. A y counts as one in "gym".
+pub fn could_be_word(word: Str) -> Bool {
+  english.is_common(word)
+    or not word.bytes.is_ascii()
+    or word.char_list().any(c => forms.is_vowel(c))
+    or word.trim_suffix("y").has('y')
+}
