@@ -1,0 +1,37 @@
+// Decides between the readings of a piece.
+import ./reading { Reading }
+
+// A guess with fewer points than this doesn't win, even with no rival.
+const least_score = 4
+
+// How many points a winner has to be ahead of each rival.
+const least_lead = 2
+
+// Returns the position of the clear winner, if there is one.
+pub fn winner(readings: [Reading]) -> Size? {
+  best = try readings.find_max_by(each => (rank(each), each.score))
+  if readings[best].form.is_guess() and readings[best].score < least_score { return none }
+  for at, rival in readings {
+    if at != best and not beats(readings[best], rival) { return none }
+  }
+
+  best
+}
+
+fn beats(a: Reading, b: Reading) -> Bool {
+  rank(a) > rank(b) or (rank(a) == rank(b) and a.score - b.score >= least_lead)
+}
+
+// No amount of evidence lifts a reading over one of a higher rank.
+fn rank(each: Reading) -> Int {
+  match each.form {
+    :glossary => 2
+    :whole_word => 1
+    :prefix | :without_vowels | :contraction | :initials => 0
+  }
+}
+
+// Puts the best first. Ties go in alphabetical order.
+pub fn sort(edit readings: List<Reading>) {
+  readings.sort_by(each => (-rank(each), -each.score, each.words[..]))
+}

@@ -1,0 +1,94 @@
+// One thing that a piece could mean, and the evidence for it.
+import ./forms { Form }
+
+// Where a word or a phrase was seen. The prose says how many times, and a name says which.
+pub type Source = prose(Int) | glossary | name(Text)
+
+pub type Evidence = used(Source)
+
+// What a piece of evidence adds to a reading's score.
+pub fn Evidence.points(self) -> Int {
+  match self {
+    :used(:prose(times)) => 1 + doublings(times)
+    :used(:glossary) => 1
+    :used(:name(_)) => 2
+  }
+}
+
+// A word counts for one more point each time that it's twice as common.
+fn doublings(times: Int) -> Int {
+  var count = 0, left = times
+  while left > 1 {
+    decreases left
+
+    left /= 2
+    count += 1
+  }
+
+  count
+}
+
+pub Evidence is Shown {
+  fn text(self) -> Text {
+    match self {
+      :used(source) => "used {place(source)}"
+    }
+  }
+}
+
+fn place(source: Source) -> Text {
+  match source {
+    :prose(times) => "{times.with_noun("time", "times")} in the prose"
+    :glossary => "in a meaning in the glossary"
+    :name(name) => "in the name {name}"
+  }
+}
+
+pub type Reading {
+  // The piece, in lower case.
+  pub readonly abbreviation: Text,
+  pub readonly words: Text,
+  pub readonly form: Form,
+  pub readonly evidence: List<Evidence>,
+  // The points for the form, plus those for the evidence.
+  pub readonly score: Int,
+}
+
+pub Reading is Equal
+
+internal fn Reading.new(abbreviation: Str, words: Str, form: Form) -> Reading {
+  require form is :glossary or forms.has_in_order(words.char_list(), abbreviation.char_list())
+
+  Reading {
+    abbreviation,
+    words,
+    form,
+    evidence: [],
+    score: form_points(form, abbreviation.char_list()),
+  }
+}
+
+internal fn Reading.support(edit self, take evidence: Evidence) {
+  @score += evidence.points()
+  @evidence.push(evidence)
+}
+
+// A form is worth less the more often it fits by chance. Two letters fit many words, and a long
+// piece, or one with vowels in it, is often a word in its own right.
+fn form_points(form: Form, piece: [Char]) -> Int {
+  match form {
+    :glossary | :whole_word => 0
+    :prefix => if piece.size <= 2 { 2 } else if piece.size <= 5 { 4 } else { 1 }
+    :without_vowels => if piece.size <= 2 { 3 } else { 4 }
+    :contraction => if piece.size <= 2 { 1 } else if forms.keeps_a_vowel(piece) { 2 } else { 3 }
+    :initials => if piece.size <= 2 { 2 } else { 3 }
+  }
+}
+
+pub Reading is Shown {
+  fn text(self) -> Text {
+    reasons =
+      [@form.description].map(reason => copy reason) + @evidence.map(evidence => "{evidence}")
+    "{@words} ({@score.with_noun("point", "points")}: {reasons.join("; ")})"
+  }
+}
