@@ -63,7 +63,7 @@ pub fn Glossary.meanings(self, written: Str) -> List<Text> {
 
 // Splits a name, and rejoins the tokens that one entry covers. The entry that starts first is
 // taken, and then the longest.
-pub fn Glossary.split(self, name: Str) -> List<Token> {
+internal fn Glossary.split(self, name: Str) -> List<Token> {
   tokens = split.tokens(name)
   var pieces = List<Token>(), at = 0
   while at < tokens.size {

@@ -1,0 +1,104 @@
+// What the caller gets back, and how its text is put together.
+import unicode
+import ./choice
+import ./letters
+import ./reading { Reading }
+import ./split { Token }
+
+pub type Outcome =
+  | chosen(Reading)
+  // A number or a symbol.
+  | verbatim
+  // It has readings, but none is a clear winner.
+  | unclear
+  // Nothing fits it.
+  | unknown
+
+pub type Piece {
+  // The piece as it is in the name, and as it is in the label.
+  pub readonly written: Text,
+  pub readonly text: Text,
+  pub readonly outcome: Outcome,
+  // The readings that weren't chosen, from the best down.
+  pub readonly alternatives: List<Reading>,
+  is_after_gap: Bool,
+  is_bare_symbol: Bool,
+}
+
+pub Piece is Equal
+
+internal fn Piece.decide(
+  token: Token,
+  take readings: List<Reading>,
+  max_alternatives: Size,
+) -> Piece {
+  var others = readings
+  outcome: Outcome = if choice.winner(others) is some(at) {
+    :chosen(others.swap_remove(at))
+  } else if not others.is_empty() {
+    :unclear
+  } else if token.kind is :letters {
+    :unknown
+  } else {
+    :verbatim
+  }
+
+  choice.sort(edit others)
+  Piece {
+    written: token.written,
+    text: if outcome is :chosen(winner) {
+      keeping_numbers(token.written, winner.words)
+    } else {
+      token.written
+    },
+    alternatives: copy others.first_items(max_alternatives),
+    is_after_gap: not token.gap.is_empty(),
+    is_bare_symbol: token.kind is :symbol and outcome is not :chosen(_),
+    outcome,
+  }
+}
+
+// If a meaning changes the piece's numbers, as "first quarter" does for q1, the label shows both.
+fn keeping_numbers(written: Str, words: Str) -> Text {
+  wanted = numbers(written)
+  if wanted.is_empty() or numbers(words) == wanted { words } else { "{words} ({written})" }
+}
+
+fn numbers(text: Str) -> List<Str> {
+  unicode.split_where(text, c => not letters.is_digit(c)).filter(digits => not digits.is_empty())
+}
+
+pub data Label { name: Text, text: Text, pieces: List<Piece> }
+
+internal fn Label.of(name: Str, take pieces: List<Piece>) -> Label {
+  // A name such as "_" has no pieces, and a blank heading would hide its column.
+  Label { name, text: if pieces.is_empty() { name } else { joined(pieces) }, pieces }
+}
+
+// A symbol stays against whatever it touched in the name, as in "amount(usd)".
+fn joined(pieces: [Piece]) -> Text {
+  var text = ""
+  for at, piece in pieces {
+    if at > 0
+        and (piece.is_after_gap or not (piece.is_bare_symbol or pieces[at - 1].is_bare_symbol)) {
+      text.add(" ")
+    }
+
+    text.add(piece.text)
+  }
+
+  text
+}
+
+// The text with a capital at the start, unless its first word has capitals already, as "pH" does.
+pub fn Label.heading(self) -> Text {
+  if @text.cut(' ').0.char_list().any(c => unicode.is_upper(c)) { return @text }
+  var rest: Str = @text
+  first = rest.next_char() else return ""
+  if unicode.is_lower(first) { "{unicode.title_char(first)}{rest}" } else { @text }
+}
+
+// Whether every piece is accounted for, so that none was left as written for want of a winner.
+pub fn Label.is_complete(self) -> Bool {
+  @pieces.all(piece => piece.outcome is :chosen(_) | :verbatim)
+}

@@ -1,0 +1,45 @@
+import spellout { Glossary }
+import ./helpers { first_label, spelled }
+
+test "the glossary spells out a name" {
+  entries: List<(Text, Text)> = [("cust", "customer"), ("addr", "address"), ("ln", "line")]
+  label = first_label(each("cust_addr_ln2", "CUST_ADDR_LN_2", "custAddrLn2"), entries: entries)
+  expect label.text == "customer address line 2" and label.is_complete()
+  expect label.heading() == "Customer address line 2"
+}
+
+test "a piece that nothing fits stays as written, and a common word loses its capitals" {
+  label = first_label("XqZ_NAME_007")
+  expect label.text == "Xq Z name 007" and not label.is_complete()
+  expect label.pieces[0].outcome is :unknown and label.pieces[3].outcome is :verbatim
+}
+
+test "two meanings with nothing between them are both offered" {
+  piece = first_label("ST", entries: [("st", "street"), ("st", "state")]).pieces[0]
+  expect piece.text == "ST" and piece.outcome is :unclear
+  expect piece.alternatives.map(other => other.words) == ["state", "street"]
+}
+
+test "a meaning can't lose or change a number" {
+  expect spelled("q1", entries: [("q1", "quarter 1")]) == "quarter 1"
+  expect spelled("Q1", entries: [("q1", "first quarter")]) == "first quarter (Q1)"
+  expect spelled("q01", entries: [("q01", "quarter 1")]) == "quarter 1 (q01)"
+  expect spelled("a1_2", entries: [("a1_2", "area 12")]) == "area 12 (a1_2)"
+  expect spelled("sqm", entries: [("sqm", "m2")]) == "m2"
+}
+
+test "symbols stay where they were, unless the glossary has them" {
+  expect spelled("amt(usd)_1,000_%", entries: [("amt", "amount")]) == "amount(usd) 1,000 %"
+  expect spelled("order#", entries: [("#", "number")]) == "order number"
+}
+
+test "a name with no pieces is its own label" {
+  name = each("", "__")
+  expect spelled(name) == name and first_label(name).heading() == name
+  expect spellout.expand([], Glossary.empty()).is_empty()
+}
+
+test "a heading leaves a first word that has capitals alone" {
+  expect first_label("ph_level", entries: [("ph", "pH")]).heading() == "pH level"
+  expect first_label("état_2").heading() == "État 2"
+}
