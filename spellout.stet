@@ -18,9 +18,14 @@ pub type Form = forms.Form
 pub type Evidence = reading.Evidence
 pub type Source = reading.Source
 
-// Returns a label for each name, in the same order. Each piece of a label lists up to
-// max_alternatives of the readings that weren't chosen.
-pub fn expand(names: [Text], glossary: Glossary, max_alternatives: Size = 5) -> List<Label> {
-  context = Context(glossary)
+// Returns a label for each name, in the same order. The prose is any writing about the subject.
+// Each piece of a label lists up to max_alternatives of the readings that weren't chosen.
+pub fn expand(
+  names: [Text],
+  glossary: Glossary,
+  prose: Str = "",
+  max_alternatives: Size = 5,
+) -> List<Label> {
+  context = Context(glossary, prose)
   names.map(name => context.label(name, max_alternatives))
 }

@@ -30,3 +30,17 @@ pub fn is_function_word(word: Str) -> Bool { function_words.has(word) }
 pub fn is_common(word: Str) -> Bool {
   common_words.has(word) or is_linking(word) or is_function_word(word)
 }
+
+// The words that this one could be the plural of. The caller has to find out which are real.
+pub fn possible_singulars(word: Str) -> List<Text> {
+  var singulars = List<Text>()
+  if word.strip_suffix("s") is some(stem) and not stem.ends_with("s") { singulars.push(stem) }
+  if word.strip_suffix("ies") is some(stem) { singulars.push("{stem}y") }
+  if word.strip_suffix("es") is some(stem)
+      and ["s", "x", "z", "ch", "sh"].any(end => stem.ends_with(end)) {
+    singulars.push(stem)
+  }
+
+  // "Gas" and "bus" aren't plurals.
+  singulars.filter(singular => singular.size >= 3)
+}

@@ -61,6 +61,17 @@ pub fn Glossary.meanings(self, written: Str) -> List<Text> {
   meanings
 }
 
+pub fn Glossary.has(self, written: Str) -> Bool { not @meanings(written).is_empty() }
+
+internal fn Glossary.all_meanings(self) -> List<Text> {
+  var meanings = List<Text>()
+  for _, entries in @entries {
+    for entry in entries { meanings.push(entry.meaning) }
+  }
+
+  meanings
+}
+
 // Splits a name, and rejoins the tokens that one entry covers. The entry that starts first is
 // taken, and then the longest.
 internal fn Glossary.split(self, name: Str) -> List<Token> {
@@ -86,9 +97,7 @@ fn Glossary.longest_entry(self, tokens: [Token]) -> Int {
   for at, token in tokens {
     key.add(letters.fold(token.written))
     if key.size > @longest_key { break }
-    if at > 0 and @entries.has(key) and not @meanings(rejoin(tokens[..at + 1]).written).is_empty() {
-      longest = at + 1
-    }
+    if at > 0 and @entries.has(key) and @has(rejoin(tokens[..at + 1]).written) { longest = at + 1 }
   }
 
   longest

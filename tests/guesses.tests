@@ -1,0 +1,62 @@
+import spellout { Glossary }
+import ./helpers { first_label, spelled }
+
+test "the prose supplies words for prefixes, dropped vowels and contractions" {
+  label = first_label("cust_ln2_amt", "Each customer pays the amount on a line.")
+  expect label.text == "customer line 2 amount"
+  forms =
+    label.pieces.filter_map(piece => if piece.outcome is :chosen(it) { it.form } else { none })
+  expect forms == [:prefix, :without_vowels, :contraction]
+}
+
+test "the glossary's meanings supply words too" {
+  expect spelled("purch_dt", entries: [("po", "Purchase Order")]) == "purchase dt"
+}
+
+test "the glossary beats a guess, which is still offered" {
+  piece = first_label("cust", "Customer. ".repeat(500), [("cust", "custodian")]).pieces[0]
+  expect piece.text == "custodian"
+  expect piece.alternatives.map(other => other.words) == ["customer"]
+}
+
+test "the prose chooses between two meanings in the glossary" {
+  entries: List<(Text, Text)> = [("po", "purchase order"), ("po", "post office")]
+  expect spelled("po", "A purchase order, or purchase orders by post.", entries) == "purchase order"
+}
+
+test "a tie stays as written, with the evidence for each side" {
+  piece = first_label("Prod", "Products come from production.").pieces[0]
+  expect piece.text == "Prod" and piece.outcome is :unclear
+  expect piece.alternatives.map(other => other.words) == ["product", "production"]
+  expect piece.alternatives.all(other => other.evidence == [:used(:prose(1))])
+}
+
+test "the caller says how many alternatives to list, which doesn't change the label" {
+  count = each(0, 1, 2)
+  [label] =
+    spellout.expand(["prod"], Glossary.empty(), "product, production", count) else panic("one name")
+  expect label.text == "prod" and label.pieces[0].alternatives.size == count
+}
+
+test "a plural counts toward its singular" {
+  expect spelled("wdg", "A widget. Two widgets.") == "widget"
+  expect spelled("cat", "Categories") == "category"
+  expect spelled("amts", "An amount, and more amounts.") == "amounts"
+}
+
+test "a whole word isn't lengthened" {
+  expect spelled("count", "Country, country, country.") == "count"
+  expect spelled("ferr", "Ferr, ferry, ferry, ferry, ferry.") == "ferr"
+  expect spelled("widget", "Widgets. ".repeat(20)) == "widget"
+  expect spelled("rates", "Ratepayers. ".repeat(20)) == "rates"
+  expect spelled("vitamin_d", "The vitamin dose. ".repeat(20)) == "vitamin d"
+}
+
+test "an abbreviation in the prose isn't taken for a word" {
+  expect spelled("cust", "The cust_id column, or CUST, is the customer.") == "customer"
+  expect spelled("cst", "See cust.", [("cust", "client")]) == "cst"
+}
+
+test "accents needn't be typed the same way" {
+  expect spelled("RE\u{301}F_дт", "Référence. Дата.") == "référence дата"
+}
