@@ -26,7 +26,7 @@ fn Context.readings(self, written: Str) -> List<Reading> {
   meanings = @glossary.meanings(written)
   var readings = meanings.map(meaning => @glossary_reading(key, meaning))
   if @lexicon.is_whole_word(key) { readings.push(Reading(key, key, :whole_word)) }
-  for fit in @lexicon.longer_words(key) {
+  for fit in @lexicon.longer_words(key) + @lexicon.phrases(key) {
     if meanings.any(meaning => letters.fold(meaning) == fit.words) { continue }
     var guess = Reading(key, fit.words, fit.form)
     for source in fit.sightings.sources() { guess.support(:used(source)) }

@@ -1,5 +1,7 @@
 // The ways in which a piece can stand for words.
 import unicode
+import ./english
+import ./letters { initial }
 
 pub table Form   | description: Str {
   glossary       | "in the glossary"
@@ -48,6 +50,27 @@ pub fn shortening(piece: Spelling, word: Spelling) -> Form? {
   if piece.skeleton == word.skeleton { return :without_vowels }
   is_cut_short = word.skeleton.first_items(piece.skeleton.size) == piece.skeleton
   if keeps_ending or is_cut_short { :contraction } else { none }
+}
+
+// How many of the first words the piece is the initials of, if any. A linking word may give a
+// letter or not, as in "dob" and "db" for "date of birth", but can't begin or end the phrase.
+pub fn initials_span(piece: [Char], words: [Text]) -> Size? {
+  if piece.size < 2 { return none }
+  var found = 0
+  for at, word in words {
+    is_next = initial(word) == piece[found]
+    if english.is_linking(word) {
+      if at == 0 { return none }
+      if is_next and found + 1 < piece.size { found += 1 }
+    } else if is_next {
+      found += 1
+      if found == piece.size { return at + 1 }
+    } else {
+      return none
+    }
+  }
+
+  none
 }
 
 // Whether the text has all the wanted letters in order, with anything between them.

@@ -71,3 +71,18 @@ test "letters are in order exactly when deleting others leaves them" (
 
   expect has_in_order(spelled(text), spelled(short)) == can_be_left
 }
+
+fn span(piece: Str, words: Str) -> Size? {
+  initials_span(piece.char_list(), words.words().map(word => copy word))
+}
+
+test "initials may count a linking word or skip it" {
+  expect span(each("dob", "db"), "date of birth certificate") == 3
+  expect span("do", "date of order") == 3
+  expect span("cogs", "cost of the goods sold") == 5
+}
+
+test "initials don't skip other words, or begin or end with a linking word" {
+  expect span(each("dc", "do", "d", "dobcx"), "date of birth certificate") is none
+  expect span("ob", "of birth") is none
+}

@@ -21,3 +21,8 @@ pub fn is_digit(c: Char) -> Bool {
 pub fn is_space(c: Char) -> Bool {
   unicode.category(c) is :space_separator | :line_separator | :paragraph_separator | :control
 }
+
+pub fn initial(word: Str) -> Char {
+  var rest = word
+  rest.next_char() else panic("a word isn't empty")
+}

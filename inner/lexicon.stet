@@ -1,6 +1,7 @@
 // An index of the words in the passages. It counts a plural together with its singular.
 import ./english
 import ./forms { Form, Spelling }
+import ./letters { initial }
 import ./passages { Origin, Passage }
 import ./reading { Source }
 
@@ -74,11 +75,6 @@ fn Family.new(singular: Str) -> Family {
   Family { spellings: [(singular, Spelling.of(singular))], sightings: Sightings {}, places: [] }
 }
 
-fn initial(word: Str) -> Char {
-  var rest = word
-  rest.next_char() else panic("a word isn't empty")
-}
-
 fn Lexicon.singular(self, word: Str) -> Text { @singulars.get(word) else word }
 
 // Whether a piece is a word as it stands.
@@ -102,6 +98,31 @@ pub fn Lexicon.longer_words(self, piece: Str) -> List<Fit> {
   }
 
   fits
+}
+
+// The phrases that a piece is the initials of. Those that differ only by plurals count as one.
+pub fn Lexicon.phrases(self, piece: Str) -> List<Fit> {
+  wanted = piece.char_list()
+  var fits = Map<List<Text>, Fit>()
+  for _, family in @families.get(initial(piece)) else return [] {
+    for place in family.places {
+      passage = @passages[place.passage]
+      rest = passage.words[place.word..]
+      phrase = rest[..forms.initials_span(wanted, rest) else continue]
+      words = phrase.join(" ")
+      edit fit = fits.get_or_insert(phrase.map(word => @singular(word)), Fit {
+        words,
+        form: :initials,
+        sightings: Sightings {},
+      })
+
+      if (words.size, words[..]) < (fit.words.size, fit.words[..]) { fit.words = words }
+      fit.sightings.add(passage.origin)
+    }
+  }
+
+  // Some pair of words in the prose has almost any two initials, so one sighting means nothing.
+  fits.values().filter(fit => wanted.size > 2 or fit.sightings != Sightings { times_in_prose: 1 })
 }
 
 // Where some words have been seen one after another.

@@ -60,3 +60,17 @@ test "an abbreviation in the prose isn't taken for a word" {
 test "accents needn't be typed the same way" {
   expect spelled("RE\u{301}F_дт", "Référence. Дата.") == "référence дата"
 }
+
+test "a piece can be a set of initials" {
+  expect spelled("uom", "Give the unit of measure.") == "unit of measure"
+  expect spelled("vat_amt", "The amount of value-added tax.") == "value added tax amount"
+}
+
+test "two initials have to be seen more than once" {
+  expect first_label("po", "A purchase order.").pieces[0].outcome is :unknown
+  expect spelled("po", "Purchase orders. A purchase order.") == "purchase order"
+}
+
+test "initials don't run across a sentence" {
+  expect spelled("uom", "One unit. Of measure, nothing.") == "uom"
+}
