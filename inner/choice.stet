@@ -25,9 +25,15 @@ fn beats(a: Reading, b: Reading) -> Bool {
 // No amount of evidence lifts a reading over one of a higher rank.
 fn rank(each: Reading) -> Int {
   match each.form {
-    :glossary => 2
+    :glossary => 3
     :whole_word => 1
-    :prefix | :without_vowels | :contraction | :initials => 0
+    :prefix | :without_vowels | :contraction | :initials => if each.evidence.has(
+      :defined_in_prose
+    ) {
+      2
+    } else {
+      0
+    }
   }
 }
 

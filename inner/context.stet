@@ -1,18 +1,20 @@
 // All that's known about the names of one call, and how a name is labeled from it.
+import ./definitions { Definitions }
 import ./glossary { Glossary }
 import ./label { Label, Piece }
 import ./letters
-import ./lexicon { Lexicon }
+import ./lexicon { Fit, Lexicon }
 import ./passages
 import ./prose
 import ./reading { Reading }
 
-pub type Context { glossary: Glossary, lexicon: Lexicon }
+pub type Context { glossary: Glossary, defined: Definitions, lexicon: Lexicon }
 
 pub fn Context.new(glossary: Glossary, text: Str) -> Context {
-  lexicon =
-    Lexicon.of(passages.from_glossary(glossary) + passages.from_prose(prose.runs(text), glossary))
-  Context { glossary, lexicon }
+  runs = prose.runs(text)
+  defined = definitions.find(runs)
+  written = passages.from_glossary(glossary) + passages.from_prose(runs, glossary, defined)
+  Context { glossary, defined, lexicon: Lexicon.of(written) }
 }
 
 pub fn Context.label(self, name: Str, max_alternatives: Size) -> Label {
@@ -27,10 +29,8 @@ fn Context.readings(self, written: Str) -> List<Reading> {
   var readings = meanings.map(meaning => @glossary_reading(key, meaning))
   if @lexicon.is_whole_word(key) { readings.push(Reading(key, key, :whole_word)) }
   for fit in @lexicon.longer_words(key) + @lexicon.phrases(key) {
-    if meanings.any(meaning => letters.fold(meaning) == fit.words) { continue }
-    var guess = Reading(key, fit.words, fit.form)
-    for source in fit.sightings.sources() { guess.support(:used(source)) }
-    readings.push(guess)
+    guess = @guess(key, fit) else continue
+    if not meanings.any(meaning => letters.fold(meaning) == guess.words) { readings.push(guess) }
   }
 
   readings
@@ -45,4 +45,18 @@ fn Context.glossary_reading(self, key: Str, meaning: Str) -> Reading {
   }
 
   entry
+}
+
+fn Context.guess(self, key: Str, fit: Fit) -> Reading? {
+  is_defined = @defined.get(key) is some(phrases)
+    and phrases.any(phrase => @lexicon.singulars_of(phrase) == @lexicon.singulars_of(fit.words))
+
+  // Some pair of words in the prose has almost any two initials, so one sighting means nothing.
+  is_chance = fit.form is :initials and key.char_count() == 2 and fit.sightings.is_once_in_prose()
+  if is_chance and not is_defined { return none }
+
+  var guess = Reading(key, fit.words.join(" "), fit.form)
+  if is_defined { guess.support(:defined_in_prose) }
+  for source in fit.sightings.sources() { guess.support(:used(source)) }
+  guess
 }

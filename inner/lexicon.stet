@@ -15,6 +15,8 @@ fn Sightings.add(edit self, origin: Origin) {
   }
 }
 
+pub fn Sightings.is_once_in_prose(self) -> Bool { self == Sightings { times_in_prose: 1 } }
+
 pub fn Sightings.sources(self) -> List<Source> {
   var sources = List<Source>()
   if @times_in_prose > 0 { sources.push(:prose(@times_in_prose)) }
@@ -23,7 +25,7 @@ pub fn Sightings.sources(self) -> List<Source> {
 }
 
 // A word or a phrase that a piece could stand for.
-pub data Fit { words: Text, form: Form, sightings: Sightings }
+pub data Fit { words: List<Text>, form: Form, sightings: Sightings }
 
 // A singular and its plurals.
 type Family { spellings: List<(Text, Spelling)>, sightings: Sightings, places: List<Place> }
@@ -77,6 +79,10 @@ fn Family.new(singular: Str) -> Family {
 
 fn Lexicon.singular(self, word: Str) -> Text { @singulars.get(word) else word }
 
+pub fn Lexicon.singulars_of(self, words: [Text]) -> List<Text> {
+  words.map(word => @singular(word))
+}
+
 // Whether a piece is a word as it stands.
 pub fn Lexicon.is_whole_word(self, piece: Str) -> Bool {
   @is_listed(piece) or english.possible_singulars(piece).any(stem => @is_listed(stem))
@@ -92,7 +98,7 @@ pub fn Lexicon.longer_words(self, piece: Str) -> List<Fit> {
     if singular == piece or english.is_linking(singular) { continue }
     for (word, longer) in family.spellings {
       form = forms.shortening(spelling, longer) else continue
-      fits.push(Fit { words: word, form, sightings: family.sightings })
+      fits.push(Fit { words: [word], form, sightings: family.sightings })
       break
     }
   }
@@ -109,32 +115,33 @@ pub fn Lexicon.phrases(self, piece: Str) -> List<Fit> {
       passage = @passages[place.passage]
       rest = passage.words[place.word..]
       phrase = rest[..forms.initials_span(wanted, rest) else continue]
-      words = phrase.join(" ")
-      edit fit = fits.get_or_insert(phrase.map(word => @singular(word)), Fit {
-        words,
+      edit fit = fits.get_or_insert(@singulars_of(phrase), Fit {
+        words: phrase,
         form: :initials,
         sightings: Sightings {},
       })
 
-      if (words.size, words[..]) < (fit.words.size, fit.words[..]) { fit.words = words }
+      if brevity(phrase) < brevity(fit.words) { fit.words = phrase }
       fit.sightings.add(passage.origin)
     }
   }
 
-  // Some pair of words in the prose has almost any two initials, so one sighting means nothing.
-  fits.values().filter(fit => wanted.size > 2 or fit.sightings != Sightings { times_in_prose: 1 })
+  fits.values()
 }
+
+// The shortest way of writing a phrase is the one with the fewest plurals.
+fn brevity(phrase: [Text]) -> (Int, Text) { (phrase.sum(word => word.size), phrase.join(" ")) }
 
 // Where some words have been seen one after another.
 pub fn Lexicon.sightings(self, phrase: [Text]) -> Sightings {
   var sightings = Sightings {}
-  wanted = phrase.map(word => @singular(word))
+  wanted = @singulars_of(phrase)
   first = wanted.first() else return sightings
   family = @families.get(initial(first))?.get(first) else return sightings
   for place in family.places {
     passage = @passages[place.passage]
     seen = passage.words[place.word..].first_items(wanted.size)
-    if seen.map(word => @singular(word)) == wanted { sightings.add(passage.origin) }
+    if @singulars_of(seen) == wanted { sightings.add(passage.origin) }
   }
 
   sightings

@@ -1,4 +1,5 @@
 // Gathers the words that guesses are drawn from.
+import ./definitions { Definitions }
 import ./english
 import ./glossary { Glossary }
 import ./prose
@@ -14,14 +15,18 @@ pub fn from_glossary(glossary: Glossary) -> List<Passage> {
     .map(run => Passage { origin: :glossary, words: run.words })
 }
 
-// An abbreviation that the glossary has isn't a word, even if the prose uses it as one.
-pub fn from_prose(runs: [prose.Run], glossary: Glossary) -> List<Passage> {
+pub fn from_prose(runs: [prose.Run], glossary: Glossary, defined: Definitions) -> List<Passage> {
   var passages = List<Passage>()
   for run in runs {
-    for words in run.words.split_where(word => glossary.has(word) and not english.is_common(word)) {
+    for words in run.words.split_where(word => is_abbreviation(word, glossary, defined)) {
       if not words.is_empty() { passages.push(Passage { origin: :prose, words }) }
     }
   }
 
   passages
+}
+
+// A known abbreviation isn't a word, even if the prose uses it as one.
+fn is_abbreviation(word: Str, glossary: Glossary, defined: Definitions) -> Bool {
+  not english.is_common(word) and (defined.has(word) or glossary.has(word))
 }

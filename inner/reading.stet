@@ -4,7 +4,10 @@ import ./forms { Form }
 // Where a word or a phrase was seen. The prose says how many times, and a name says which.
 pub type Source = prose(Int) | glossary | name(Text)
 
-pub type Evidence = used(Source)
+pub type Evidence =
+  | used(Source)
+  // The prose has the words, and then the abbreviation in parentheses.
+  | defined_in_prose
 
 // What a piece of evidence adds to a reading's score.
 pub fn Evidence.points(self) -> Int {
@@ -12,6 +15,7 @@ pub fn Evidence.points(self) -> Int {
     :used(:prose(times)) => 1 + doublings(times)
     :used(:glossary) => 1
     :used(:name(_)) => 2
+    :defined_in_prose => 4
   }
 }
 
@@ -32,6 +36,7 @@ pub Evidence is Shown {
   fn text(self) -> Text {
     match self {
       :used(source) => "used {place(source)}"
+      :defined_in_prose => "defined in the prose"
     }
   }
 }

@@ -74,3 +74,19 @@ test "two initials have to be seen more than once" {
 test "initials don't run across a sentence" {
   expect spelled("uom", "One unit. Of measure, nothing.") == "uom"
 }
+
+test "a definition in the prose beats other guesses and a whole word, but not the glossary" {
+  prose = "Each late sales order (SO) has a quantity (qty). " + "Software quality. ".repeat(500)
+  expect spelled("so_qty", prose) == "sales order quantity"
+  expect spelled("so_qty", prose, [("so", "stock out")]) == "stock out quantity"
+}
+
+test "two definitions tie, unless they differ only by a plural" {
+  expect spelled("po", "Purchase orders (PO). A purchase order (po).") == "purchase order"
+  expect spelled("po", "A purchase order (PO). A post office (PO).") == "po"
+}
+
+test "parentheses define nothing unless they hold the words' letters in order" {
+  expect spelled("net", "The nightly total (net).") == "net"
+  expect spelled("txn", "A transaction (txn).") == "txn"
+}
