@@ -26,6 +26,9 @@ pub fn expand(
   prose: Str = "",
   max_alternatives: Size = 5,
 ) -> List<Label> {
-  context = Context(glossary, prose)
+  // Everything is worked out from this list, so neither order nor repeats can matter.
+  var siblings = names.sorted()
+  siblings.dedup()
+  context = Context(siblings, glossary, prose)
   names.map(name => context.label(name, max_alternatives))
 }

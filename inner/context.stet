@@ -7,14 +7,16 @@ import ./lexicon { Fit, Lexicon }
 import ./passages
 import ./prose
 import ./reading { Reading }
+import ./siblings
 
 pub type Context { glossary: Glossary, defined: Definitions, lexicon: Lexicon }
 
-pub fn Context.new(glossary: Glossary, text: Str) -> Context {
+pub fn Context.new(names: [Text], glossary: Glossary, text: Str) -> Context {
   runs = prose.runs(text)
   defined = definitions.find(runs)
   written = passages.from_glossary(glossary) + passages.from_prose(runs, glossary, defined)
-  Context { glossary, defined, lexicon: Lexicon.of(written) }
+  named = siblings.passages_in(names, glossary, defined, written)
+  Context { glossary, defined, lexicon: Lexicon.of(written + named) }
 }
 
 pub fn Context.label(self, name: Str, max_alternatives: Size) -> Label {

@@ -6,12 +6,17 @@ import ./passages { Origin, Passage }
 import ./reading { Source }
 
 // Where a word or a phrase has been seen.
-pub type Sightings { times_in_prose: Int = 0, is_in_glossary: Bool = false }
+pub type Sightings {
+  times_in_prose: Int = 0,
+  is_in_glossary: Bool = false,
+  first_name: Text? = none,
+}
 
 fn Sightings.add(edit self, origin: Origin) {
   match origin {
     :prose => @times_in_prose += 1
     :glossary => @is_in_glossary = true
+    :name(name) => if @first_name is none { @first_name = name }
   }
 }
 
@@ -21,6 +26,7 @@ pub fn Sightings.sources(self) -> List<Source> {
   var sources = List<Source>()
   if @times_in_prose > 0 { sources.push(:prose(@times_in_prose)) }
   if @is_in_glossary { sources.push(:glossary) }
+  if @first_name is some(name) { sources.push(:name(name)) }
   sources
 }
 
@@ -41,8 +47,11 @@ pub type Lexicon {
 }
 
 pub fn Lexicon.of(take passages: List<Passage>) -> Lexicon {
-  var words = Set<Text>()
-  for passage in passages { words.extend(passage.words) }
+  var words = Set<Text>(), written_words = Set<Text>()
+  for passage in passages {
+    words.extend(passage.words)
+    if passage.origin is not :name(_) { written_words.extend(passage.words) }
+  }
 
   var singulars = Map<Text, Text>(), whole_words = Set<Text>()
   for word in words {
@@ -51,8 +60,11 @@ pub fn Lexicon.of(take passages: List<Passage>) -> Lexicon {
       singulars[word] = stem
     }
 
-    whole_words.add(word)
-    whole_words.extend(possible)
+    // A name is no proof that its own pieces are whole.
+    if written_words.has(word) {
+      whole_words.add(word)
+      whole_words.extend(possible)
+    }
   }
 
   var families = Map<Char, Map<Text, Family>>()
@@ -98,6 +110,7 @@ pub fn Lexicon.longer_words(self, piece: Str) -> List<Fit> {
     if singular == piece or english.is_linking(singular) { continue }
     for (word, longer) in family.spellings {
       form = forms.shortening(spelling, longer) else continue
+      if english.possible_singulars(word).has(piece) { break }
       fits.push(Fit { words: [word], form, sightings: family.sightings })
       break
     }

@@ -4,7 +4,7 @@ import ./english
 import ./glossary { Glossary }
 import ./prose
 
-pub type Origin = prose | glossary
+pub type Origin = prose | glossary | name(Text)
 
 // Folded words that follow each other.
 pub data Passage { origin: Origin, words: List<Text> }
@@ -16,17 +16,23 @@ pub fn from_glossary(glossary: Glossary) -> List<Passage> {
 }
 
 pub fn from_prose(runs: [prose.Run], glossary: Glossary, defined: Definitions) -> List<Passage> {
-  var passages = List<Passage>()
-  for run in runs {
-    for words in run.words.split_where(word => is_abbreviation(word, glossary, defined)) {
-      if not words.is_empty() { passages.push(Passage { origin: :prose, words }) }
-    }
-  }
-
-  passages
+  all = runs.map(run => Passage { origin: :prose, words: run.words })
+  without(all, word => is_abbreviation(word, glossary, defined))
 }
 
 // A known abbreviation isn't a word, even if the prose uses it as one.
-fn is_abbreviation(word: Str, glossary: Glossary, defined: Definitions) -> Bool {
+pub fn is_abbreviation(word: Str, glossary: Glossary, defined: Definitions) -> Bool {
   not english.is_common(word) and (defined.has(word) or glossary.has(word))
+}
+
+// Drops some words, and divides each passage where they were.
+pub fn without(all: [Passage], is_dropped: fn(Str) -> Bool) -> List<Passage> {
+  var kept = List<Passage>()
+  for passage in all {
+    for words in passage.words.split_where(word => is_dropped(word)) {
+      if not words.is_empty() { kept.push(Passage { origin: passage.origin, words }) }
+    }
+  }
+
+  kept
 }

@@ -14,7 +14,7 @@ pub fn Evidence.points(self) -> Int {
   match self {
     :used(:prose(times)) => 1 + doublings(times)
     :used(:glossary) => 1
-    :used(:name(_)) => 2
+    :used(:name(_)) => 3
     :defined_in_prose => 4
   }
 }
@@ -83,9 +83,9 @@ internal fn Reading.support(edit self, take evidence: Evidence) {
 fn form_points(form: Form, piece: [Char]) -> Int {
   match form {
     :glossary | :whole_word => 0
-    :prefix => if piece.size <= 2 { 2 } else if piece.size <= 5 { 4 } else { 1 }
+    :prefix => if 3 <= piece.size <= 5 { 4 } else { 0 }
     :without_vowels => if piece.size <= 2 { 3 } else { 4 }
-    :contraction => if piece.size <= 2 { 1 } else if forms.keeps_a_vowel(piece) { 2 } else { 3 }
+    :contraction => if piece.size <= 2 { 0 } else if forms.keeps_a_vowel(piece) { 2 } else { 3 }
     :initials => if piece.size <= 2 { 2 } else { 3 }
   }
 }

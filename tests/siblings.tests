@@ -1,0 +1,37 @@
+import spellout { Glossary }
+import ./helpers { first_label, spelled }
+
+test "a sibling name spells a piece out" {
+  expect spelled("whs_cd warehouse_code") == "warehouse code"
+  expect spelled("dob dateOfBirth") == "date of birth"
+  expect first_label("spec SPECIMEN_ID").pieces[0].outcome is :chosen(reading)
+    and reading.evidence == [:used(:name("SPECIMEN_ID"))]
+}
+
+test "a sibling settles a tie in the prose, or in the glossary" {
+  expect spelled("prod product_name", "Products come from production.") == "product"
+  expect spelled("st home_state", "", [("st", "street"), ("st", "state")]) == "state"
+}
+
+test "two siblings can tie" {
+  expect spelled("prod product_name production_date") == "prod"
+}
+
+test "a sibling's abbreviation isn't offered as a word" {
+  expect spelled("cus cust_id") == "cus"
+  expect spelled("cst cstmr_id") == "cst"
+  expect spelled("des descr description") == "description"
+  expect spelled("man manuf", "", [("manuf", "maker")]) == "man"
+}
+
+test "a sibling alone doesn't lengthen two letters, a long piece or a singular" {
+  expect spelled("co cost") == "co"
+  expect spelled("invest investor") == "invest"
+  expect spelled("gear gears") == "gear"
+}
+
+test "the evidence cites the same sibling whatever the order of the names" {
+  forward = spellout.expand(["cust", "customer_a", "customer_b"], Glossary.empty())
+  backward = spellout.expand(["customer_b", "customer_a", "cust"], Glossary.empty())
+  expect forward == backward.reversed()
+}
