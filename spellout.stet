@@ -2,10 +2,10 @@
 
 pub module
 
-import ./inner/context { Context }
 import ./inner/forms
 import ./inner/glossary as glossaries
 import ./inner/label
+import ./inner/labeling
 import ./inner/reading
 
 pub type Glossary = glossaries.Glossary
@@ -29,6 +29,6 @@ pub fn expand(
   // Everything is worked out from this list, so neither order nor repeats can matter.
   var siblings = names.sorted()
   siblings.dedup()
-  context = Context(siblings, glossary, prose)
-  names.map(name => context.label(name, max_alternatives))
+  labels = labeling.label_all(siblings, glossary, prose, max_alternatives)
+  names.map(name => labels[name])
 }

@@ -41,3 +41,9 @@ fn rank(each: Reading) -> Int {
 pub fn sort(edit readings: List<Reading>) {
   readings.sort_by(each => (-rank(each), -each.score, each.words[..]))
 }
+
+// The readings of the highest rank, which are the only ones that evidence could make the winner.
+pub fn contenders(readings: [Reading]) -> List<Reading> {
+  highest = readings.map(rank).max()
+  readings.filter(each => rank(each) == highest)
+}

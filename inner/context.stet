@@ -1,28 +1,54 @@
-// All that's known about the names of one call, and how a name is labeled from it.
+// All that's known about the names of one call, and what it says a piece could mean.
+import ./choice
 import ./definitions { Definitions }
 import ./glossary { Glossary }
-import ./label { Label, Piece }
 import ./letters
 import ./lexicon { Fit, Lexicon }
+import ./pairs { Pairs }
 import ./passages
 import ./prose
 import ./reading { Reading }
 import ./siblings
 
-pub type Context { glossary: Glossary, defined: Definitions, lexicon: Lexicon }
+pub type Context {
+  pub readonly glossary: Glossary,
+  pub readonly pairs: Pairs,
+  defined: Definitions,
+  lexicon: Lexicon,
+}
 
 pub fn Context.new(names: [Text], glossary: Glossary, text: Str) -> Context {
   runs = prose.runs(text)
   defined = definitions.find(runs)
   written = passages.from_glossary(glossary) + passages.from_prose(runs, glossary, defined)
-  named = siblings.passages_in(names, glossary, defined, written)
-  Context { glossary, defined, lexicon: Lexicon.of(written + named) }
+  pieces = siblings.pieces_of(names, glossary)
+  lexicon = Lexicon.of(written + siblings.words_in(pieces, glossary, defined, written))
+  Context { glossary, pairs: Pairs.of(written + pieces, lexicon), defined, lexicon }
 }
 
-pub fn Context.label(self, name: Str, max_alternatives: Size) -> Label {
-  pieces = @glossary.split(name)
-    .map(token => Piece.decide(token, @readings(token.written), max_alternatives))
-  Label.of(name, pieces)
+// The ends are the singulars of the reading's first and last words.
+pub data Candidate { reading: Reading, ends: List<Text> }
+
+// What a piece could mean, wherever it is. Its senses are the words that it shows to its neighbors.
+pub data Options { candidates: List<Candidate>, senses: Set<Text> }
+
+pub fn Context.options(self, written: Str) -> Options {
+  own = @lexicon.singular(letters.fold(written))
+  readings = @readings(written)
+  var senses = Set.of(choice.contenders(readings).flat_map(one => @ends(one)))
+  senses.add(own)
+
+  // The piece is always beside its neighbor in its own name, which is evidence of nothing.
+  candidates =
+    readings.map(one => Candidate { reading: one, ends: @ends(one).filter(end => end != own) })
+  Options { candidates, senses }
+}
+
+fn Context.ends(self, one: Reading) -> List<Text> {
+  words = prose.runs(one.words).flat_map(run => run.words)
+  var ends = @lexicon.singulars_of(words.first_items(1) + words.last_items(1))
+  ends.dedup()
+  ends
 }
 
 fn Context.readings(self, written: Str) -> List<Reading> {

@@ -6,13 +6,13 @@ import ./passages { Origin, Passage }
 import ./reading { Source }
 
 // Where a word or a phrase has been seen.
-pub type Sightings {
+pub data Sightings {
   times_in_prose: Int = 0,
   is_in_glossary: Bool = false,
   first_name: Text? = none,
 }
 
-fn Sightings.add(edit self, origin: Origin) {
+pub fn Sightings.add(edit self, origin: Origin) {
   match origin {
     :prose => @times_in_prose += 1
     :glossary => @is_in_glossary = true
@@ -89,7 +89,7 @@ fn Family.new(singular: Str) -> Family {
   Family { spellings: [(singular, Spelling.of(singular))], sightings: Sightings {}, places: [] }
 }
 
-fn Lexicon.singular(self, word: Str) -> Text { @singulars.get(word) else word }
+pub fn Lexicon.singular(self, word: Str) -> Text { @singulars.get(word) else word }
 
 pub fn Lexicon.singulars_of(self, words: [Text]) -> List<Text> {
   words.map(word => @singular(word))

@@ -6,16 +6,25 @@ pub type Source = prose(Int) | glossary | name(Text)
 
 pub type Evidence =
   | used(Source)
+  // It was seen next to this word, which a neighboring piece could be.
+  | beside(Text, Source)
   // The prose has the words, and then the abbreviation in parentheses.
   | defined_in_prose
 
 // What a piece of evidence adds to a reading's score.
 pub fn Evidence.points(self) -> Int {
   match self {
-    :used(:prose(times)) => 1 + doublings(times)
-    :used(:glossary) => 1
-    :used(:name(_)) => 3
+    :used(source) => source_points(source)
+    :beside(_, source) => 2 + source_points(source)
     :defined_in_prose => 4
+  }
+}
+
+fn source_points(source: Source) -> Int {
+  match source {
+    :prose(times) => 1 + doublings(times)
+    :glossary => 1
+    :name(_) => 3
   }
 }
 
@@ -36,6 +45,7 @@ pub Evidence is Shown {
   fn text(self) -> Text {
     match self {
       :used(source) => "used {place(source)}"
+      :beside(word, source) => "beside \"{word}\" {place(source)}"
       :defined_in_prose => "defined in the prose"
     }
   }

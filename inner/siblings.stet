@@ -10,19 +10,24 @@ import ./passages { Passage }
 // Most pieces shorter than this are abbreviations, so one has to be known from elsewhere.
 const shortest_new_word = 5
 
-// Returns the runs of whole words in the names. The other passages help to tell which those are.
-pub fn passages_in(
-  names: [Text],
+// Each name's pieces, words or not, apart from its numbers and symbols.
+pub fn pieces_of(names: [Text], glossary: Glossary) -> List<Passage> {
+  names.map(name => Passage {
+    origin: :name(name),
+    words: glossary.split(name)
+      .filter(token => token.kind is :letters)
+      .map(token => letters.fold(token.written)),
+  })
+}
+
+// Returns the runs of whole words among the pieces. The other passages help to tell which those
+// are.
+pub fn words_in(
+  all: [Passage],
   glossary: Glossary,
   defined: Definitions,
   others: [Passage],
 ) -> List<Passage> {
-  var all = List<Passage>()
-  for name in names {
-    words = glossary.split(name).map(token => letters.fold(token.written))
-    all.push(Passage { origin: :name(name), words })
-  }
-
   plausible = passages.without(
     all,
     word => not could_be_word(word) or passages.is_abbreviation(word, glossary, defined),

@@ -1,0 +1,73 @@
+// Labels a list of names, weighing each piece's readings against the pieces beside it.
+import ./context { Context, Options }
+import ./english
+import ./glossary { Glossary }
+import ./label { Label, Piece }
+import ./letters
+import ./reading { Reading }
+import ./split { Token }
+
+type Labeler {
+  context: Context,
+  // The options of every piece of every name, by how the piece is written.
+  options: Map<Text, Options>,
+  max_alternatives: Size,
+}
+
+// Returns the labels by name.
+pub fn label_all(
+  names: [Text],
+  glossary: Glossary,
+  prose: Str,
+  max_alternatives: Size,
+) -> Map<Text, Label> {
+  context = Context(names, glossary, prose)
+  var options = Map<Text, Options>()
+  for name in names {
+    for token in glossary.split(name) {
+      if not options.has(token.written) { options[token.written] = context.options(token.written) }
+    }
+  }
+
+  labeler = Labeler { context, options, max_alternatives }
+  Map.of(names, name => (name, labeler.label(name)))
+}
+
+fn Labeler.label(self, name: Str) -> Label {
+  tokens = @context.glossary.split(name)
+  var pieces = List<Piece>()
+  for at, token in tokens {
+    pieces.push(Piece.decide(token, @weigh(token, neighbors(tokens, at)), @max_alternatives))
+  }
+
+  Label.of(name, pieces)
+}
+
+// The nearest piece on each side that says something about the subject.
+fn neighbors(tokens: [Token], at: Size) -> List<Text> {
+  var found = List<Text>()
+  if not is_telling(tokens[at]) { return found }
+  if tokens[..at].last_where(is_telling) is some(before) { found.push(before.written) }
+  if tokens[at + 1..].first_where(is_telling) is some(after) { found.push(after.written) }
+  found
+}
+
+fn is_telling(token: Token) -> Bool {
+  token.kind is :letters and not english.is_linking(letters.fold(token.written))
+}
+
+fn Labeler.weigh(self, token: Token, beside: [Text]) -> List<Reading> {
+  var readings = List<Reading>()
+  for candidate in @options[token.written].candidates {
+    var weighed = candidate.reading
+    for neighbor in beside {
+      if @context.pairs.evidence(candidate.ends, @options[neighbor].senses) is some(evidence) {
+        weighed.support(evidence)
+      }
+    }
+
+    readings.push(weighed)
+  }
+
+  readings
+}

@@ -1,0 +1,43 @@
+import ./helpers { first_label, spelled }
+
+const post = "The street address. The order status. The order is sent to that address."
+
+test "a piece is read by its neighbor, on either side" {
+  expect spelled("st_addr", post) == "street address"
+  expect spelled("ord_st", post) == "order status"
+  expect spelled("st", post) == "st"
+}
+
+test "the evidence names the neighbor and where the two were seen" {
+  expect first_label("st_addr", post).pieces[0].outcome is :chosen(reading)
+    and reading.evidence == [:used(:prose(1)), :beside("address", :prose(1))]
+}
+
+test "numbers and linking words don't come between neighbors" {
+  expect spelled("ord_2_st", post) == "order 2 status"
+  expect spelled("st_of_ord", post) == "status of order"
+  expect spelled("cust_addr", "A custom. The address of the customer.") == "customer address"
+}
+
+test "a neighbor chooses between meanings in the glossary" {
+  entries: List<(Text, Text)> = [("st", "street"), ("st", "status"), ("o", "order")]
+  expect spelled("o_st", post, entries) == "order status"
+}
+
+test "a neighbor that the glossary defines only counts as what it means there" {
+  expect spelled("ord_st", post, [("ord", "ordinance")]) == "ordinance st"
+}
+
+test "a sibling shows which word goes with the same neighbor" {
+  siblings = "product_xq production_line"
+  expect spelled("prod_xq {siblings}") == "product xq"
+  expect spelled("prod_ln {siblings}") == "production line"
+}
+
+test "two neighbors that disagree leave the piece as written" {
+  expect spelled("ord_st_addr", post) == "order st address"
+}
+
+test "a word isn't rivaled by the initials that it happens to start" {
+  expect spelled("ord_dt", "The order date tells all.") == "order date"
+}
