@@ -1,9 +1,11 @@
 // Labels a list of names, weighing each piece's readings against the pieces beside it.
+import ./choice
 import ./context { Context, Options }
 import ./english
 import ./glossary { Glossary }
 import ./label { Label, Piece }
 import ./letters
+import ./precedents { Precedents }
 import ./reading { Reading }
 import ./split { Token }
 
@@ -30,14 +32,27 @@ pub fn label_all(
   }
 
   labeler = Labeler { context, options, max_alternatives }
-  Map.of(names, name => (name, labeler.label(name)))
+  drafts = names.map(name => labeler.label(name, Precedents.empty()))
+
+  // Only the drafts set precedents, so no name's label depends on when its turn comes.
+  precedents = Precedents.of(drafts)
+  var labels = Map<Text, Label>()
+  for draft in take drafts {
+    has_doubts = draft.pieces.any(piece => piece.outcome is :unclear)
+    name = draft.name
+    labels[name] = if has_doubts { labeler.label(name, precedents) } else { draft }
+  }
+
+  labels
 }
 
-fn Labeler.label(self, name: Str) -> Label {
+fn Labeler.label(self, name: Str, precedents: Precedents) -> Label {
   tokens = @context.glossary.split(name)
   var pieces = List<Piece>()
   for at, token in tokens {
-    pieces.push(Piece.decide(token, @weigh(token, neighbors(tokens, at)), @max_alternatives))
+    var readings = @weigh(token, neighbors(tokens, at))
+    if choice.winner(readings) is none { follow(precedents, edit readings) }
+    pieces.push(Piece.decide(token, readings, @max_alternatives))
   }
 
   Label.of(name, pieces)
@@ -70,4 +85,10 @@ fn Labeler.weigh(self, token: Token, beside: [Text]) -> List<Reading> {
   }
 
   readings
+}
+
+fn follow(precedents: Precedents, edit readings: List<Reading>) {
+  for edit one in readings {
+    if precedents.evidence(one) is some(evidence) { one.support(evidence) }
+  }
 }

@@ -10,6 +10,8 @@ pub type Evidence =
   | beside(Text, Source)
   // The prose has the words, and then the abbreviation in parentheses.
   | defined_in_prose
+  // The same piece was read this way in this name, thanks to a neighbor there.
+  | chosen_in(Text)
 
 // What a piece of evidence adds to a reading's score.
 pub fn Evidence.points(self) -> Int {
@@ -17,6 +19,7 @@ pub fn Evidence.points(self) -> Int {
     :used(source) => source_points(source)
     :beside(_, source) => 2 + source_points(source)
     :defined_in_prose => 4
+    :chosen_in(_) => 3
   }
 }
 
@@ -47,6 +50,7 @@ pub Evidence is Shown {
       :used(source) => "used {place(source)}"
       :beside(word, source) => "beside \"{word}\" {place(source)}"
       :defined_in_prose => "defined in the prose"
+      :chosen_in(name) => "chosen in the name {name}"
     }
   }
 }

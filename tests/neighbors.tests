@@ -41,3 +41,21 @@ test "two neighbors that disagree leave the piece as written" {
 test "a word isn't rivaled by the initials that it happens to start" {
   expect spelled("ord_dt", "The order date tells all.") == "order date"
 }
+
+const factory = "The product weight. The production line. The product of production."
+
+test "what a neighbor decides in one name carries over to the others" {
+  expect spelled("prod_id", factory) == "prod id"
+  expect first_label("PROD_ID prod_wt", factory).pieces[0].outcome is :chosen(reading)
+    and reading.words == "product"
+    and reading.evidence.has(:chosen_in("prod_wt"))
+}
+
+test "a piece's own neighbor counts for more than another name's" {
+  expect spelled("prod_ln prod_wt", factory) == "production line"
+}
+
+test "nothing carries over if the names disagree, or from two letters" {
+  expect spelled("prod_id prod_wt prod_ln", factory) == "prod id"
+  expect spelled("st_id st_addr", post) == "st id"
+}
