@@ -102,3 +102,20 @@ pub fn Label.heading(self) -> Text {
 pub fn Label.is_complete(self) -> Bool {
   @pieces.all(piece => piece.outcome is :chosen(_) | :verbatim)
 }
+
+// The label and the evidence for it, on several lines, for a person to read.
+pub fn Label.explain(self) -> Text {
+  var lines: List<Text> = ["{@name}: {@text}"]
+  for piece in @pieces {
+    match piece.outcome {
+      :chosen(winner) => lines.push("  {piece.written} = {winner}")
+      :verbatim => continue
+      :unclear => lines.push("  {piece.written} has no clear winner")
+      :unknown => lines.push("  {piece.written} fits nothing")
+    }
+
+    for other in piece.alternatives { lines.push("    or {other}") }
+  }
+
+  lines.join("\n")
+}
