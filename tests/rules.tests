@@ -1,0 +1,149 @@
+// Tries the rules in NOTES.md on generated input. The checks here share no code with the package.
+import random
+import spellout { Glossary, Label }
+import unicode
+
+// These pools are small, so that names, entries and prose often meet.
+const parts: List<Text> = [
+  "cust", "CUST", "Customer", "custom", "st", "street", "state", "ord", "order", "orders", "ln",
+  "ordrs", "line", "os", "sol", "prod", "product", "of", "q", "1", "01", "2nd", "2.5", "²", "#",
+  "É", "xq", "cstm",
+]
+
+const joints: List<Text> = ["_", "_", "_", "", "-", " ", "."]
+
+const words: List<Text> = [
+  "customer", "customers", "custom", "street", "state", "order", "line", "loan", "product",
+  "production", "of", "the", "is", "1", "2", "(OS)", "(cust)", "(SOL)", "Été", ".", "\n\n",
+]
+
+data Sample { names: List<Text>, entries: List<(Text, Text)>, prose: Text }
+
+fn pick(edit rng: random.Rng, pool: [Text]) -> Text { pool[rng.below(pool.size)] }
+
+fn name_of(edit rng: random.Rng, most_parts: Int) -> Text {
+  var name = pick(edit rng, parts)
+  for _ in 0..rng.below(most_parts) {
+    name.add(pick(edit rng, joints))
+    name.add(pick(edit rng, parts))
+  }
+
+  name
+}
+
+fn phrase_of(edit rng: random.Rng, count: Int) -> Text {
+  var phrase = List<Text>()
+  for _ in 0..count { phrase.push(pick(edit rng, words)) }
+  phrase.join(" ")
+}
+
+fn sample(seed: u32) -> Sample {
+  var rng = random.new(seed), names = List<Text>(), entries = List<(Text, Text)>()
+  for _ in 0..1 + rng.below(8) { names.push(name_of(edit rng, 4)) }
+  for _ in 0..rng.below(6) {
+    // Half of the entries are for a whole name, which is likelier to have digits.
+    abbreviation = if rng.below(2) == 0 { pick(edit rng, names) } else { name_of(edit rng, 1) }
+    entries.push((abbreviation, "the " + phrase_of(edit rng, 2)))
+  }
+
+  count = rng.below(40)
+  Sample { names, entries, prose: phrase_of(edit rng, count) }
+}
+
+fn Sample.labels(self) -> List<Label> { spellout.expand(@names, Glossary.of(@entries), @prose) }
+
+fn plain(text: Str) -> Text { unicode.nfc(unicode.lower(text)) }
+
+fn is_scattered_in(few: [Text], many: [Text]) -> Bool {
+  first = few.first() else return true
+  at = many.find(first) else return false
+  is_scattered_in(few[1..], many[at + 1..])
+}
+
+fn characters(text: Str) -> List<Text> { text.char_list().map(c => "{c}") }
+
+fn numbers(text: Str) -> List<Text> {
+  unicode
+    .split_where(text, c => not unicode.category(c).label.starts_with("N"))
+    .filter(run => not run.is_empty())
+    .map(run => copy run)
+}
+
+fn without_separators(text: Str) -> List<Char> {
+  text.char_list().filter(c => {
+    category = unicode.category(c).label
+    c is not '_' and c is not '-' and c is not '.' and category != "Cc" and category[0] != 'Z'
+  })
+}
+
+fn expect_rules(given: Sample) {
+  labels = given.labels()
+  expect labels.map(label => label.name) == given.names
+  for label in labels {
+    written = label.pieces.map(piece => piece.written).join("")
+    expect without_separators(written) == without_separators(label.name)
+    shown = label.pieces.map(piece => piece.text).join("")
+    expect without_separators(shown) == without_separators(label.text)
+
+    expect is_scattered_in(numbers(label.name), numbers(label.text))
+    if given.entries.all(((_, meaning)) => numbers(meaning).is_empty()) {
+      expect numbers(label.text) == numbers(label.name)
+    }
+
+    for piece in label.pieces {
+      :chosen(winner) = piece.outcome else {
+        expect piece.text == piece.written
+        continue
+      }
+
+      if winner.form is :glossary { continue }
+      expect given.entries.all(((abbreviation, _)) => plain(abbreviation) != plain(piece.written))
+      expect is_scattered_in(characters(plain(piece.written)), characters(piece.text))
+    }
+  }
+}
+
+test "the rules hold on names that look real" (seed: u32) { expect_rules(sample(seed)) }
+
+test "the rules hold on any text" (names: List<Text>, entries: List<(Text, Text)>, prose: Text) {
+  accepted = entries.filter(entry => {
+    _ = Glossary.of([entry]) catch _ { return false }
+    true
+  })
+
+  expect_rules(Sample { names, entries: accepted, prose })
+}
+
+test "neither order nor repeats change a label or its evidence" (seed: u32) {
+  given = sample(seed)
+  labels = Map.of(given.labels(), label => (label.name, label))
+
+  var rng = random.new(seed), mixed = copy given
+  mixed.names.push(given.names[0])
+  rng.shuffle(edit mixed.names)
+  rng.shuffle(edit mixed.entries)
+  for label in mixed.labels() { expect label == labels[label.name] }
+}
+
+test "the only entry for a whole name decides its label" (seed: u32) {
+  var given = sample(seed)
+  given.entries = [(given.names[0], "Zebra")]
+  expected = if numbers(given.names[0]).is_empty() { "Zebra" } else { "Zebra ({given.names[0]})" }
+  expect given.labels()[0].text == expected
+}
+
+test "the samples reach every form and outcome" {
+  var seen = Set<Text>()
+  for seed in 0..300 {
+    for piece in sample(u32(seed)).labels().flat_map(label => label.pieces) {
+      seen.add(match piece.outcome {
+        :chosen(winner) => winner.form.name
+        :verbatim => "verbatim"
+        :unclear => "unclear"
+        :unknown => "unknown"
+      })
+    }
+  }
+
+  expect seen.size == spellout.Form.all.size + 3
+}
