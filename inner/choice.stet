@@ -9,6 +9,16 @@ const least_lead = 2
 
 // Returns the position of the clear winner, if there is one.
 pub fn winner(readings: [Reading]) -> Size? {
+  claim if result is some(at) { at < readings.size and is_clear_winner(readings, at) }
+  claim every at in 0..readings.size {
+    if is_clear_winner(readings, at) { result == at }
+  }
+
+  // However much evidence a guess has, it never displaces the glossary.
+  claim if result is some(at) and readings.any(one => one.form is :glossary) {
+    readings[at].form is :glossary
+  }
+
   best = try readings.find_max_by(each => (rank(each), each.score))
   if readings[best].form.is_guess() and readings[best].score < least_score { return none }
   for at, rival in readings {
@@ -46,4 +56,24 @@ pub fn sort(edit readings: List<Reading>) {
 pub fn contenders(readings: [Reading]) -> List<Reading> {
   highest = readings.map(rank).max()
   readings.filter(each => rank(each) == highest)
+}
+
+// The rule as README.md gives it.
+pub spec fn is_clear_winner(readings: [Reading], at: Int) -> Bool {
+  0 <= at < readings.size
+    and (readings[at].form is :glossary | :whole_word or readings[at].score >= 4)
+    and every other in 0..readings.size {
+      other == at or is_well_ahead(readings[at], readings[other])
+    }
+}
+
+spec fn is_well_ahead(a: Reading, b: Reading) -> Bool {
+  if (a.form is :glossary) != (b.form is :glossary) { return a.form is :glossary }
+  if is_defined(a) != is_defined(b) { return is_defined(a) }
+  if (a.form is :whole_word) != (b.form is :whole_word) { return a.form is :whole_word }
+  a.score >= b.score + 2
+}
+
+spec fn is_defined(one: Reading) -> Bool {
+  one.form is not :glossary and one.form is not :whole_word and one.evidence.has(:defined_in_prose)
 }

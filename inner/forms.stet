@@ -75,12 +75,24 @@ pub fn initials_span(piece: [Char], words: [Text]) -> Size? {
 
 // Whether the text has all the wanted letters in order, with anything between them.
 pub fn has_in_order(text: [Char], wanted: [Char]) -> Bool {
+  claim if result { is_scattered_in(wanted, text) }
+
   var found = 0
-  for c in text {
+  for at, c in text {
+    invariant 0 <= found <= wanted.size and is_scattered_in(wanted[..found], text[..at])
+
     if found < wanted.size and c == wanted[found] { found += 1 }
   }
 
   found == wanted.size
+}
+
+// Whether deleting some of the text's characters can leave just the wanted ones.
+pub spec fn is_scattered_in(wanted: [Char], text: [Char]) -> Bool {
+  last_wanted = wanted.last() else return true
+  last = text.last() else return false
+  is_scattered_in(wanted, text[..text.size - 1])
+    or (last == last_wanted and is_scattered_in(wanted[..wanted.size - 1], text[..text.size - 1]))
 }
 
 // Whether there's a vowel after the first letter, which every abbreviation keeps.

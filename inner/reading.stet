@@ -72,6 +72,8 @@ pub type Reading {
   // The points for the form, plus those for the evidence.
   pub readonly score: Int,
 }
+  // Only the glossary can give a meaning that lacks the abbreviation's letters.
+  claim @form is :glossary or forms.is_scattered_in(@abbreviation.char_list(), @words.char_list())
 
 pub Reading is Equal
 
