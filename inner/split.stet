@@ -1,4 +1,4 @@
-// Splits a name into tokens: runs of letters, numbers and symbols.
+// Splits a name into tokens: runs of letters, numbers and single symbols.
 import unicode
 import ./letters
 
@@ -18,7 +18,7 @@ pub fn tokens(name: Str) -> List<Token> {
 
     if gap.is_empty() and not found.is_empty() {
       edit last = found[found.size - 1]
-      if last.kind == kind and not starts_word(chars, at) {
+      if last.kind == kind and kind is not :symbol and not starts_word(chars, at) {
         last.written.push_char(c)
         continue
       }

@@ -31,6 +31,7 @@ test "a meaning can't lose or change a number" {
 test "symbols stay where they were, unless the glossary has them" {
   expect spelled("amt(usd)_1,000_%", entries: [("amt", "amount")]) == "amount(usd) 1,000 %"
   expect spelled("order#", entries: [("#", "number")]) == "order number"
+  expect spelled("rate(%)", entries: [("%", "percent")]) == "rate(percent)"
 }
 
 test "a name with no pieces is its own label" {
