@@ -6,6 +6,7 @@ import ./inner/forms
 import ./inner/glossary as glossaries
 import ./inner/label
 import ./inner/labeling
+import ./inner/letters
 import ./inner/reading
 
 pub type Glossary = glossaries.Glossary
@@ -26,9 +27,20 @@ pub fn expand(
   prose: Str = "",
   max_alternatives: Size = 5,
 ) -> List<Label> {
-  // Everything is worked out from this list, so neither order nor repeats can matter.
-  var siblings = names.sorted()
-  siblings.dedup()
-  labels = labeling.label_all(siblings, glossary, prose, max_alternatives)
+  claim result.size == names.size and every at, name in names { result[at].name == name }
+  claim every found in result {
+    every piece in found.pieces {
+      label.is_faithful(piece, letters.fold(piece.written), glossary.meanings(piece.written))
+    }
+  }
+
+  claim every at, name in names {
+    identical(
+      result[at],
+      labeling.label_all(labeling.in_order(names), glossary, prose, max_alternatives)[name],
+    )
+  }
+
+  labels = labeling.label_all(labeling.in_order(names), glossary, prose, max_alternatives)
   names.map(name => labels[name])
 }

@@ -18,6 +18,8 @@ pub type Context {
 }
 
 pub fn Context.new(names: [Text], glossary: Glossary, text: Str) -> Context {
+  claim identical(result.glossary, glossary)
+
   runs = prose.runs(text)
   defined = definitions.find(runs)
   written = passages.from_glossary(glossary) + passages.from_prose(runs, glossary, defined)
@@ -33,6 +35,12 @@ pub data Candidate { reading: Reading, ends: List<Text> }
 pub data Options { candidates: List<Candidate>, senses: Set<Text> }
 
 pub fn Context.options(self, written: Str) -> Options {
+  claim reading.are_for(
+    result.candidates.map(one => one.reading),
+    letters.fold(written),
+    @glossary.meanings(written),
+  )
+
   own = @lexicon.singular(letters.fold(written))
   readings = @readings(written)
   var senses = Set.of(choice.contenders(readings).flat_map(one => @ends(one)))
@@ -52,11 +60,15 @@ fn Context.ends(self, one: Reading) -> List<Text> {
 }
 
 fn Context.readings(self, written: Str) -> List<Reading> {
+  claim reading.are_for(result, letters.fold(written), @glossary.meanings(written))
+
   key = letters.fold(written)
   meanings = @glossary.meanings(written)
   var readings = meanings.map(meaning => @glossary_reading(key, meaning))
   if @lexicon.is_whole_word(key) { readings.push(Reading(key, key, :whole_word)) }
   for fit in @lexicon.longer_words(key) + @lexicon.phrases(key) {
+    invariant reading.are_for(readings, key, meanings)
+
     guess = @guess(key, fit) else continue
     if not meanings.any(meaning => letters.fold(meaning) == guess.words) { readings.push(guess) }
   }
@@ -66,6 +78,8 @@ fn Context.readings(self, written: Str) -> List<Reading> {
 
 // The evidence only matters if the glossary has another meaning for the same piece.
 fn Context.glossary_reading(self, key: Str, meaning: Str) -> Reading {
+  claim result.abbreviation == key and result.words == meaning and result.form is :glossary
+
   var entry = Reading(key, meaning, :glossary)
   [run] = prose.runs(meaning) else return entry
   for source in @lexicon.sightings(run.words).sources() {
@@ -76,6 +90,8 @@ fn Context.glossary_reading(self, key: Str, meaning: Str) -> Reading {
 }
 
 fn Context.guess(self, key: Str, fit: Fit) -> Reading? {
+  claim if result is some(found) { found.abbreviation == key and found.form == fit.form }
+
   is_defined = @defined.get(key) is some(phrases)
     and phrases.any(phrase => @lexicon.singulars_of(phrase) == @lexicon.singulars_of(fit.words))
 

@@ -1,6 +1,7 @@
 // What the caller gets back, and how its text is put together.
 import unicode
 import ./choice
+import ./forms
 import ./letters
 import ./reading { Reading }
 import ./split { Token }
@@ -24,6 +25,14 @@ pub type Piece {
   is_after_gap: Bool,
   is_bare_symbol: Bool,
 }
+  claim if @outcome is :chosen(winner) {
+    // The words only stand alone if that loses none of the piece's numbers.
+    @text == with_original(winner.words, @written)
+      or (@text == winner.words
+        and (numbers(@written).is_empty() or numbers(@text) == numbers(@written)))
+  } else {
+    @text == @written
+  }
 
 pub Piece is Equal
 
@@ -32,6 +41,8 @@ internal fn Piece.decide(
   take readings: List<Reading>,
   max_alternatives: Size,
 ) -> Piece {
+  claim result.written == token.written and is_decided_from(result, old readings)
+
   var others = readings
   outcome: Outcome = if choice.winner(others) is some(at) {
     :chosen(others.swap_remove(at))
@@ -61,8 +72,10 @@ internal fn Piece.decide(
 // If a meaning changes the piece's numbers, as "first quarter" does for q1, the label shows both.
 fn keeping_numbers(written: Str, words: Str) -> Text {
   wanted = numbers(written)
-  if wanted.is_empty() or numbers(words) == wanted { words } else { "{words} ({written})" }
+  if wanted.is_empty() or numbers(words) == wanted { words } else { with_original(words, written) }
 }
+
+fn with_original(words: Str, written: Str) -> Text { "{words} ({written})" }
 
 fn numbers(text: Str) -> List<Str> {
   unicode.split_where(text, c => not letters.is_digit(c)).filter(digits => not digits.is_empty())
@@ -71,6 +84,8 @@ fn numbers(text: Str) -> List<Str> {
 pub data Label { name: Text, text: Text, pieces: List<Piece> }
 
 internal fn Label.of(name: Str, take pieces: List<Piece>) -> Label {
+  claim result.name == name and identical(result.pieces, old pieces)
+
   // A name such as "_" has no pieces, and a blank heading would hide its column.
   Label { name, text: if pieces.is_empty() { name } else { joined(pieces) }, pieces }
 }
@@ -118,4 +133,34 @@ pub fn Label.explain(self) -> Text {
   }
 
   lines.join("\n")
+}
+
+// What the caller is promised of a piece, given its folded spelling and the glossary's meanings.
+pub spec fn is_faithful(piece: Piece, key: Str, meanings: [Text]) -> Bool {
+  :chosen(winner) = piece.outcome else return piece.text == piece.written and meanings.size != 1
+  if meanings.is_empty() {
+    winner.form is not :glossary
+      and forms.is_scattered_in(key.char_list(), winner.words.char_list())
+  } else {
+    winner.form is :glossary and meanings.has(winner.words)
+  }
+}
+
+// Deciding among the readings of a piece keeps the promises about it.
+pub proof fn deciding_is_faithful(piece: Piece, readings: [Reading], key: Str, meanings: [Text]) {
+  require reading.are_for(readings, key, meanings), is_decided_from(piece, readings)
+  claim is_faithful(piece, key, meanings)
+
+  if not meanings.is_empty() { prove readings[0].form is :glossary }
+  if meanings.size == 1 { prove choice.is_clear_winner(readings, 0) }
+}
+
+pub spec fn is_decided_from(piece: Piece, readings: [Reading]) -> Bool {
+  if piece.outcome is :chosen(winner) {
+    any at, one in readings {
+      identical(one, winner) and choice.is_clear_winner(readings, at)
+    }
+  } else {
+    every at in 0..readings.size { not choice.is_clear_winner(readings, at) }
+  }
 }

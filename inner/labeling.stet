@@ -15,6 +15,23 @@ type Labeler {
   options: Map<Text, Options>,
   max_alternatives: Size,
 }
+  claim every written, found in @options {
+    reading.are_for(
+      found.candidates.map(one => one.reading),
+      letters.fold(written),
+      @context.glossary.meanings(written),
+    )
+  }
+
+// Labels are worked out from this list, so that neither order nor repeats can matter.
+pub fn in_order(names: [Text]) -> List<Text> {
+  claim result.strictly_sorted((a, b) => a < b)
+  claim (every name in names { result.has(name) }) and every name in result { names.has(name) }
+
+  var sorted = names.sorted()
+  sorted.dedup()
+  sorted
+}
 
 // Returns the labels by name.
 pub fn label_all(
@@ -23,6 +40,13 @@ pub fn label_all(
   prose: Str,
   max_alternatives: Size,
 ) -> Map<Text, Label> {
+  claim every name, found in result { found.name == name }
+  claim every _, found in result {
+    every piece in found.pieces {
+      label.is_faithful(piece, letters.fold(piece.written), glossary.meanings(piece.written))
+    }
+  }
+
   context = Context(names, glossary, prose)
   var options = Map<Text, Options>()
   for name in names {
@@ -47,12 +71,38 @@ pub fn label_all(
 }
 
 fn Labeler.label(self, name: Str, precedents: Precedents) -> Label {
+  claim result.name == name
+  claim every piece in result.pieces {
+    label.is_faithful(piece, letters.fold(piece.written), @context.glossary.meanings(piece.written))
+  }
+
   tokens = @context.glossary.split(name)
   var pieces = List<Piece>()
   for at, token in tokens {
+    invariant every piece in pieces {
+      label.is_faithful(
+        piece,
+        letters.fold(piece.written),
+        @context.glossary.meanings(piece.written),
+      )
+    }
+
     var readings = @weigh(token, neighbors(tokens, at))
     if choice.winner(readings) is none { follow(precedents, edit readings) }
-    pieces.push(Piece.decide(token, readings, @max_alternatives))
+    spec weighed = readings
+    decided = Piece.decide(token, readings, @max_alternatives)
+    proof label.deciding_is_faithful(
+      decided,
+      weighed,
+      letters.fold(token.written),
+      @context.glossary.meanings(token.written),
+    )
+    prove label.is_faithful(
+      decided,
+      letters.fold(decided.written),
+      @context.glossary.meanings(decided.written),
+    )
+    pieces.push(decided)
   }
 
   Label.of(name, pieces)
@@ -72,10 +122,22 @@ fn is_telling(token: Token) -> Bool {
 }
 
 fn Labeler.weigh(self, token: Token, beside: [Text]) -> List<Reading> {
+  claim reading.are_for(
+    result,
+    letters.fold(token.written),
+    @context.glossary.meanings(token.written),
+  )
+
   var readings = List<Reading>()
-  for candidate in @options[token.written].candidates {
+  candidates = @options[token.written].candidates
+  for at, candidate in candidates {
+    invariant readings.size == at
+      and every i in 0..at { reading.is_same_meaning(readings[i], candidates[i].reading) }
+
     var weighed = candidate.reading
     for neighbor in beside {
+      invariant reading.is_same_meaning(weighed, candidate.reading)
+
       if @context.pairs.evidence(candidate.ends, @options[neighbor].senses) is some(evidence) {
         weighed.support(evidence)
       }
@@ -88,6 +150,9 @@ fn Labeler.weigh(self, token: Token, beside: [Text]) -> List<Reading> {
 }
 
 fn follow(precedents: Precedents, edit readings: List<Reading>) {
+  claim readings.size == (old readings).size
+    and every at, one in readings { reading.is_same_meaning(one, (old readings)[at]) }
+
   for edit one in readings {
     if precedents.evidence(one) is some(evidence) { one.support(evidence) }
   }

@@ -31,7 +31,7 @@ pub fn Sightings.sources(self) -> List<Source> {
 }
 
 // A word or a phrase that a piece could stand for.
-pub data Fit { words: List<Text>, form: Form, sightings: Sightings }
+pub data Fit { words: List<Text>, form: Form, sightings: Sightings } where form.is_guess()
 
 // A singular and its plurals.
 type Family { spellings: List<(Text, Spelling)>, sightings: Sightings, places: List<Place> }

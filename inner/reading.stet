@@ -90,6 +90,8 @@ internal fn Reading.new(abbreviation: Str, words: Str, form: Form) -> Reading {
 }
 
 internal fn Reading.support(edit self, take evidence: Evidence) {
+  claim is_same_meaning(self, old self)
+
   @score += evidence.points()
   @evidence.push(evidence)
 }
@@ -112,4 +114,18 @@ pub Reading is Shown {
       [@form.description].map(reason => copy reason) + @evidence.map(evidence => "{evidence}")
     "{@words} ({@score.with_noun("point", "points")}: {reasons.join("; ")})"
   }
+}
+
+// Whether these are readings of one piece that start with the glossary's meanings for it, and have
+// no others that claim to be from the glossary.
+internal spec fn are_for(readings: [Reading], key: Str, meanings: [Text]) -> Bool {
+  readings.size >= meanings.size and every at, one in readings {
+    one.abbreviation == key
+      and (one.form is :glossary) == (at < meanings.size)
+      and (at >= meanings.size or one.words == meanings[at])
+  }
+}
+
+internal spec fn is_same_meaning(a: Reading, b: Reading) -> Bool {
+  a.abbreviation == b.abbreviation and a.words == b.words and a.form == b.form
 }
