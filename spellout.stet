@@ -6,7 +6,6 @@ import ./inner/forms
 import ./inner/glossary as glossaries
 import ./inner/label
 import ./inner/labeling
-import ./inner/letters
 import ./inner/reading
 
 pub type Glossary = glossaries.Glossary
@@ -29,9 +28,7 @@ pub fn expand(
 ) -> List<Label> {
   claim result.size == names.size and every at, name in names { result[at].name == name }
   claim every found in result {
-    every piece in found.pieces {
-      label.is_faithful(piece, letters.fold(piece.written), glossary.meanings(piece.written))
-    }
+    every piece in found.pieces { label.is_faithful(piece, glossary) }
   }
 
   claim every at, name in names {

@@ -12,7 +12,7 @@ type Entry { breaks: List<Int>, meaning: Text }
 // The position counts the pairs from 0.
 pub type EntryError = blank_abbreviation(Int) | blank_meaning(Int)
 
-EntryError is Shown {
+pub EntryError is Shown {
   fn text(self) -> Text {
     match self {
       :blank_abbreviation(at) => "the glossary entry at index {at} has no abbreviation"

@@ -2,6 +2,7 @@
 import unicode
 import ./choice
 import ./forms
+import ./glossary { Glossary }
 import ./letters
 import ./reading { Reading }
 import ./split { Token }
@@ -135,8 +136,14 @@ pub fn Label.explain(self) -> Text {
   lines.join("\n")
 }
 
-// What the caller is promised of a piece, given its folded spelling and the glossary's meanings.
-pub spec fn is_faithful(piece: Piece, key: Str, meanings: [Text]) -> Bool {
+// What the caller is promised of a piece.
+pub spec fn is_faithful(piece: Piece, glossary: Glossary) -> Bool {
+  if letters.fold(piece.written) returns key {
+    if glossary.meanings(piece.written) returns meanings { is_faithful_to(piece, key, meanings) }
+  }
+}
+
+pub spec fn is_faithful_to(piece: Piece, key: Str, meanings: [Text]) -> Bool {
   :chosen(winner) = piece.outcome else return piece.text == piece.written and meanings.size != 1
   if meanings.is_empty() {
     winner.form is not :glossary
@@ -149,10 +156,7 @@ pub spec fn is_faithful(piece: Piece, key: Str, meanings: [Text]) -> Bool {
 // Deciding among the readings of a piece keeps the promises about it.
 pub proof fn deciding_is_faithful(piece: Piece, readings: [Reading], key: Str, meanings: [Text]) {
   require reading.are_for(readings, key, meanings), is_decided_from(piece, readings)
-  claim is_faithful(piece, key, meanings)
-
-  if not meanings.is_empty() { prove readings[0].form is :glossary }
-  if meanings.size == 1 { prove choice.is_clear_winner(readings, 0) }
+  claim is_faithful_to(piece, key, meanings)
 }
 
 pub spec fn is_decided_from(piece: Piece, readings: [Reading]) -> Bool {

@@ -42,9 +42,7 @@ pub fn label_all(
 ) -> Map<Text, Label> {
   claim every name, found in result { found.name == name }
   claim every _, found in result {
-    every piece in found.pieces {
-      label.is_faithful(piece, letters.fold(piece.written), glossary.meanings(piece.written))
-    }
+    every piece in found.pieces { label.is_faithful(piece, glossary) }
   }
 
   context = Context(names, glossary, prose)
@@ -72,40 +70,31 @@ pub fn label_all(
 
 fn Labeler.label(self, name: Str, precedents: Precedents) -> Label {
   claim result.name == name
-  claim every piece in result.pieces {
-    label.is_faithful(piece, letters.fold(piece.written), @context.glossary.meanings(piece.written))
-  }
+  claim every piece in result.pieces { label.is_faithful(piece, @context.glossary) }
 
   tokens = @context.glossary.split(name)
   var pieces = List<Piece>()
   for at, token in tokens {
-    invariant every piece in pieces {
-      label.is_faithful(
-        piece,
-        letters.fold(piece.written),
-        @context.glossary.meanings(piece.written),
-      )
-    }
-
-    var readings = @weigh(token, neighbors(tokens, at))
-    if choice.winner(readings) is none { follow(precedents, edit readings) }
-    spec weighed = readings
-    decided = Piece.decide(token, readings, @max_alternatives)
-    proof label.deciding_is_faithful(
-      decided,
-      weighed,
-      letters.fold(token.written),
-      @context.glossary.meanings(token.written),
-    )
-    prove label.is_faithful(
-      decided,
-      letters.fold(decided.written),
-      @context.glossary.meanings(decided.written),
-    )
-    pieces.push(decided)
+    pieces.push(@piece(token, neighbors(tokens, at), precedents))
   }
 
   Label.of(name, pieces)
+}
+
+fn Labeler.piece(self, token: Token, beside: [Text], precedents: Precedents) -> Piece {
+  claim label.is_faithful(result, @context.glossary)
+
+  var readings = @weigh(token, beside)
+  if choice.winner(readings) is none { follow(precedents, edit readings) }
+  spec weighed = readings
+  decided = Piece.decide(token, readings, @max_alternatives)
+  proof label.deciding_is_faithful(
+    decided,
+    weighed,
+    letters.fold(token.written),
+    @context.glossary.meanings(token.written),
+  )
+  decided
 }
 
 // The nearest piece on each side that says something about the subject.
@@ -136,8 +125,6 @@ fn Labeler.weigh(self, token: Token, beside: [Text]) -> List<Reading> {
 
     var weighed = candidate.reading
     for neighbor in beside {
-      invariant reading.is_same_meaning(weighed, candidate.reading)
-
       if @context.pairs.evidence(candidate.ends, @options[neighbor].senses) is some(evidence) {
         weighed.support(evidence)
       }
