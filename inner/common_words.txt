@@ -25,8 +25,8 @@ length letter level license life light limit line link list live load loan local
 login logo long loss lost lot low machine mail main major make manager manual map margin mark market
 mask mass master match material meal mean measure media medium member memo menu message meter method
 middle mile minor minute miss mix mobile mode model money month move name nation need net network
-new news next night node noise normal north note notice null number object off offer office oil old
-one open option order origin out outer output over owner pack package page paid pair panel paper
+new news next night no node noise normal north note notice null number object off offer office oil
+old one open option order origin out outer output over owner pack package page paid pair panel paper
 parent park part partner party pass password past patch path patient pay payee payer payment peak
 percent period permit person phase phone photo pick piece pin pipe place plan plane plant plate play
 player plot point policy pool port post power press price prime print prior priority private process

@@ -46,6 +46,7 @@ test "a plural counts toward its singular" {
 
 test "a whole word isn't lengthened" {
   expect spelled("count", "Country, country, country.") == "count"
+  expect spelled("order_no", "An order note.") == "order no"
   expect spelled("ferr", "Ferr, ferry, ferry, ferry, ferry.") == "ferr"
   expect spelled("widget", "Widgets. ".repeat(20)) == "widget"
   expect spelled("rates", "Ratepayers. ".repeat(20)) == "rates"
