@@ -14,3 +14,24 @@
 4. A piece with no clear winner is left exactly as I wrote it.
 5. I get the same labels whatever order I list the names in.
 6. I get one label for each name, and no part of a name goes missing from it.
+
+## Other rules that a user would notice
+- A chosen whole word or guess is in lower case, and a meaning keeps the glossary's capitals. A
+  piece with no winner keeps its own case, and only `heading()` may give it a capital.
+- The glossary ignores case. A name may leave out an entry's separators but not add any: `ord_no`
+  covers `OrdNo`, and `mid` doesn't cover `m_id`.
+- Where entries overlap in a name, the one that starts first is taken, and then the longest.
+- A single letter is never guessed.
+- A point or a minus sign before a digit is part of the number, unless it follows a letter. So is
+  the ending of `1st` or `22nd`.
+- A symbol such as `%` stays in the label, against whatever it touched, unless the glossary has it.
+- A name that has only separators is its own label.
+- The prose's field names, words in backticks and words in capitals aren't taken for words, unless
+  the prose has no lower case at all. Nor are ASCII words without a vowel.
+- A plural counts toward its singular, and the singular is offered if it's a known word that fits.
+- Initials may count or skip a word such as "of". Two initials that only fit one place in the prose
+  aren't offered, unless the prose defines them.
+- A name's piece is only offered as a word if it's known from elsewhere, or else has at least five
+  letters, has a vowel and abbreviates no other word.
+- Neighbors count in either order, and across numbers and words such as "of".
+- What a two-letter piece means in one name doesn't carry over to another.
