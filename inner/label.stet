@@ -4,6 +4,7 @@ import ./choice
 import ./forms
 import ./glossary { Glossary }
 import ./letters
+import ./numbers
 import ./reading { Reading }
 import ./split { Token }
 
@@ -30,7 +31,7 @@ pub type Piece {
     // The words only stand alone if that loses none of the piece's numbers.
     @text == with_original(winner.words, @written)
       or (@text == winner.words
-        and (numbers(@written).is_empty() or numbers(@text) == numbers(@written)))
+        and (numbers.find(@written).is_empty() or numbers.find(@text) == numbers.find(@written)))
   } else {
     @text == @written
   }
@@ -72,15 +73,21 @@ internal fn Piece.decide(
 
 // If a meaning changes the piece's numbers, as "first quarter" does for q1, the label shows both.
 fn keeping_numbers(written: Str, words: Str) -> Text {
-  wanted = numbers(written)
-  if wanted.is_empty() or numbers(words) == wanted { words } else { with_original(words, written) }
+  wanted = numbers.find(written)
+  if wanted.is_empty() or (numbers.find(words) == wanted and keeps_endings(written, words)) {
+    words
+  } else {
+    with_original(words, written)
+  }
+}
+
+// A meaning may write the 1 of q1 as "1st", but it can't write 1st as "1".
+fn keeps_endings(written: Str, words: Str) -> Bool {
+  kept = split.ordinals(words)
+  split.ordinals(written).all(ordinal => kept.has(ordinal))
 }
 
 fn with_original(words: Str, written: Str) -> Text { "{words} ({written})" }
-
-fn numbers(text: Str) -> List<Str> {
-  unicode.split_where(text, c => not letters.is_digit(c)).filter(digits => not digits.is_empty())
-}
 
 pub data Label { name: Text, text: Text, pieces: List<Piece> }
 

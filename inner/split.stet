@@ -1,6 +1,7 @@
 // Splits a name into tokens: runs of letters, numbers and single symbols.
 import unicode
 import ./letters
+import ./numbers
 
 pub type Kind = letters | number | symbol
 
@@ -36,10 +37,7 @@ fn kind_at(chars: [Char], at: Size) -> Kind? {
   if letters.is_digit(c) { return :number }
   if letters.is_letter(c) { return :letters }
   if c is '.' | '-' {
-    // Dropping the mark from 2.5 or -40 would change the number.
-    is_before_digit = chars.get(at + 1) is some(next) and letters.is_digit(next)
-    is_after_letter = chars.get(at - 1) is some(previous) and letters.is_letter(previous)
-    return if is_before_digit and not is_after_letter { :number } else { none }
+    return if numbers.is_mark_at(chars, at) { :number } else { none }
   }
 
   if c == '_' or letters.is_space(c) { none } else { :symbol }
@@ -70,6 +68,13 @@ fn join_ordinals(take found: List<Token>) -> List<Token> {
   }
 
   joined
+}
+
+// The numbers in a text that have an ending, as 1st does, in lower case.
+pub fn ordinals(text: Str) -> List<Text> {
+  tokens(text)
+    .filter(token => token.kind is :number and token.written.bytes.any(byte => byte.is_letter()))
+    .map(token => token.written.lower_ascii())
 }
 
 fn is_ordinal(number: Token, ending: Token) -> Bool {

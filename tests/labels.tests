@@ -28,6 +28,33 @@ test "a meaning can't lose or change a number" {
   expect spelled("sqm", entries: [("sqm", "m2")]) == "m2"
 }
 
+test "nor can it lose or add a number's point or sign" {
+  (name, meaning) = each(
+    ("t_-40", "temperature 40"),
+    ("t_-40", "temperature-40"),
+    ("t40", "temperature -40"),
+    ("pm2.5", "particles 2 to 5"),
+    ("pm2_5", "particles 2.5"),
+    ("p_.05", "probability 05"),
+  )
+  expect spelled(name, entries: [(name, meaning)]) == "{meaning} ({name})"
+}
+
+test "a meaning that has the same numbers stands alone" {
+  (name, meaning) = each(
+    ("t_-40", "temperature -40"),
+    ("pm2.5", "particles under 2.5 microns."),
+    ("cv19", "COVID-19"),
+    ("1ST_QTR", "1st quarter"),
+    ("q1", "1st quarter"),
+  )
+  expect spelled(name, entries: [(name, meaning)]) == meaning
+}
+
+test "a meaning can't lose the ending of 1st" {
+  expect spelled("1st_qtr", entries: [("1st_qtr", "quarter 1")]) == "quarter 1 (1st_qtr)"
+}
+
 test "symbols stay where they were, unless the glossary has them" {
   expect spelled("amt(usd)_1,000_%", entries: [("amt", "amount")]) == "amount(usd) 1,000 %"
   expect spelled("order#", entries: [("#", "number")]) == "order number"

@@ -7,7 +7,7 @@ import unicode
 const parts: List<Text> = [
   "cust", "CUST", "Customer", "custom", "st", "street", "state", "ord", "order", "orders", "ln",
   "ordrs", "line", "os", "sol", "prod", "product", "of", "q", "1", "01", "2nd", "2.5", "²", "#",
-  "É", "xq", "cstm",
+  "É", "xq", "cstm", "-1", ".5",
 ]
 
 const joints: List<Text> = ["_", "_", "_", "", "-", " ", "."]
@@ -16,6 +16,9 @@ const words: List<Text> = [
   "customer", "customers", "custom", "street", "state", "order", "line", "loan", "product",
   "production", "of", "the", "is", "1", "2", "(OS)", "(cust)", "(SOL)", "Été", ".", "\n\n",
 ]
+
+// What a careless meaning might write for a name's point, minus sign or underscore.
+const marks: List<Text> = [".", "-", " ", " to ", " -", ""]
 
 data Sample { names: List<Text>, entries: List<(Text, Text)>, prose: Text }
 
@@ -62,11 +65,23 @@ fn is_scattered_in(few: [Text], many: [Text]) -> Bool {
 
 fn characters(text: Str) -> List<Text> { text.char_list().map(c => "{c}") }
 
+fn is_in_category(chars: [Char], at: Int, initials: Str) -> Bool {
+  chars.get(at) is some(c) and initials.has(unicode.category(c).label[0])
+}
+
+fn is_in_number(chars: [Char], at: Int) -> Bool {
+  if chars[at] is not '.' and chars[at] is not '-' { return is_in_category(chars, at, "N") }
+  is_in_category(chars, at + 1, "N") and not is_in_category(chars, at - 1, "LM")
+}
+
 fn numbers(text: Str) -> List<Text> {
-  unicode
-    .split_where(text, c => not unicode.category(c).label.starts_with("N"))
-    .filter(run => not run.is_empty())
-    .map(run => copy run)
+  chars = text.char_list()
+  var blanked = ""
+  for at, c in chars {
+    blanked.push_char(if is_in_number(chars, at) { c } else { ' ' })
+  }
+
+  blanked.words().map(number => copy number)
 }
 
 fn without_separators(text: Str) -> List<Char> {
@@ -130,6 +145,21 @@ test "the only entry for a whole name decides its label" (seed: u32) {
   given.entries = [(given.names[0], "Zebra")]
   expected = if numbers(given.names[0]).is_empty() { "Zebra" } else { "Zebra ({given.names[0]})" }
   expect given.labels()[0].text == expected
+}
+
+test "the rules hold when a meaning has its name's digits, but other marks" (seed: u32) {
+  var rng = random.new(seed), given = sample(seed)
+  given.entries = []
+  for name in given.names {
+    var meaning = "the "
+    for c in name.char_list() {
+      meaning.add(if c is '.' | '-' | '_' { pick(edit rng, marks) } else { "{c}" })
+    }
+
+    given.entries.push((name, meaning))
+  }
+
+  expect_rules(given)
 }
 
 test "the samples reach every form and outcome" {

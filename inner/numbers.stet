@@ -1,0 +1,26 @@
+// The numbers in a text, each with its points and its sign.
+import ./letters
+
+pub fn find(text: Str) -> List<List<Char>> {
+  chars = text.char_list()
+  var found = List<List<Char>>()
+  for at, c in chars {
+    if not letters.is_digit(c) { continue }
+    start = if is_mark_at(chars, at - 1) { at - 1 } else { at }
+    if start > 0 and letters.is_digit(chars[start - 1]) {
+      found[found.size - 1].extend(chars[start..at + 1])
+    } else {
+      found.push(chars[start..at + 1])
+    }
+  }
+
+  found
+}
+
+// Whether there's a point or a minus sign here that's part of a number, as in 2.5 or -40.
+pub fn is_mark_at(chars: [Char], at: Int) -> Bool {
+  if chars.get(at) != '.' and chars.get(at) != '-' { return false }
+  is_before_digit = chars.get(at + 1) is some(next) and letters.is_digit(next)
+  is_after_letter = chars.get(at - 1) is some(previous) and letters.is_letter(previous)
+  is_before_digit and not is_after_letter
+}
