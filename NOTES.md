@@ -23,7 +23,8 @@
 - Where entries overlap in a name, the one that starts first is taken, and then the longest.
 - A single letter is never guessed.
 - A point or a minus sign before a digit is part of the number, unless it follows a letter. So is
-  the ending of `1st` or `22nd`. Any other sign, such as `+` or `−` (U+2212), is a symbol.
+  the sign of `-.5`, and the ending of `1st` or `22nd`. Any other sign, such as `+` or `−` (U+2212),
+  is a symbol.
 - A meaning only stands alone if it has just its abbreviation's numbers, so `pm2_5` = "PM2.5" gives
   "PM2.5 (pm2_5)". It may add an ending, as `q1` = "1st quarter" does, but not drop one.
 - A symbol such as `%` stays in the label, against whatever it touched, unless the glossary has it.

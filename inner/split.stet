@@ -19,7 +19,7 @@ pub fn tokens(name: Str) -> List<Token> {
 
     if gap.is_empty() and not found.is_empty() {
       edit last = found[found.size - 1]
-      if last.kind == kind and kind is not :symbol and not starts_word(chars, at) {
+      if last.kind == kind and is_continued(chars, at, kind) {
         last.written.push_char(c)
         continue
       }
@@ -41,6 +41,15 @@ fn kind_at(chars: [Char], at: Size) -> Kind? {
   }
 
   if c == '_' or letters.is_space(c) { none } else { :symbol }
+}
+
+// Whether a character goes on from the one before it, which is of the same kind.
+fn is_continued(chars: [Char], at: Size, kind: Kind) -> Bool {
+  match kind {
+    :letters => not starts_word(chars, at)
+    :number => true
+    :symbol => false
+  }
 }
 
 // Whether a capital begins a new word, as in custAddr and XMLFile.

@@ -17,11 +17,14 @@ test "a run of capitals stays together" {
 test "a number keeps its point, its sign and its ordinal ending" {
   expect cut("pm2.5_avg") == "pm|2.5|avg"
   expect cut("temp_-40") == "temp|-40"
+  expect cut("lat_-.5") == "lat|-.5"
   expect cut("col-5") == "col|5"
   expect cut("fy2024-01") == "fy|2024-01"
   expect cut("1st_22ND_3rd_11th_4thQtr") == "1st|22ND|3rd|11th|4th|Qtr"
   expect cut("addr2st_1_st_11st") == "addr|2|st|1|st|11|st"
 }
+
+test "a numeral that's also a capital doesn't divide a number" { expect cut("1Ⅷ_-Ⅷ") == "1Ⅷ|-Ⅷ" }
 
 test "a symbol is a token" {
   expect cut("disc%_cust#") == "disc|%|cust|#"

@@ -71,7 +71,9 @@ fn is_in_category(chars: [Char], at: Int, initials: Str) -> Bool {
 
 fn is_in_number(chars: [Char], at: Int) -> Bool {
   if chars[at] is not '.' and chars[at] is not '-' { return is_in_category(chars, at, "N") }
-  is_in_category(chars, at + 1, "N") and not is_in_category(chars, at - 1, "LM")
+  if is_in_category(chars, at - 1, "LM") { return false }
+  is_in_category(chars, at + 1, "N")
+    or (chars[at..].first_items(2) == ['-', '.'] and is_in_category(chars, at + 2, "N"))
 }
 
 fn numbers(text: Str) -> List<Text> {
@@ -160,6 +162,14 @@ test "the rules hold when a meaning has its name's digits, but other marks" (see
   }
 
   expect_rules(given)
+}
+
+test "the rules hold on every short name of digits, marks and what may touch them" {
+  var names: List<Text> = [""]
+  for _ in 0..5 {
+    names = names.flat_map(name => characters("1Ⅷ.-_x%").map(next => name + next))
+    expect_rules(Sample { names, entries: [], prose: "" })
+  }
 }
 
 test "the samples reach every form and outcome" {
