@@ -95,7 +95,7 @@ fn Glossary.longest_entry(self, tokens: [Token]) -> Int {
 
   var key = "", longest = 1
   for at, token in tokens {
-    key.add(letters.fold(token.written))
+    key.add(key_part(token))
     if key.size > @longest_key { break }
     if at > 0 and @entries.has(key) and @has(rejoin(tokens[..at + 1]).written) { longest = at + 1 }
   }
@@ -117,13 +117,19 @@ fn rejoin(tokens: [Token]) -> Token {
   whole
 }
 
-fn key_of(tokens: [Token]) -> Text { tokens.map(token => letters.fold(token.written)).join("") }
+fn key_of(tokens: [Token]) -> Text { tokens.map(key_part).join("") }
+
+// Lower case isn't enough for a key, since Σ becomes ς at the end of a token and σ elsewhere.
+fn key_part(token: Token) -> Text {
+  folded = letters.fold(token.written)
+  if folded.bytes.is_ascii() { folded } else { unicode.fold_simple(folded) }
+}
 
 fn offsets(tokens: [Token]) -> List<Int> {
   var starts = List<Int>(), size = 0
   for token in tokens {
     starts.push(size)
-    size += letters.fold(token.written).size
+    size += key_part(token).size
   }
 
   starts

@@ -19,6 +19,11 @@ test "the glossary beats a guess, which is still offered" {
   expect piece.alternatives.map(other => other.words) == ["customer"]
 }
 
+test "the glossary beats a guess in either case, even where a letter has two small forms" {
+  entries: List<(Text, Text)> = [(each("ΠΟΣ", "ποσ", "πος"), "amount")]
+  expect spelled(each("ΠΟΣ", "ποσ", "πος"), "Η ποσότητα.", entries) == "amount"
+}
+
 test "the prose chooses between two meanings in the glossary" {
   entries: List<(Text, Text)> = [("po", "purchase order"), ("po", "post office")]
   expect spelled("po", "A purchase order, or purchase orders by post.", entries) == "purchase order"

@@ -1,4 +1,4 @@
-import spellout { Glossary, Label }
+import spellout { Glossary, Label, Piece, Reading }
 
 // Labels the first of some names, which are separated by spaces.
 pub fn first_label(names: Str, prose: Str = "", entries: [(Text, Text)] = []) -> Label {
@@ -7,4 +7,11 @@ pub fn first_label(names: Str, prose: Str = "", entries: [(Text, Text)] = []) ->
 
 pub fn spelled(names: Str, prose: Str = "", entries: [(Text, Text)] = []) -> Text {
   first_label(names, prose, entries).text
+}
+
+// The chosen reading, if there is one, and then the alternatives.
+pub fn readings(piece: Piece) -> List<Reading> {
+  var all = copy piece.alternatives
+  if piece.outcome is :chosen(winner) { all.insert(0, winner) }
+  all
 }
