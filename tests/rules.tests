@@ -1,7 +1,8 @@
 // Tries the rules in NOTES.md on generated input. The checks here share no code with the package.
 import random
-import spellout { Glossary, Label }
+import spellout { Glossary, Label, Piece, Reading }
 import unicode
+import ./helpers
 
 // These pools are small, so that names, entries and prose often meet.
 const parts: List<Text> = [
@@ -53,7 +54,10 @@ fn sample(seed: u32) -> Sample {
   Sample { names, entries, prose: phrase_of(edit rng, count) }
 }
 
-fn Sample.labels(self) -> List<Label> { spellout.expand(@names, Glossary.of(@entries), @prose) }
+// By default, there's room for every alternative.
+fn Sample.labels(self, max_alternatives: Size = 1_000_000) -> List<Label> {
+  spellout.expand(@names, Glossary.of(@entries), @prose, max_alternatives)
+}
 
 fn plain(text: Str) -> Text { unicode.nfc(unicode.lower(text)) }
 
@@ -93,6 +97,26 @@ fn without_separators(text: Str) -> List<Char> {
   })
 }
 
+// The ranks as README.md numbers them.
+fn rank(one: Reading) -> Int {
+  if one.form is :glossary { return 1 }
+  if one.evidence.has(:defined_in_prose) { return 2 }
+  if one.form is :whole_word { 3 } else { 4 }
+}
+
+fn expect_only_a_clear_winner(piece: Piece) {
+  readings = helpers.readings(piece)
+  expect readings.map(one => (rank(one), -one.score)).is_sorted()
+  best = readings.first() else {
+    expect piece.outcome is :unknown | :verbatim
+    return
+  }
+
+  is_clear = (rank(best) is 1 | 3 or best.score >= 4)
+    and readings[1..].all(rival => rank(rival) > rank(best) or best.score - rival.score >= 2)
+  expect piece.outcome == if is_clear { :chosen(best) } else { :unclear }
+}
+
 fn expect_rules(given: Sample) {
   labels = given.labels()
   expect labels.map(label => label.name) == given.names
@@ -108,6 +132,7 @@ fn expect_rules(given: Sample) {
     }
 
     for piece in label.pieces {
+      expect_only_a_clear_winner(piece)
       :chosen(winner) = piece.outcome else {
         expect piece.text == piece.written
         continue
@@ -140,6 +165,17 @@ test "neither order nor repeats change a label or its evidence" (seed: u32) {
   rng.shuffle(edit mixed.names)
   rng.shuffle(edit mixed.entries)
   for label in mixed.labels() { expect label == labels[label.name] }
+}
+
+test "listing fewer alternatives only shortens their lists" (seed: u32) {
+  given = sample(seed)
+  count = each(0, 1, 5)
+  full = given.labels()
+  for at, label in given.labels(count) {
+    expect label.text == full[at].text
+    expect label.pieces.map(piece => (piece.outcome, piece.alternatives))
+      == full[at].pieces.map(piece => (piece.outcome, copy piece.alternatives.first_items(count)))
+  }
 }
 
 test "the only entry for a whole name decides its label" (seed: u32) {
