@@ -2,6 +2,7 @@
 
 pub module
 
+import ./inner/context { Context }
 import ./inner/forms
 import ./inner/glossary as glossaries
 import ./inner/label
@@ -29,6 +30,17 @@ pub fn expand(
   claim result.size == names.size and every at, name in names { result[at].name == name }
   claim every found in result {
     every piece in found.pieces { label.is_faithful(piece, glossary) }
+  }
+
+  // A reading is chosen exactly when it's the clear winner among all that fit its piece.
+  claim every found in result {
+    every piece in found.pieces {
+      labeling.is_fairly_chosen(
+        piece,
+        Context(labeling.in_order(names), glossary, prose),
+        max_alternatives,
+      )
+    }
   }
 
   claim every at, name in names {

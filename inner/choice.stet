@@ -19,13 +19,13 @@ pub fn winner(readings: [Reading]) -> Size? {
     readings[at].form is :glossary
   }
 
-  best = try readings.find_max_by(each => (rank(each), each.score))
-  if readings[best].form.is_guess() and readings[best].score < least_score { return none }
+  leader = try readings.find_max_by(each => (rank(each), each.score))
+  if readings[leader].form.is_guess() and readings[leader].score < least_score { return none }
   for at, rival in readings {
-    if at != best and not beats(readings[best], rival) { return none }
+    if at != leader and not beats(readings[leader], rival) { return none }
   }
 
-  best
+  leader
 }
 
 fn beats(a: Reading, b: Reading) -> Bool {
@@ -47,9 +47,12 @@ fn rank(each: Reading) -> Int {
   }
 }
 
-// Puts the best first. Ties go in alphabetical order.
-pub fn sort(edit readings: List<Reading>) {
+// Returns up to `most` of the readings, from the best down. Ties go in alphabetical order.
+pub fn best(take readings: List<Reading>, most: Size) -> List<Reading> {
+  claim are_best_of(result, old readings, most)
+
   readings.sort_by(each => (-rank(each), -each.score, each.words[..]))
+  copy readings.first_items(most)
 }
 
 // The readings of the highest rank, which are the only ones that evidence could make the winner.
@@ -67,11 +70,26 @@ pub spec fn is_clear_winner(readings: [Reading], at: Int) -> Bool {
     }
 }
 
-spec fn is_well_ahead(a: Reading, b: Reading) -> Bool {
+// Whether as many readings are listed as there's room for, and none is below a worse one or left
+// out for one.
+pub spec fn are_best_of(listed: [Reading], all: [Reading], most: Size) -> Bool {
+  opaque
+  listed.size == min(most, all.size)
+    and (every one in listed { all.has(one) })
+    and (every at in 1..listed.size { not is_ahead(listed[at], listed[at - 1], 1) })
+    and every one in all {
+      listed.has(one)
+        or (listed.size == most and every other in listed { not is_ahead(one, other, 1) })
+    }
+}
+
+pub spec fn is_well_ahead(a: Reading, b: Reading) -> Bool { is_ahead(a, b, 2) }
+
+spec fn is_ahead(a: Reading, b: Reading, points: Int) -> Bool {
   if (a.form is :glossary) != (b.form is :glossary) { return a.form is :glossary }
   if is_defined(a) != is_defined(b) { return is_defined(a) }
   if (a.form is :whole_word) != (b.form is :whole_word) { return a.form is :whole_word }
-  a.score >= b.score + 2
+  a.score >= b.score + points
 }
 
 spec fn is_defined(one: Reading) -> Bool {

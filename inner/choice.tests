@@ -38,7 +38,7 @@ test "readings are listed from the best down" {
     seen("customer", 2),
     seen("client", 0, :glossary),
   ]
-  sort(edit readings)
+  readings = best(readings, 4)
   expect readings.map(one => one.words) == ["client", "customer", "cushion", "custom"]
   expect "{readings[1]}" == "customer (6 points: a prefix; used 2 times in the prose)"
 }

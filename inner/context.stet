@@ -35,6 +35,7 @@ pub data Candidate { reading: Reading, ends: List<Text> }
 pub data Options { candidates: List<Candidate>, senses: Set<Text> }
 
 pub fn Context.options(self, written: Str) -> Options {
+  claim identical(result.candidates.map(one => one.reading), @readings(written))
   claim reading.are_for(
     result.candidates.map(one => one.reading),
     letters.fold(written),
@@ -59,7 +60,8 @@ fn Context.ends(self, one: Reading) -> List<Text> {
   ends
 }
 
-fn Context.readings(self, written: Str) -> List<Reading> {
+// Every reading that fits a piece, before its neighbors are weighed.
+pub fn Context.readings(self, written: Str) -> List<Reading> {
   claim reading.are_for(result, letters.fold(written), @glossary.meanings(written))
 
   key = letters.fold(written)

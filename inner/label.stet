@@ -35,6 +35,10 @@ pub type Piece {
   } else {
     @text == @written
   }
+  // No alternative that's listed comes close to a reading that was chosen.
+  claim if @outcome is :chosen(winner) {
+    every other in @alternatives { choice.is_well_ahead(winner, other) }
+  }
 
 pub Piece is Equal
 
@@ -43,11 +47,11 @@ internal fn Piece.decide(
   take readings: List<Reading>,
   max_alternatives: Size,
 ) -> Piece {
-  claim result.written == token.written and is_decided_from(result, old readings)
+  claim result.written == token.written and is_decided_from(result, old readings, max_alternatives)
 
   var others = readings
   outcome: Outcome = if choice.winner(others) is some(at) {
-    :chosen(others.swap_remove(at))
+    :chosen(others.remove(at))
   } else if not others.is_empty() {
     :unclear
   } else if token.kind is :letters {
@@ -56,7 +60,6 @@ internal fn Piece.decide(
     :verbatim
   }
 
-  choice.sort(edit others)
   Piece {
     written: token.written,
     text: if outcome is :chosen(winner) {
@@ -64,7 +67,7 @@ internal fn Piece.decide(
     } else {
       token.written
     },
-    alternatives: copy others.first_items(max_alternatives),
+    alternatives: choice.best(others, max_alternatives),
     is_after_gap: not token.gap.is_empty(),
     is_bare_symbol: token.kind is :symbol and outcome is not :chosen(_),
     outcome,
@@ -161,17 +164,29 @@ pub spec fn is_faithful_to(piece: Piece, key: Str, meanings: [Text]) -> Bool {
 }
 
 // Deciding among the readings of a piece keeps the promises about it.
-pub proof fn deciding_is_faithful(piece: Piece, readings: [Reading], key: Str, meanings: [Text]) {
-  require reading.are_for(readings, key, meanings), is_decided_from(piece, readings)
+pub proof fn deciding_is_faithful(
+  piece: Piece,
+  readings: [Reading],
+  max_alternatives: Size,
+  key: Str,
+  meanings: [Text],
+) {
+  require reading.are_for(readings, key, meanings),
+    is_decided_from(piece, readings, max_alternatives)
   claim is_faithful_to(piece, key, meanings)
 }
 
-pub spec fn is_decided_from(piece: Piece, readings: [Reading]) -> Bool {
+// A reading is chosen exactly when it's the clear winner, and the best of the rest are listed.
+pub spec fn is_decided_from(piece: Piece, readings: [Reading], max_alternatives: Size) -> Bool {
   if piece.outcome is :chosen(winner) {
     any at, one in readings {
-      identical(one, winner) and choice.is_clear_winner(readings, at)
+      identical(one, winner)
+        and choice.is_clear_winner(readings, at)
+        and choice.are_best_of(piece.alternatives, readings.without(at), max_alternatives)
     }
   } else {
-    every at in 0..readings.size { not choice.is_clear_winner(readings, at) }
+    (every at in 0..readings.size { not choice.is_clear_winner(readings, at) })
+      and (piece.outcome is :unclear) == (readings.size > 0)
+      and choice.are_best_of(piece.alternatives, readings, max_alternatives)
   }
 }

@@ -16,6 +16,9 @@ type Labeler {
   max_alternatives: Size,
 }
   claim every written, found in @options {
+    identical(found.candidates.map(one => one.reading), @context.readings(written))
+  }
+  claim every written, found in @options {
     reading.are_for(
       found.candidates.map(one => one.reading),
       letters.fold(written),
@@ -45,6 +48,12 @@ pub fn label_all(
     every piece in found.pieces { label.is_faithful(piece, glossary) }
   }
 
+  claim every _, found in result {
+    every piece in found.pieces {
+      is_fairly_chosen(piece, Context(names, glossary, prose), max_alternatives)
+    }
+  }
+
   context = Context(names, glossary, prose)
   var options = Map<Text, Options>()
   for name in names {
@@ -71,6 +80,7 @@ pub fn label_all(
 fn Labeler.label(self, name: Str, precedents: Precedents) -> Label {
   claim result.name == name
   claim every piece in result.pieces { label.is_faithful(piece, @context.glossary) }
+  claim every piece in result.pieces { is_fairly_chosen(piece, @context, @max_alternatives) }
 
   tokens = @context.glossary.split(name)
   var pieces = List<Piece>()
@@ -83,6 +93,7 @@ fn Labeler.label(self, name: Str, precedents: Precedents) -> Label {
 
 fn Labeler.piece(self, token: Token, beside: [Text], precedents: Precedents) -> Piece {
   claim label.is_faithful(result, @context.glossary)
+  claim is_fairly_chosen(result, @context, @max_alternatives)
 
   var readings = @weigh(token, beside)
   if choice.winner(readings) is none { follow(precedents, edit readings) }
@@ -91,6 +102,7 @@ fn Labeler.piece(self, token: Token, beside: [Text], precedents: Precedents) -> 
   proof label.deciding_is_faithful(
     decided,
     weighed,
+    @max_alternatives,
     letters.fold(token.written),
     @context.glossary.meanings(token.written),
   )
@@ -111,6 +123,7 @@ fn is_telling(token: Token) -> Bool {
 }
 
 fn Labeler.weigh(self, token: Token, beside: [Text]) -> List<Reading> {
+  claim reading.all_build_on(result, @context.readings(token.written))
   claim reading.are_for(
     result,
     letters.fold(token.written),
@@ -121,7 +134,7 @@ fn Labeler.weigh(self, token: Token, beside: [Text]) -> List<Reading> {
   candidates = @options[token.written].candidates
   for at, candidate in candidates {
     invariant readings.size == at
-      and every i in 0..at { reading.is_same_meaning(readings[i], candidates[i].reading) }
+      and every i in 0..at { reading.builds_on(readings[i], candidates[i].reading) }
 
     var weighed = candidate.reading
     for neighbor in beside {
@@ -137,10 +150,21 @@ fn Labeler.weigh(self, token: Token, beside: [Text]) -> List<Reading> {
 }
 
 fn follow(precedents: Precedents, edit readings: List<Reading>) {
-  claim readings.size == (old readings).size
-    and every at, one in readings { reading.is_same_meaning(one, (old readings)[at]) }
+  claim reading.all_build_on(readings, old readings)
 
   for edit one in readings {
     if precedents.evidence(one) is some(evidence) { one.support(evidence) }
+  }
+}
+
+// Whether a piece was decided among all the readings that fit it, each with the evidence that it
+// was found with, and any that other pieces add.
+pub spec fn is_fairly_chosen(piece: Piece, context: Context, max_alternatives: Size) -> Bool {
+  opaque
+  if context.readings(piece.written) returns found {
+    any weighed: List<Reading> {
+      reading.all_build_on(weighed, found)
+        and label.is_decided_from(piece, weighed, max_alternatives)
+    }
   }
 }

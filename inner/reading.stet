@@ -90,7 +90,7 @@ internal fn Reading.new(abbreviation: Str, words: Str, form: Form) -> Reading {
 }
 
 internal fn Reading.support(edit self, take evidence: Evidence) {
-  claim is_same_meaning(self, old self)
+  claim builds_on(self, old self)
 
   @score += evidence.points()
   @evidence.push(evidence)
@@ -126,6 +126,16 @@ internal spec fn are_for(readings: [Reading], key: Str, meanings: [Text]) -> Boo
   }
 }
 
-internal spec fn is_same_meaning(a: Reading, b: Reading) -> Bool {
-  a.abbreviation == b.abbreviation and a.words == b.words and a.form == b.form
+// Whether a is the same reading as b, with all its evidence and perhaps more.
+internal spec fn builds_on(a: Reading, b: Reading) -> Bool {
+  a.abbreviation == b.abbreviation
+    and a.words == b.words
+    and a.form == b.form
+    and b.evidence.is_prefix_of(a.evidence)
+    and a.score >= b.score
+}
+
+// Whether weighing the readings that were found has lost none of them, and made none up.
+internal spec fn all_build_on(weighed: [Reading], found: [Reading]) -> Bool {
+  weighed.size == found.size and every at, one in weighed { builds_on(one, found[at]) }
 }
