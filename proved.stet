@@ -1,6 +1,9 @@
-// Laws that compare two calls. This file is only here for its proofs.
+// Laws that take more than one call to state. This file is only here for its proofs.
+import ./inner/glossary as glossaries { covers, tidied }
+import ./inner/label
 import ./inner/labeling
-import ./spellout { Glossary }
+import ./inner/letters
+import ./spellout { Glossary, Piece }
 
 // A name gets the same label, evidence included, from any two lists that have the same names.
 pub proof fn order_is_ignored(
@@ -22,4 +25,52 @@ pub proof fn order_is_ignored(
   }
 
   same_members_sorted(labeling.in_order(a), labeling.in_order(b), (x, y) => x < y)
+}
+
+// The pairs that the caller gave decide every piece that they cover.
+pub proof fn glossary_is_followed(
+  pairs: [(Text, Text)],
+  names: [Text],
+  prose: Str,
+  max_alternatives: Size,
+) {
+  claim if Glossary.of(pairs) returns glossary
+      and spellout.expand(names, glossary, prose, max_alternatives) returns labels {
+    every found in labels {
+      every piece in found.pieces {
+        if letters.fold(piece.written) returns _ and glossary.meanings(piece.written) returns _ {
+          follows(piece, pairs)
+        }
+      }
+    }
+  }
+}
+
+spec fn follows(piece: Piece, pairs: [(Text, Text)]) -> Bool {
+  match piece.outcome {
+    // A meaning is one that the caller gave for this piece.
+    :chosen(winner) if winner.form is :glossary => any (abbreviation, meaning) in pairs {
+      covers(abbreviation, piece.written) and winner.words == tidied(meaning)
+    }
+    // Nothing else is chosen if the caller gave any.
+    :chosen(_) => every (abbreviation, _) in pairs { not covers(abbreviation, piece.written) }
+    // A meaning is only passed over if the caller gave another too.
+    else => every (abbreviation, meaning) in pairs {
+      if covers(abbreviation, piece.written) {
+        any (rival, other) in pairs {
+          covers(rival, piece.written) and tidied(other) != tidied(meaning)
+        }
+      }
+    }
+  }
+}
+
+proof fn piece_follows(piece: Piece, glossary: Glossary, pairs: [(Text, Text)]) {
+  require glossary.holds(pairs), label.is_faithful(piece, glossary)
+  require letters.fold(piece.written) returns _, glossary.meanings(piece.written) returns _
+
+  about follows(piece, pairs), glossary.holds(pairs)
+  claim follows(piece, pairs)
+
+  glossaries.lookup_follows_the_pairs(glossary, pairs, piece.written)
 }

@@ -5,6 +5,7 @@ import ./split { Token }
 
 // The entries are filed under their abbreviation's folded characters, without any separators.
 pub type Glossary { entries: Map<Text, List<Entry>>, longest_key: Size }
+  claim every key, _ in @entries { key.size <= @longest_key }
 
 // The breaks are the offsets in the key at which the abbreviation's tokens begin.
 type Entry { breaks: List<Int>, meaning: Text }
@@ -26,15 +27,22 @@ pub fn Glossary.empty() -> Glossary { Glossary { entries: Map(), longest_key: 0 
 // Makes a glossary from pairs of an abbreviation and its meaning. An abbreviation may be listed
 // with several meanings. A blank meaning is refused, since it would erase part of a label.
 pub fn Glossary.of(pairs: [(Text, Text)]) -> Glossary fails EntryError {
+  claim fails == any (abbreviation, meaning) in pairs {
+    split.tokens(abbreviation).is_empty() or unicode.words(meaning).is_empty()
+  }
+
+  claim if succeeds { result.holds(pairs) }
+
   var glossary = Glossary.empty()
   for at, (abbreviation, meaning) in pairs {
+    invariant glossary.holds(pairs[..at])
+
     tokens = split.tokens(abbreviation)
     if tokens.is_empty() { fail :blank_abbreviation(at) }
-    words = unicode.words(meaning)
-    if words.is_empty() { fail :blank_meaning(at) }
+    if unicode.words(meaning).is_empty() { fail :blank_meaning(at) }
 
     key = key_of(tokens)
-    entry = Entry { breaks: offsets(tokens), meaning: words.join(" ") }
+    entry = Entry { breaks: offsets(tokens), meaning: tidied(meaning) }
     glossary.longest_key = max(glossary.longest_key, key.size)
     glossary.entries.get_or_insert(key, []).push(entry)
   }
@@ -42,15 +50,42 @@ pub fn Glossary.of(pairs: [(Text, Text)]) -> Glossary fails EntryError {
   glossary
 }
 
+// A meaning as a label shows it, with one space between its words.
+pub fn tidied(meaning: Str) -> Text { unicode.words(meaning).join(" ") }
+
 // Returns the meanings of an abbreviation, in sorted order. Case is ignored, and so are the
 // separators of an entry, but not those of a name: `ord_no` covers OrdNo, and `mid` doesn't cover
 // m_id.
 pub fn Glossary.meanings(self, written: Str) -> List<Text> {
+  spec filed = @filed_under(key_of(split.tokens(written)))
+
+  claim result.strictly_sorted((a, b) => a < b)
+  claim result.is_empty() or is_outlined(written)
+  claim every entry in filed {
+    if has_breaks_for(entry.breaks, split.tokens(written)) { result.has(entry.meaning) }
+  }
+
+  claim every meaning in result {
+    any entry in filed {
+      entry.meaning == meaning and has_breaks_for(entry.breaks, split.tokens(written))
+    }
+  }
+
   tokens = split.tokens(written)
   entries = @entries.get(key_of(tokens)) else return []
   starts = offsets(tokens)
   var meanings = List<Text>()
-  for entry in entries {
+  for done, entry in entries {
+    invariant every one in entries[..done] {
+      if has_breaks_for(one.breaks, tokens) { meanings.has(one.meaning) }
+    }
+
+    invariant every meaning in meanings {
+      any one in entries {
+        one.meaning == meaning and has_breaks_for(one.breaks, tokens)
+      }
+    }
+
     if every at in 0..tokens.size { tokens[at].gap.is_empty() or entry.breaks.has(starts[at]) } {
       meanings.push(entry.meaning)
     }
@@ -126,6 +161,8 @@ fn key_part(token: Token) -> Text {
 }
 
 fn offsets(tokens: [Token]) -> List<Int> {
+  claim result.size == tokens.size
+
   var starts = List<Int>(), size = 0
   for token in tokens {
     starts.push(size)
@@ -133,4 +170,63 @@ fn offsets(tokens: [Token]) -> List<Int> {
   }
 
   starts
+}
+
+// Whether there's an entry for each of the pairs, and no other.
+pub spec fn Glossary.holds(self, pairs: [(Text, Text)]) -> Bool {
+  (every (abbreviation, meaning) in pairs {
+    any entry in @filed_under(key_of(split.tokens(abbreviation))) {
+      is_entry_for(entry, abbreviation, meaning)
+    }
+  })
+    and every key, entries in @entries {
+      every entry in entries {
+        any (abbreviation, meaning) in pairs {
+          is_entry_for(entry, abbreviation, meaning) and key_of(split.tokens(abbreviation)) == key
+        }
+      }
+    }
+}
+
+spec fn Glossary.filed_under(self, key: Str) -> [Entry] { @entries.get(key) else [] }
+
+spec fn is_entry_for(entry: Entry, abbreviation: Str, meaning: Str) -> Bool {
+  is_outlined(abbreviation)
+    and tidied(meaning) returns _
+    and entry.breaks == offsets(split.tokens(abbreviation))
+    and entry.meaning == tidied(meaning)
+}
+
+// A proof can only use a text's key and offsets where it knows that working them out didn't panic.
+spec fn is_outlined(text: Str) -> Bool {
+  split.tokens(text) returns _
+    and key_of(split.tokens(text)) returns _
+    and offsets(split.tokens(text)) returns _
+}
+
+// Whether an abbreviation has the same characters as a piece, and is divided wherever the piece has
+// a separator.
+pub spec fn covers(abbreviation: Str, written: Str) -> Bool {
+  claim if abbreviation == written { result }
+
+  key_of(split.tokens(abbreviation)) == key_of(split.tokens(written))
+    and has_breaks_for(offsets(split.tokens(abbreviation)), split.tokens(written))
+}
+
+spec fn has_breaks_for(breaks: [Int], tokens: [Token]) -> Bool {
+  every at, token in tokens { token.gap.is_empty() or breaks.has(offsets(tokens)[at]) }
+}
+
+// A lookup gives the meanings of the pairs that cover a piece, and no others.
+pub proof fn lookup_follows_the_pairs(glossary: Glossary, pairs: [(Text, Text)], written: Str) {
+  require glossary.holds(pairs), glossary.meanings(written) returns _
+  claim every (abbreviation, meaning) in pairs {
+    if covers(abbreviation, written) { glossary.meanings(written).has(tidied(meaning)) }
+  }
+
+  claim every found in glossary.meanings(written) {
+    any (abbreviation, meaning) in pairs {
+      covers(abbreviation, written) and found == tidied(meaning)
+    }
+  }
 }
