@@ -3,8 +3,8 @@ import unicode
 import ./choice
 import ./forms
 import ./glossary { Glossary }
-import ./letters
-import ./numbers
+import ./letters { chars_of }
+import ./numbers { numbers_in }
 import ./reading { Reading }
 import ./split { Token }
 
@@ -28,13 +28,15 @@ pub type Piece {
   is_bare_symbol: Bool,
 }
   claim if @outcome is :chosen(winner) {
-    // The words only stand alone if that loses none of the piece's numbers.
-    @text == with_original(winner.words, @written)
-      or (@text == winner.words
-        and (numbers.find(@written).is_empty() or numbers.find(@text) == numbers.find(@written)))
+    @text == winner.words or @text == with_original(winner.words, @written)
   } else {
     @text == @written
   }
+  // The text has the piece's numbers, and only a meaning from the glossary can put others first.
+  claim numbers_in(@text) == numbers_in(@written)
+    or (@outcome is :chosen(winner)
+      and winner.form is :glossary
+      and numbers_in(@text) == numbers_in(winner.words) + numbers_in(@written))
   // No alternative that's listed comes close to a reading that was chosen.
   claim if @outcome is :chosen(winner) {
     every other in @alternatives { choice.is_well_ahead(winner, other) }
@@ -76,6 +78,10 @@ internal fn Piece.decide(
 
 // If a meaning changes the piece's numbers, as "first quarter" does for q1, the label shows both.
 fn keeping_numbers(written: Str, words: Str) -> Text {
+  claim result == words or result == with_original(words, written)
+  claim numbers_in(result) == numbers_in(written)
+    or numbers_in(result) == numbers_in(words) + numbers_in(written)
+
   wanted = numbers.find(written)
   if wanted.is_empty() or (numbers.find(words) == wanted and keeps_endings(written, words)) {
     words
@@ -90,7 +96,20 @@ fn keeps_endings(written: Str, words: Str) -> Bool {
   split.ordinals(written).all(ordinal => kept.has(ordinal))
 }
 
-fn with_original(words: Str, written: Str) -> Text { "{words} ({written})" }
+fn with_original(words: Str, written: Str) -> Text {
+  claim numbers_in(result) == numbers_in(words) + numbers_in(written)
+
+  both = "{words} ({written})"
+  proof {
+    opening = chars_of(words) + [' ', '(']
+    prove chars_of(both) == opening + chars_of(written) + [')']
+    numbers.adding_no_digit(chars_of(words), [' ', '('])
+    numbers.joining_keeps_numbers(opening, chars_of(written))
+    numbers.adding_no_digit(opening + chars_of(written), [')'])
+  }
+
+  both
+}
 
 pub data Label { name: Text, text: Text, pieces: List<Piece> }
 

@@ -7,7 +7,10 @@ pub fn fold(text: Str) -> Text {
 }
 
 // An accent that was typed as a character of its own counts as a letter.
-pub fn is_letter(c: Char) -> Bool { unicode.is_letter(c) or is_accent(c) }
+pub fn is_letter(c: Char) -> Bool {
+  if is_ascii(c) { return c is 'a'..='z' | 'A'..='Z' }
+  unicode.is_letter(c) or is_accent(c)
+}
 
 pub fn is_accent(c: Char) -> Bool {
   unicode.category(c) is :nonspacing_mark | :spacing_mark | :enclosing_mark
@@ -15,14 +18,22 @@ pub fn is_accent(c: Char) -> Bool {
 
 // A digit of any script, or a character such as ² or ½.
 pub fn is_digit(c: Char) -> Bool {
+  if is_ascii(c) { return c is '0'..='9' }
   unicode.category(c) is :decimal_number | :letter_number | :other_number
 }
 
 pub fn is_space(c: Char) -> Bool {
+  if is_ascii(c) { return c <= ' ' or c == '\u{7f}' }
   unicode.category(c) is :space_separator | :line_separator | :paragraph_separator | :control
 }
+
+// ASCII is told apart without Unicode's tables, which a proof can't look a character up in.
+fn is_ascii(c: Char) -> Bool { Int(c) < 128 }
 
 pub fn initial(word: Str) -> Char {
   var rest = word
   rest.next_char() else panic("a word isn't empty")
 }
+
+// A text's characters, for claims.
+pub spec fn chars_of(text: Str) -> [Char] { text.chars.remaining() }

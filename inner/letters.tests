@@ -1,0 +1,17 @@
+test "ASCII is classed as Unicode classes it" {
+  for byte in 0..128 {
+    c = Char(u8(byte))
+    category = unicode.category(c).label
+    expect is_letter(c) == category.starts_with("L")
+    expect is_digit(c) == category.starts_with("N")
+    expect is_space(c) == (category.starts_with("Z") or category == "Cc")
+  }
+}
+
+// A guess is made of folded letters, and making one that has a digit is a panic.
+test "no letter is a digit, or folds to one" {
+  for code in 0..=0x10_ffff {
+    c = Char.of(u32(code)) else continue
+    if is_letter(c) { expect not "{c}{fold("{c}")}".char_list().any(is_digit) }
+  }
+}
