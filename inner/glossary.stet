@@ -74,26 +74,32 @@ pub fn Glossary.meanings(self, written: Str) -> List<Text> {
   tokens = split.tokens(written)
   entries = @entries.get(key_of(tokens)) else return []
   starts = offsets(tokens)
-  var meanings = List<Text>()
-  for done, entry in entries {
-    invariant every one in entries[..done] {
-      if has_breaks_for(one.breaks, tokens) { meanings.has(one.meaning) }
-    }
-
-    invariant every meaning in meanings {
-      any one in entries {
-        one.meaning == meaning and has_breaks_for(one.breaks, tokens)
-      }
-    }
-
-    if every at in 0..tokens.size { tokens[at].gap.is_empty() or entry.breaks.has(starts[at]) } {
-      meanings.push(entry.meaning)
-    }
+  allowed = entries.filter(entry => entry.allows(tokens, starts))
+  prove every entry in entries {
+    entry.allows(tokens, starts) == has_breaks_for(entry.breaks, tokens)
   }
 
-  meanings.sort()
-  meanings.dedup()
-  meanings
+  found = sorted_once(allowed.map(entry => entry.meaning))
+  prove every meaning in found {
+    any entry in allowed { entry.meaning == meaning }
+  }
+
+  found
+}
+
+// Whether the entry is divided wherever the tokens, which begin at these offsets, have a gap.
+fn Entry.allows(self, tokens: [Token], starts: [Int]) -> Bool {
+  every at in 0..tokens.size { tokens[at].gap.is_empty() or @breaks.has(starts[at]) }
+}
+
+fn sorted_once(take texts: List<Text>) -> List<Text> {
+  claim result.strictly_sorted((a, b) => a < b)
+  claim (every text in old texts { result.has(text) })
+    and every text in result { (old texts).has(text) }
+
+  texts.sort()
+  texts.dedup()
+  texts
 }
 
 pub fn Glossary.has(self, written: Str) -> Bool { not @meanings(written).is_empty() }
@@ -110,13 +116,19 @@ internal fn Glossary.all_meanings(self) -> List<Text> {
 // Splits a name, and rejoins the tokens that one entry covers. The entry that starts first is
 // taken, and then the longest.
 internal fn Glossary.split(self, name: Str) -> List<Token> {
+  claim split.is_split_into(name, result)
+
   tokens = split.tokens(name)
   var pieces = List<Token>(), at = 0
   while at < tokens.size {
+    invariant 0 <= at <= tokens.size
+    invariant split.spelled(pieces) == split.spelled(tokens[..at]) and split.cuts_no_number(pieces)
     decreases tokens.size - at
 
+    spec before = pieces
     count = @longest_entry(tokens[at..])
-    pieces.push(rejoin(tokens[at..at + count]))
+    pieces.push(split.rejoin(tokens[at..at + count]))
+    proof split.pushing(before, pieces)
     at += count
   }
 
@@ -132,24 +144,12 @@ fn Glossary.longest_entry(self, tokens: [Token]) -> Int {
   for at, token in tokens {
     key.add(key_part(token))
     if key.size > @longest_key { break }
-    if at > 0 and @entries.has(key) and @has(rejoin(tokens[..at + 1]).written) { longest = at + 1 }
+    if at > 0 and @entries.has(key) and @has(split.rejoin(tokens[..at + 1]).written) {
+      longest = at + 1
+    }
   }
 
   longest
-}
-
-// Several tokens together count as letters, since they stand for words.
-fn rejoin(tokens: [Token]) -> Token {
-  require not tokens.is_empty()
-
-  var whole = copy tokens[0]
-  for token in tokens[1..] {
-    whole.written.add(token.gap)
-    whole.written.add(token.written)
-    whole.kind = :letters
-  }
-
-  whole
 }
 
 fn key_of(tokens: [Token]) -> Text { tokens.map(key_part).join("") }

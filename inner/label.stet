@@ -5,6 +5,7 @@ import ./forms
 import ./glossary { Glossary }
 import ./letters { chars_of }
 import ./numbers { numbers_in }
+import ./parts
 import ./reading { Reading }
 import ./split { Token }
 
@@ -163,6 +164,11 @@ pub fn Label.explain(self) -> Text {
   }
 
   lines.join("\n")
+}
+
+// Whether the pieces, as they're written, are the whole name and have just its numbers.
+pub spec fn has_whole_name(found: Label) -> Bool {
+  parts.is_made_of(found.name, found.pieces.map(piece => piece.written))
 }
 
 // What the caller is promised of a piece.

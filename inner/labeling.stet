@@ -43,7 +43,7 @@ pub fn label_all(
   prose: Str,
   max_alternatives: Size,
 ) -> Map<Text, Label> {
-  claim every name, found in result { found.name == name }
+  claim every name, found in result { found.name == name and label.has_whole_name(found) }
   claim every _, found in result {
     every piece in found.pieces { label.is_faithful(piece, glossary) }
   }
@@ -78,7 +78,7 @@ pub fn label_all(
 }
 
 fn Labeler.label(self, name: Str, precedents: Precedents) -> Label {
-  claim result.name == name
+  claim result.name == name and label.has_whole_name(result)
   claim every piece in result.pieces { label.is_faithful(piece, @context.glossary) }
   claim every piece in result.pieces { is_fairly_chosen(piece, @context, @max_alternatives) }
 
@@ -88,11 +88,13 @@ fn Labeler.label(self, name: Str, precedents: Precedents) -> Label {
     pieces.push(@piece(token, neighbors(tokens, at), precedents))
   }
 
+  proof split.splitting_loses_nothing(name, tokens)
+  prove pieces.map(piece => piece.written) == tokens.map(token => token.written)
   Label.of(name, pieces)
 }
 
 fn Labeler.piece(self, token: Token, beside: [Text], precedents: Precedents) -> Piece {
-  claim label.is_faithful(result, @context.glossary)
+  claim result.written == token.written and label.is_faithful(result, @context.glossary)
   claim is_fairly_chosen(result, @context, @max_alternatives)
 
   var readings = @weigh(token, beside)

@@ -1,17 +1,29 @@
 // Splits a name into tokens: runs of letters, numbers and single symbols.
 import unicode
-import ./letters
+import ./letters { chars_of }
 import ./numbers
+import ./parts
 
 pub type Kind = letters | number | symbol
 
 // The gap is the separators that come before the token, if there are any.
-pub data Token { gap: Text, written: Text, kind: Kind }
+pub type Token { pub readonly gap: Text, pub readonly written: Text, pub readonly kind: Kind }
+  claim parts.are_separators(chars_of(@gap)) and not @written.is_empty()
+  claim if @kind is :symbol { is_symbol(@written) }
 
 pub fn tokens(name: Str) -> List<Token> {
+  claim is_split_into(name, result)
+
   chars = name.char_list()
   var found = List<Token>(), gap = ""
   for at, c in chars {
+    invariant spelled(found) + chars_of(gap) == chars[..at] and parts.are_separators(chars_of(gap))
+    invariant cuts_no_number(found)
+    invariant if at > 0 and is_in_number(chars, at - 1) {
+      gap.is_empty() and found.last() is some(last) and last.kind is :number
+    }
+
+    spec before = found
     kind = kind_at(chars, at) else {
       gap.push_char(c)
       continue
@@ -21,11 +33,14 @@ pub fn tokens(name: Str) -> List<Token> {
       edit last = found[found.size - 1]
       if last.kind == kind and is_continued(chars, at, kind) {
         last.written.push_char(c)
+        proof lengthening(before, found, [c])
         continue
       }
     }
 
+    prove numbers.can_follow(chars[..at], c)
     found.push(Token { gap: replace(edit gap, ""), written: "{c}", kind })
+    proof pushing(before, found)
   }
 
   join_ordinals(found)
@@ -33,6 +48,12 @@ pub fn tokens(name: Str) -> List<Token> {
 
 // Returns none for a separator.
 fn kind_at(chars: [Char], at: Size) -> Kind? {
+  require at < chars.size
+  claim (result == :number) == is_in_number(chars, at)
+  claim if result is none { parts.is_separator(chars[at]) }
+  claim if result == :symbol { is_symbol_char(chars[at]) }
+  claim if result == :letters { letters.is_letter(chars[at]) }
+
   c = chars[at]
   if letters.is_digit(c) { return :number }
   if letters.is_letter(c) { return :letters }
@@ -67,12 +88,20 @@ fn is_lower_at(chars: [Char], at: Int) -> Bool { chars.get(at) is some(c) and un
 
 // Makes one number of 1st, so that its ending isn't taken for "street".
 fn join_ordinals(take found: List<Token>) -> List<Token> {
+  proved require cuts_no_number(found)
+  claim spelled(result) == spelled(old found) and cuts_no_number(result)
+
   var joined = List<Token>()
-  for token in take found {
+  for at, token in take found {
+    invariant spelled(joined) == spelled((old found)[..at]) and cuts_no_number(joined)
+
+    spec before = joined
     if joined.last() is some(last) and is_ordinal(last, token) {
       joined[joined.size - 1].written.add(token.written)
+      proof lengthening(before, joined, chars_of((old found)[at].written))
     } else {
       joined.push(token)
+      proof pushing(before, joined)
     }
   }
 
@@ -100,5 +129,103 @@ fn ordinal_ending(number: Str) -> Str? {
     [.., '3'] => "rd"
     [.., '0'..='9'] => "th"
     else => none
+  }
+}
+
+// Several tokens together count as letters, since they stand for words.
+pub fn rejoin(run: [Token]) -> Token {
+  require not run.is_empty()
+  claim result.gap == run[0].gap and result.first() == run[0].first()
+  claim spelled([result]) == spelled(run)
+
+  var whole = copy run[0]
+  for at in 1..run.size {
+    invariant whole.gap == run[0].gap and whole.first() == run[0].first()
+    invariant spelled([whole]) == spelled(run[..at])
+
+    whole.written.add(run[at].gap)
+    whole.written.add(run[at].written)
+    whole.kind = :letters
+  }
+
+  whole
+}
+
+// Whether the tokens and their gaps spell the name, but for separators at its end, and keep each of
+// its numbers whole.
+pub spec fn is_split_into(name: Str, found: [Token]) -> Bool {
+  spelled(found).is_prefix_of(chars_of(name))
+    and parts.are_separators(chars_of(name)[spelled(found).size..])
+    and cuts_no_number(found)
+}
+
+pub spec fn spelled(found: [Token]) -> [Char] {
+  found.flat_map(token => chars_of(token.gap) + chars_of(token.written))
+}
+
+pub spec fn cuts_no_number(found: [Token]) -> Bool {
+  every at, token in found { token.can_follow(spelled(found[..at])) }
+}
+
+pub spec fn Token.can_follow(self, before: [Char]) -> Bool {
+  opaque
+  numbers.can_follow(before + chars_of(@gap), @first())
+}
+
+pub spec fn Token.first(self) -> Char { chars_of(@written)[0] }
+
+spec fn is_in_number(chars: [Char], at: Int) -> Bool {
+  require 0 <= at < chars.size
+
+  letters.is_digit(chars[at]) or numbers.is_mark_at(chars, at)
+}
+
+pub spec fn is_symbol(text: Str) -> Bool {
+  chars_of(text).size == 1 and is_symbol_char(chars_of(text)[0])
+}
+
+spec fn is_symbol_char(c: Char) -> Bool {
+  not (letters.is_digit(c) or letters.is_letter(c) or c is '.' | '-')
+}
+
+pub proof fn pushing(before: [Token], after: [Token]) {
+  require after.size == before.size + 1, identical(after[..before.size], before)
+  require cuts_no_number(before), after[before.size].can_follow(spelled(before))
+  claim cuts_no_number(after) and spelled(after) == spelled(before) + spelled([after[before.size]])
+}
+
+proof fn lengthening(before: [Token], after: [Token], added: [Char]) {
+  spec last = before.size - 1
+
+  require after.size == before.size > 0, identical(after[..last], before[..last])
+  require after[last].gap == before[last].gap,
+    chars_of(after[last].written) == chars_of(before[last].written) + added
+  require cuts_no_number(before)
+
+  claim cuts_no_number(after) and spelled(after) == spelled(before) + added
+}
+
+pub proof fn splitting_loses_nothing(name: Str, found: [Token]) {
+  require is_split_into(name, found)
+  claim parts.is_made_of(name, found.map(token => token.written))
+
+  spelling_loses_nothing(found)
+  parts.adding_separators(
+    spelled(found),
+    found.map(token => token.written),
+    chars_of(name)[spelled(found).size..],
+  )
+}
+
+proof fn spelling_loses_nothing(found: [Token]) {
+  require cuts_no_number(found)
+  claim parts.are_made_of(spelled(found), found.map(token => token.written))
+
+  if found.last() is some(last) {
+    before = found[..found.size - 1]
+    texts = before.map(token => token.written)
+    spelling_loses_nothing(before)
+    parts.adding_separators(spelled(before), texts, chars_of(last.gap))
+    parts.adding_a_part(spelled(before) + chars_of(last.gap), texts, last.written)
   }
 }
