@@ -28,7 +28,10 @@ pub fn expand(
   max_alternatives: Size = 5,
 ) -> List<Label> {
   claim result.size == names.size and every at, name in names { result[at].name == name }
-  claim every found in result { label.has_whole_name(found) }
+  claim every found in result {
+    label.has_whole_name(found) and label.shows_every_piece(found)
+  }
+
   claim every found in result {
     every piece in found.pieces { label.is_faithful(piece, glossary) }
   }

@@ -33,6 +33,7 @@ pub type Piece {
   } else {
     @text == @written
   }
+  claim if @is_bare_symbol { split.is_symbol(@text) }
   // The text has the piece's numbers, and only a meaning from the glossary can put others first.
   claim numbers_in(@text) == numbers_in(@written)
     or (@outcome is :chosen(winner)
@@ -116,6 +117,7 @@ pub data Label { name: Text, text: Text, pieces: List<Piece> }
 
 internal fn Label.of(name: Str, take pieces: List<Piece>) -> Label {
   claim result.name == name and identical(result.pieces, old pieces)
+  claim shows_every_piece(result)
 
   // A name such as "_" has no pieces, and a blank heading would hide its column.
   Label { name, text: if pieces.is_empty() { name } else { joined(pieces) }, pieces }
@@ -123,13 +125,26 @@ internal fn Label.of(name: Str, take pieces: List<Piece>) -> Label {
 
 // A symbol stays against whatever it touched in the name, as in "amount(usd)".
 fn joined(pieces: [Piece]) -> Text {
+  claim result == spaced(pieces) and parts.is_made_of(result, pieces.map(piece => piece.text))
+
   var text = ""
   for at, piece in pieces {
-    if at > 0
-        and (piece.is_after_gap or not (piece.is_bare_symbol or pieces[at - 1].is_bare_symbol)) {
-      text.add(" ")
+    spec shown = pieces[..at].map(one => one.text)
+
+    invariant text == spaced(pieces[..at]) and parts.are_made_of(chars_of(text), shown)
+    invariant if at > 0 and pieces[at - 1].is_bare_symbol {
+      chars_of(text).last() == chars_of(pieces[at - 1].text)[0]
     }
 
+    if at > 0
+        and (piece.is_after_gap or not (piece.is_bare_symbol or pieces[at - 1].is_bare_symbol)) {
+      proof parts.adding_separators(chars_of(text), shown, [' '])
+      spec before = chars_of(text)
+      text.add(" ")
+      prove chars_of(text) == before + [' ']
+    }
+
+    proof parts.adding_a_part(chars_of(text), shown, piece.text)
     text.add(piece.text)
   }
 
@@ -169,6 +184,21 @@ pub fn Label.explain(self) -> Text {
 // Whether the pieces, as they're written, are the whole name and have just its numbers.
 pub spec fn has_whole_name(found: Label) -> Bool {
   parts.is_made_of(found.name, found.pieces.map(piece => piece.written))
+}
+
+// Whether the label's text is its pieces' texts, and has just their numbers.
+pub spec fn shows_every_piece(found: Label) -> Bool {
+  if found.pieces.is_empty() { return found.text == found.name }
+  found.text == spaced(found.pieces)
+    and parts.is_made_of(found.text, found.pieces.map(piece => piece.text))
+}
+
+spec fn spaced(pieces: [Piece]) -> [u8] {
+  last = pieces.last() else return []
+  before = pieces[..pieces.size - 1]
+  previous = before.last() else return last.text.bytes
+  touches = not last.is_after_gap and (previous.is_bare_symbol or last.is_bare_symbol)
+  if touches { spaced(before) + last.text.bytes } else { spaced(before) + [' '] + last.text.bytes }
 }
 
 // What the caller is promised of a piece.

@@ -43,7 +43,10 @@ pub fn label_all(
   prose: Str,
   max_alternatives: Size,
 ) -> Map<Text, Label> {
-  claim every name, found in result { found.name == name and label.has_whole_name(found) }
+  claim every name, found in result {
+    found.name == name and label.has_whole_name(found) and label.shows_every_piece(found)
+  }
+
   claim every _, found in result {
     every piece in found.pieces { label.is_faithful(piece, glossary) }
   }
@@ -78,7 +81,7 @@ pub fn label_all(
 }
 
 fn Labeler.label(self, name: Str, precedents: Precedents) -> Label {
-  claim result.name == name and label.has_whole_name(result)
+  claim result.name == name and label.has_whole_name(result) and label.shows_every_piece(result)
   claim every piece in result.pieces { label.is_faithful(piece, @context.glossary) }
   claim every piece in result.pieces { is_fairly_chosen(piece, @context, @max_alternatives) }
 
