@@ -1,9 +1,11 @@
 // Laws that take more than one call to state. This file is only here for its proofs.
+import ./inner/forms { is_scattered_in }
 import ./inner/glossary as glossaries { covers, tidied }
 import ./inner/label
 import ./inner/labeling
 import ./inner/letters
-import ./spellout { Glossary, Piece }
+import ./inner/numbers { numbers_in }
+import ./spellout { Glossary, Label, Piece }
 
 // A name gets the same label, evidence included, from any two lists that have the same names.
 pub proof fn order_is_ignored(
@@ -73,4 +75,72 @@ proof fn piece_follows(piece: Piece, glossary: Glossary, pairs: [(Text, Text)]) 
   claim follows(piece, pairs)
 
   glossaries.lookup_follows_the_pairs(glossary, pairs, piece.written)
+}
+
+// A label has every number of its name, in order. It has no others, unless a meaning from the
+// glossary has one.
+pub proof fn numbers_are_kept(
+  names: [Text],
+  glossary: Glossary,
+  prose: Str,
+  max_alternatives: Size,
+) {
+  claim if spellout.expand(names, glossary, prose, max_alternatives) returns labels {
+    every found in labels { has_its_numbers(found) }
+  }
+}
+
+spec fn has_its_numbers(found: Label) -> Bool {
+  keeps_numbers(numbers_in(found.name), numbers_in(found.text), found.pieces)
+}
+
+spec fn keeps_numbers(written: [[Char]], shown: [[Char]], pieces: [Piece]) -> Bool {
+  opaque
+  is_scattered_in(written, shown)
+    and (shown == written or any piece in pieces {
+      piece.outcome is :chosen(winner)
+        and winner.form is :glossary
+        and not numbers_in(winner.words).is_empty()
+    })
+}
+
+proof fn label_keeps_numbers(found: Label) {
+  require label.has_whole_name(found), label.shows_every_piece(found)
+
+  about has_its_numbers(found)
+  claim has_its_numbers(found)
+
+  pieces_keep_numbers(found.pieces)
+  scattered_after([], [], [], numbers_in(found.name))
+}
+
+proof fn pieces_keep_numbers(pieces: [Piece]) {
+  claim keeps_numbers(
+    pieces.map(piece => piece.written).flat_map(part => numbers_in(part)),
+    pieces.map(piece => piece.text).flat_map(part => numbers_in(part)),
+    pieces,
+  )
+
+  if pieces.last() is some(last) {
+    before = pieces[..pieces.size - 1]
+    written = before.map(piece => piece.written).flat_map(part => numbers_in(part))
+    shown = before.map(piece => piece.text).flat_map(part => numbers_in(part))
+    pieces_keep_numbers(before)
+    scattered_after(written, shown, [], numbers_in(last.written))
+    if last.outcome is :chosen(winner) {
+      scattered_after(written, shown, numbers_in(winner.words), numbers_in(last.written))
+    }
+  }
+}
+
+proof fn scattered_after(wanted: [[Char]], all: [[Char]], extra: [[Char]], both: [[Char]]) {
+  require is_scattered_in(wanted, all)
+  decreases both.size + extra.size
+  claim is_scattered_in(wanted + both, all + extra + both)
+
+  if not both.is_empty() {
+    scattered_after(wanted, all, extra, both[..both.size - 1])
+  } else if not extra.is_empty() {
+    scattered_after(wanted, all, extra[..extra.size - 1], [])
+  }
 }

@@ -87,8 +87,8 @@ pub fn has_in_order(text: [Char], wanted: [Char]) -> Bool {
   found == wanted.size
 }
 
-// Whether deleting some of the text's characters can leave just the wanted ones.
-pub spec fn is_scattered_in(wanted: [Char], text: [Char]) -> Bool {
+// Whether deleting some of a text's characters, or of its numbers, can leave just the wanted ones.
+pub spec fn is_scattered_in<T: Equal + Exact>(wanted: [T], text: [T]) -> Bool {
   last_wanted = wanted.last() else return true
   last = text.last() else return false
   is_scattered_in(wanted, text[..text.size - 1])
