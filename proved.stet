@@ -75,6 +75,12 @@ proof fn piece_follows(piece: Piece, glossary: Glossary, pairs: [(Text, Text)]) 
   claim follows(piece, pairs)
 
   glossaries.lookup_follows_the_pairs(glossary, pairs, piece.written)
+  meanings = glossary.meanings(piece.written)
+
+  // A piece that has meanings but no winner has two that differ.
+  prove if piece.outcome is not :chosen(_) and not meanings.is_empty() {
+    meanings.size >= 2 and meanings[0] != meanings[1]
+  }
 }
 
 // A label has every number of its name, in order. It has no others, unless a meaning from the
@@ -111,7 +117,6 @@ proof fn label_keeps_numbers(found: Label) {
   claim has_its_numbers(found)
 
   pieces_keep_numbers(found.pieces)
-  scattered_after([], [], [], numbers_in(found.name))
 }
 
 proof fn pieces_keep_numbers(pieces: [Piece]) {

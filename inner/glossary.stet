@@ -121,7 +121,6 @@ internal fn Glossary.split(self, name: Str) -> List<Token> {
   tokens = split.tokens(name)
   var pieces = List<Token>(), at = 0
   while at < tokens.size {
-    invariant 0 <= at <= tokens.size
     invariant split.spelled(pieces) == split.spelled(tokens[..at]) and split.cuts_no_number(pieces)
     decreases tokens.size - at
 

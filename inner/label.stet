@@ -101,16 +101,8 @@ fn keeps_endings(written: Str, words: Str) -> Bool {
 fn with_original(words: Str, written: Str) -> Text {
   claim numbers_in(result) == numbers_in(words) + numbers_in(written)
 
-  both = "{words} ({written})"
-  proof {
-    opening = chars_of(words) + [' ', '(']
-    prove chars_of(both) == opening + chars_of(written) + [')']
-    numbers.adding_no_digit(chars_of(words), [' ', '('])
-    numbers.joining_keeps_numbers(opening, chars_of(written))
-    numbers.adding_no_digit(opening + chars_of(written), [')'])
-  }
-
-  both
+  proof numbers.joining_keeps_numbers(chars_of(words) + [' ', '('], chars_of(written))
+  "{words} ({written})"
 }
 
 pub data Label { name: Text, text: Text, pieces: List<Piece> }

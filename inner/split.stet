@@ -17,6 +17,7 @@ pub fn tokens(name: Str) -> List<Token> {
   chars = name.char_list()
   var found = List<Token>(), gap = ""
   for at, c in chars {
+    // Nothing has been lost or cut so far, and a number that's been started is still open.
     invariant spelled(found) + chars_of(gap) == chars[..at] and parts.are_separators(chars_of(gap))
     invariant cuts_no_number(found)
     invariant if at > 0 and is_in_number(chars, at - 1) {
@@ -38,6 +39,7 @@ pub fn tokens(name: Str) -> List<Token> {
       }
     }
 
+    // A token never starts in the middle of a number.
     prove numbers.can_follow(chars[..at], c)
     found.push(Token { gap: replace(edit gap, ""), written: "{c}", kind })
     proof pushing(before, found)
