@@ -28,10 +28,13 @@ pub fn expand(
   max_alternatives: Size = 5,
 ) -> List<Label> {
   claim result.size == names.size and every at, name in names { result[at].name == name }
+
+  // The pieces make up the name, and their texts make up the label.
   claim every found in result {
     label.has_whole_name(found) and label.shows_every_piece(found)
   }
 
+  // The glossary beats a guess, and a guess has its piece's letters in order.
   claim every found in result {
     every piece in found.pieces { label.is_faithful(piece, glossary) }
   }

@@ -29,7 +29,7 @@ pub type Piece {
   is_bare_symbol: Bool,
 }
   claim if @outcome is :chosen(winner) {
-    @text == winner.words or @text == with_original(winner.words, @written)
+    @text == winner.words or @text == "{winner.words} ({@written})"
   } else {
     @text == @written
   }
@@ -80,7 +80,7 @@ internal fn Piece.decide(
 
 // If a meaning changes the piece's numbers, as "first quarter" does for q1, the label shows both.
 fn keeping_numbers(written: Str, words: Str) -> Text {
-  claim result == words or result == with_original(words, written)
+  claim result == words or result == "{words} ({written})"
   claim numbers_in(result) == numbers_in(written)
     or numbers_in(result) == numbers_in(words) + numbers_in(written)
 

@@ -2,8 +2,7 @@
 import ./letters { chars_of }
 import ./numbers { numbers_in }
 
-// Whether a text is its parts in order, with nothing but separators added, and has just their
-// numbers.
+// Whether a text is its parts in order, apart from separators, and has just their numbers.
 pub spec fn is_made_of(whole: Str, parts: [Text]) -> Bool { are_made_of(chars_of(whole), parts) }
 
 pub spec fn are_made_of(chars: [Char], parts: [Text]) -> Bool {

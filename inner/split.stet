@@ -161,6 +161,7 @@ pub spec fn is_split_into(name: Str, found: [Token]) -> Bool {
     and cuts_no_number(found)
 }
 
+// The tokens' characters, with their gaps.
 pub spec fn spelled(found: [Token]) -> [Char] {
   found.flat_map(token => chars_of(token.gap) + chars_of(token.written))
 }
@@ -190,12 +191,14 @@ spec fn is_symbol_char(c: Char) -> Bool {
   not (letters.is_digit(c) or letters.is_letter(c) or c is '.' | '-')
 }
 
+// Adding a token where it cuts no number.
 pub proof fn pushing(before: [Token], after: [Token]) {
   require after.size == before.size + 1, identical(after[..before.size], before)
   require cuts_no_number(before), after[before.size].can_follow(spelled(before))
   claim cuts_no_number(after) and spelled(after) == spelled(before) + spelled([after[before.size]])
 }
 
+// Adding characters to the last token, which makes no new cut.
 proof fn lengthening(before: [Token], after: [Token], added: [Char]) {
   spec last = before.size - 1
 
