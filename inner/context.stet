@@ -62,14 +62,24 @@ fn Context.ends(self, one: Reading) -> List<Text> {
 
 // Every reading that fits a piece, before its neighbors are weighed.
 pub fn Context.readings(self, written: Str) -> List<Reading> {
-  claim reading.are_for(result, letters.fold(written), @glossary.meanings(written))
+  spec folded = letters.fold(written)
+
+  claim reading.are_for(result, folded, @glossary.meanings(written))
+
+  // No rival that the lexicon has is left out.
+  claim if @lexicon.is_whole_word(folded) { result.any(one => one.form is :whole_word) }
+  claim every fit in @lexicon.longer_words(folded) + @lexicon.phrases(folded) {
+    @is_offered(fit, folded, @glossary.meanings(written), result)
+  }
 
   key = letters.fold(written)
   meanings = @glossary.meanings(written)
   var readings = meanings.map(meaning => @glossary_reading(key, meaning))
   if @lexicon.is_whole_word(key) { readings.push(Reading(key, key, :whole_word)) }
-  for fit in @lexicon.longer_words(key) + @lexicon.phrases(key) {
+  fits = @lexicon.longer_words(key) + @lexicon.phrases(key)
+  for at, fit in fits {
     invariant reading.are_for(readings, key, meanings)
+    invariant every done in fits[..at] { @is_offered(done, key, meanings, readings) }
 
     guess = @guess(key, fit) else continue
     if not meanings.any(meaning => letters.fold(meaning) == guess.words) { readings.push(guess) }
@@ -105,4 +115,17 @@ fn Context.guess(self, key: Str, fit: Fit) -> Reading? {
   if is_defined { guess.support(:defined_in_prose) }
   for source in fit.sightings.sources() { guess.support(:used(source)) }
   guess
+}
+
+// Whether the guess that a fit makes, if any, is among the readings. It needn't be if the glossary
+// has the same words.
+spec fn Context.is_offered(
+  self,
+  fit: Fit,
+  key: Str,
+  meanings: [Text],
+  readings: [Reading],
+) -> Bool {
+  guess = @guess(key, fit) else return true
+  readings.has(guess) or any meaning in meanings { letters.fold(meaning) == guess.words }
 }
