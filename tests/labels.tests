@@ -71,3 +71,15 @@ test "a heading leaves a first word that has capitals alone" {
   expect first_label("ph_level", entries: [("ph", "pH")]).heading() == "pH level"
   expect first_label("état_2").heading() == "État 2"
 }
+
+test "an explanation gives each kind of evidence, and passes over a number" {
+  label =
+    first_label("qty_purch_whs_xq_2 warehouse", "A quantity (qty).", [("po", "purchase order")])
+  expect label.explain() == """
+    qty_purch_whs_xq_2: quantity purchase warehouse xq 2
+      qty = quantity (8 points: a word without its vowels and some other letters; defined in the prose; used 1 time in the prose)
+      purch = purchase (5 points: a prefix; used in a meaning in the glossary)
+      whs = warehouse (6 points: a word without its vowels and some other letters; used in the name warehouse)
+      xq fits nothing
+    """
+}
