@@ -75,17 +75,24 @@ any alphabet are matched, but the common words and the plurals that it knows are
 two-letter pieces, took about 35 seconds and 600 MB.
 
 ## What's proved
-These are proved for the calls that return. That none panics is only tested.
-- There's one label for each name, in the names' order.
-- A name's label and evidence are the same however the names are ordered or repeated.
-- A piece that the glossary has a meaning for is never guessed, and if there's just one meaning, it's
-  chosen. Looking an entry up, and finding one that spans several pieces, are only tested.
-- A chosen guess has the piece's letters in order, ignoring case. That's checked as each guess is
-  made. It's proved that the check passes no bad guess, and that no guess skips it.
-- Among a piece's readings, one is chosen exactly when it's the clear winner. Otherwise the piece's
-  text is exactly as written. Finding the readings and scoring them are only tested.
-- A piece that has numbers either keeps the same ones or is shown as written too, in parentheses.
-  Picking the numbers out of a text is only tested.
+These are proved of what `expand` returns, for any input. That it returns, and never panics, is only
+tested. The claims are in spellout.stet and proved.stet.
 
-Splitting a name and joining its pieces' texts are only tested, with examples and generated input.
-So is the rule that a whole label keeps its name's numbers in order, and loses no part of the name.
+| What's proved | Where the proof stops |
+|-|-|
+| There's one label for each name, in the names' order. | |
+| A name's label and evidence are the same however the names are ordered or repeated. | That the order of the glossary's pairs doesn't matter is only tested. |
+| A label's pieces are all of its name, in order, apart from separators. Its text is the pieces' texts, in order, with at most a space between two. A name with no pieces is its own label. | Where a name is cut, and where the spaces go, are only tested. |
+| A piece's text is its chosen words, perhaps followed by the piece in parentheses. With nothing chosen, it's exactly as written. | That the parentheses only appear when they're needed is only tested. |
+| A label has every number of its name, in order, with the same digits, points and minus signs. It has no other number, unless a chosen meaning from the glossary has one. | Keeping the ending of `1st` in a meaning is only tested. That a guess has no digit is checked as each is made. |
+| If one of your pairs covers a piece, no guess is chosen for it. A chosen meaning is from a pair that covers it, and if those pairs all agree, their meaning is chosen. A pair always covers a piece that's written just like its abbreviation. | Which other spellings a pair covers, such as another case, is only tested. So are tidying a meaning's spaces, and making one piece of an entry that spans several, such as `ord_no` or `q1`. |
+| A chosen guess has the piece's letters in order, ignoring case. | This is checked as each guess is made. It's proved that the check passes no bad guess, and that no guess skips it. |
+| A reading is chosen exactly when it's the clear winner among all that were found for its piece, whether or not they're listed. The alternatives are the best of the rest, from the best down. | Finding the words that fit, and scoring them, are only tested. |
+
+It's also proved that `Glossary.of` keeps every pair, and only fails on a blank abbreviation or
+meaning. The proofs rely on how the package tells a digit, a letter or a space, and on its
+way of ignoring case. Those, `heading()`, `is_complete()` and `explain()` are only tested.
+
+Most of what's only tested has generated tests as well as examples. tests/rules.tests tries the
+rules on whole labels, tests/lookup.tests sets the glossary against a plain search of its pairs, and
+tests/rivals.tests works out winners from the tables above.
