@@ -17,8 +17,10 @@ pub fn tokens(name: Str) -> List<Token> {
   chars = name.char_list()
   var found = List<Token>(), gap = ""
   for at, c in chars {
-    // Nothing has been lost or cut so far, and a number that's been started is still open.
+    // Nothing has been lost so far.
     invariant spelled(found) + chars_of(gap) == chars[..at] and parts.are_separators(chars_of(gap))
+
+    // No number has been cut, and one that has been started is still open.
     invariant cuts_no_number(found)
     invariant if at > 0 and is_in_number(chars, at - 1) {
       gap.is_empty() and found.last() is some(last) and last.kind is :number
