@@ -55,6 +55,13 @@ test "a meaning can't lose the ending of 1st" {
   expect spelled("1st_qtr", entries: [("1st_qtr", "quarter 1")]) == "quarter 1 (1st_qtr)"
 }
 
+test "an entry for two numbers doesn't cover the one that they'd make together" {
+  entries: List<(Text, Text)> = [("q1_1", "age of first child")]
+  expect spelled("q11", entries: entries) == "q 11"
+  expect spelled("Q1_1", entries: entries) == "age of first child (Q1_1)"
+  expect spelled("q11", entries: entries + [("q11", "income")]) == "income (q11)"
+}
+
 test "symbols stay where they were, unless the glossary has them" {
   expect spelled("amt(usd)_1,000_%", entries: [("amt", "amount")]) == "amount(usd) 1,000 %"
   expect spelled("order#", entries: [("#", "number")]) == "order number"
