@@ -50,9 +50,11 @@ pub proof fn glossary_is_followed(
 
 spec fn follows(piece: Piece, pairs: [(Text, Text)]) -> Bool {
   match piece.outcome {
-    // A meaning is one that the caller gave for this piece.
+    // A meaning is one that the caller gave for this piece, and never for other numbers.
     :chosen(winner) if winner.form is :glossary => any (abbreviation, meaning) in pairs {
-      covers(abbreviation, piece.written) and winner.words == tidied(meaning)
+      covers(abbreviation, piece.written)
+        and winner.words == tidied(meaning)
+        and numbers_in(abbreviation) == numbers_in(piece.written)
     }
     // Nothing else is chosen if the caller gave any.
     :chosen(_) => every (abbreviation, _) in pairs { not covers(abbreviation, piece.written) }
