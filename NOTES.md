@@ -22,7 +22,7 @@
   piece with no winner keeps its own case, and only `heading()` may give it a capital.
 - The glossary ignores case, letter for letter, so `Σ` matches `σ` and `ς`, but `SS` doesn't match
   `ß`. A name may leave out an entry's separators but not add any: `ord_no` covers `OrdNo`, and `mid`
-  doesn't cover `m_id`.
+  doesn't cover `m_id`. It has to have the entry's numbers, so `q1_1` doesn't cover `q11`.
 - Where entries overlap in a name, the one that starts first is taken, and then the longest.
 - A single letter is never guessed.
 - A point or a minus sign before a digit is part of the number, unless it follows a letter. So is

@@ -1,6 +1,7 @@
 // The caller's abbreviations, and how they're found in a name.
 import unicode
 import ./letters
+import ./numbers { numbers_in }
 import ./split { Token }
 
 // The entries are filed under their abbreviation's folded characters, without any separators.
@@ -8,7 +9,7 @@ pub type Glossary { entries: Map<Text, List<Entry>>, longest_key: Size }
   claim every key, _ in @entries { key.size <= @longest_key }
 
 // The breaks are the offsets in the key at which the abbreviation's tokens begin.
-type Entry { breaks: List<Int>, meaning: Text }
+type Entry { breaks: List<Int>, numbers: List<List<Char>>, meaning: Text }
 
 // The position counts the pairs from 0.
 pub type EntryError = blank_abbreviation(Int) | blank_meaning(Int)
@@ -42,7 +43,12 @@ pub fn Glossary.of(pairs: [(Text, Text)]) -> Glossary fails EntryError {
     if unicode.words(meaning).is_empty() { fail :blank_meaning(at) }
 
     key = key_of(tokens)
-    entry = Entry { breaks: offsets(tokens), meaning: tidied(meaning) }
+    entry = Entry {
+      breaks: offsets(tokens),
+      numbers: numbers.find(abbreviation),
+      meaning: tidied(meaning),
+    }
+
     glossary.longest_key = max(glossary.longest_key, key.size)
     glossary.entries.get_or_insert(key, []).push(entry)
   }
@@ -55,26 +61,25 @@ pub fn tidied(meaning: Str) -> Text { unicode.words(meaning).join(" ") }
 
 // Returns the meanings of an abbreviation, in sorted order. Case is ignored, and so are the
 // separators of an entry, but not those of a name: `ord_no` covers OrdNo, and `mid` doesn't cover
-// m_id.
+// m_id. The numbers have to be the same, so `q1_1` doesn't cover q11.
 pub fn Glossary.meanings(self, written: Str) -> List<Text> {
   spec filed = @filed_under(key_of(split.tokens(written)))
 
   claim result.strictly_sorted((a, b) => a < b)
   claim result.is_empty() or is_outlined(written)
   claim every entry in filed {
-    if has_breaks_for(entry.breaks, split.tokens(written)) { result.has(entry.meaning) }
+    if entry.is_for(written) { result.has(entry.meaning) }
   }
 
   claim every meaning in result {
-    any entry in filed {
-      entry.meaning == meaning and has_breaks_for(entry.breaks, split.tokens(written))
-    }
+    any entry in filed { entry.meaning == meaning and entry.is_for(written) }
   }
 
   tokens = split.tokens(written)
   entries = @entries.get(key_of(tokens)) else return []
   starts = offsets(tokens)
-  allowed = entries.filter(entry => entry.allows(tokens, starts))
+  own_numbers = numbers.find(written)
+  allowed = entries.filter(entry => entry.numbers == own_numbers and entry.allows(tokens, starts))
   prove every entry in entries {
     entry.allows(tokens, starts) == has_breaks_for(entry.breaks, tokens)
   }
@@ -193,6 +198,7 @@ spec fn is_entry_for(entry: Entry, abbreviation: Str, meaning: Str) -> Bool {
   is_outlined(abbreviation)
     and tidied(meaning) returns _
     and entry.breaks == offsets(split.tokens(abbreviation))
+    and entry.numbers == numbers_in(abbreviation)
     and entry.meaning == tidied(meaning)
 }
 
@@ -203,13 +209,19 @@ spec fn is_outlined(text: Str) -> Bool {
     and offsets(split.tokens(text)) returns _
 }
 
-// Whether an abbreviation has the same characters as a piece, and is divided wherever the piece has
-// a separator.
+// Whether an abbreviation has the same characters and numbers as a piece, and is divided wherever
+// the piece has a separator.
 pub spec fn covers(abbreviation: Str, written: Str) -> Bool {
   claim if abbreviation == written { result }
 
   key_of(split.tokens(abbreviation)) == key_of(split.tokens(written))
+    and numbers_in(abbreviation) == numbers_in(written)
     and has_breaks_for(offsets(split.tokens(abbreviation)), split.tokens(written))
+}
+
+// The same, of an entry that's filed under the piece's key.
+spec fn Entry.is_for(self, written: Str) -> Bool {
+  @numbers == numbers_in(written) and has_breaks_for(@breaks, split.tokens(written))
 }
 
 spec fn has_breaks_for(breaks: [Int], tokens: [Token]) -> Bool {
