@@ -24,6 +24,11 @@ test "a sibling's abbreviation isn't offered as a word" {
   expect spelled("man manuf", "", [("manuf", "maker")]) == "man"
 }
 
+test "nor is a sibling whose pieces run together" {
+  expect spelled("cust_nm custaddr", "A customer has a name and an address.") == "customer name"
+  expect spelled("cust {each("custid", "customerid", "custfirstname")}") == "cust"
+}
+
 test "a sibling alone doesn't lengthen two letters, a long piece or a singular" {
   expect spelled("co cost") == "co"
   expect spelled("invest investor") == "invest"
