@@ -1,3 +1,4 @@
+import random
 import spellout { Glossary }
 import ./helpers { first_label, spelled }
 
@@ -39,4 +40,35 @@ test "the evidence cites the same sibling whatever the order of the names" {
   forward = spellout.expand(["cust", "customer_a", "customer_b"], Glossary.empty())
   backward = spellout.expand(["customer_b", "customer_a", "cust"], Glossary.empty())
   expect forward == backward.reversed()
+}
+
+// Each word, and a way to clip it.
+const vocabulary: List<(Text, Text)> = [
+  ("customer", "cust"),
+  ("address", "addr"),
+  ("invoice", "inv"),
+  ("amount", "amt"),
+  ("vehicle", "veh"),
+  ("payment", "pmt"),
+  ("department", "dept"),
+  ("quantity", "qty"),
+  ("warehouse", "whs"),
+  ("employee", "emp"),
+]
+
+test "a name without its separators changes no other label" (seed: u32) {
+  var rng = random.new(seed), names = vocabulary.map(((_, clipped)) => clipped)
+  for _ in 0..1 + rng.below(5) {
+    var name = ""
+    for _ in 0..2 + rng.below(2) {
+      (word, clipped) = vocabulary[rng.below(vocabulary.size)]
+      name.add(if rng.below(2) == 0 { word } else { clipped })
+    }
+
+    names.push(name)
+  }
+
+  words = vocabulary.map(((word, _)) => word)
+  labels = spellout.expand(names, Glossary.empty(), words.join(". "))
+  expect labels[..words.size].map(label => label.text) == words
 }
