@@ -38,6 +38,6 @@
 - Initials may count or skip a word such as "of". Two initials that only fit one place in the prose
   aren't offered, unless the prose defines them.
 - A name's piece is only offered as a word if it's known from elsewhere, or else has at least five
-  letters, has a vowel and abbreviates no other word.
+  letters, has a vowel, abbreviates no other word, and isn't known words or pieces run together.
 - Neighbors count in either order, and across numbers and words such as "of".
 - What a two-letter piece means in one name doesn't carry over to another.

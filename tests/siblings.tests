@@ -69,6 +69,6 @@ test "a name without its separators changes no other label" (seed: u32) {
   }
 
   words = vocabulary.map(((word, _)) => word)
-  labels = spellout.expand(names, Glossary.empty(), words.join(". "))
+  labels = spellout.expand(names, Glossary.empty(), (words + words).join(". "))
   expect labels[..words.size].map(label => label.text) == words
 }
