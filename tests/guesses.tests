@@ -63,6 +63,11 @@ test "an abbreviation in the prose isn't taken for a word" {
   expect spelled("cst", "See cust.", [("cust", "client")]) == "cst"
 }
 
+test "nor is any of several words in backticks" {
+  code = each("`cust-addr`", "`select cust, addr from t`", "\n```\ncust\n\naddr\n```\n")
+  expect spelled("cust_addr", "See {code} for a customer address.") == "customer address"
+}
+
 test "accents needn't be typed the same way" {
   expect spelled("RE\u{301}F_дт", "Référence. Дата.") == "référence дата"
 }
