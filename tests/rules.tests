@@ -178,6 +178,19 @@ test "listing fewer alternatives only shortens their lists" (seed: u32) {
   }
 }
 
+test "what the prose has in backticks makes no difference" (seed: u32) {
+  var rng = random.new(seed), given = sample(seed), blanked = sample(seed)
+  for _ in 0..1 + rng.below(3) {
+    ticks = "`".repeat(1 + rng.below(3))
+    code = "{name_of(edit rng, 4)} {name_of(edit rng, 4)}"
+    after = phrase_of(edit rng, 5)
+    given.prose.add(" see {ticks}{code}{ticks} {after}")
+    blanked.prose.add(" see; {after}")
+  }
+
+  expect given.labels() == blanked.labels()
+}
+
 test "the only entry for a whole name decides its label" (seed: u32) {
   var given = sample(seed)
   given.entries = [(given.names[0], "Zebra")]
