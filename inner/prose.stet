@@ -1,5 +1,6 @@
 // Reads the words out of ordinary writing.
 import unicode
+import ./backticks
 import ./english
 import ./forms
 import ./letters
@@ -18,7 +19,8 @@ data Chunk { gap: Str, text: Str }
 // often quotes those, and they'd then pass for whole words.
 pub fn runs(text: Str) -> List<Run> {
   has_lower_case = text.char_list().any(c => unicode.is_lower(c))
-  found = chunks(text)
+  plain = backticks.without_code(text)
+  found = chunks(plain)
   var all: List<Run> = [Run { words: [] }]
   for at, chunk in found {
     is_closed = found.get(at + 1) is some(next) and next.gap.starts_with(")")
