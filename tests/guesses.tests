@@ -58,6 +58,12 @@ test "a whole word isn't lengthened" {
   expect spelled("vitamin_d", "The vitamin dose. ".repeat(20)) == "vitamin d"
 }
 
+test "an abbreviation isn't made a whole word by what only looks like a plural" {
+  expect spelled("pers_id", "A person.") == "person id"
+  expect spelled("los", "Nobody loses. " + "The length of stay. ".repeat(8)) == "length of stay"
+  expect spelled("dos", "The doses. " + "The date of service. ".repeat(8)) == "date of service"
+}
+
 test "an abbreviation in the prose isn't taken for a word" {
   expect spelled("cust", "The cust_id column, or CUST, is the customer.") == "customer"
   expect spelled("cst", "See cust.", [("cust", "client")]) == "cst"
