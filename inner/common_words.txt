@@ -26,7 +26,8 @@ login logo long loss lost lot low machine mail main major make manager manual ma
 mask mass master match material meal mean measure media medium member memo menu message meter method
 middle mile minor minute miss mix mobile mode model money month move name nation need net network
 new news next night no node noise normal north note notice null number object off offer office oil
-old one open option order origin out outer output over owner pack package page paid pair panel paper
+old one open option order origin others out outer output over owner pack package page paid pair
+panel paper
 parent park part partner party pass password past patch path patient pay payee payer payment peak
 percent period permit person phase phone photo pick piece pin pipe place plan plane plant plate play
 player plot point policy pool port post power press price prime print prior priority private process

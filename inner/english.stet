@@ -36,11 +36,16 @@ pub fn possible_singulars(word: Str) -> List<Text> {
   var singulars = List<Text>()
   if word.strip_suffix("s") is some(stem) and not stem.ends_with("s") { singulars.push(stem) }
   if word.strip_suffix("ies") is some(stem) { singulars.push("{stem}y") }
-  if word.strip_suffix("es") is some(stem)
-      and ["s", "x", "z", "ch", "sh"].any(end => stem.ends_with(end)) {
-    singulars.push(stem)
-  }
+  if word.strip_suffix("es") is some(stem) and takes_es(stem) { singulars.push(stem) }
 
-  // "Gas" and "bus" aren't plurals.
-  singulars.filter(singular => singular.size >= 3)
+  // "Gas" and "bus" aren't plurals, and nor is pers.
+  singulars.filter(one => one.size >= 3 and not is_linking(one) and not is_function_word(one))
+}
+
+// Whether this is likely to be a word whose plural adds "es". One that ends in a single s or z is
+// more often a word without its last e, as the dos of "doses" is.
+fn takes_es(stem: Str) -> Bool {
+  if common_words.has(stem) and stem.ends_with("s") { return true }
+  ["ss", "us", "x", "zz", "ch", "sh"].any(end => stem.ends_with(end))
+    and not common_words.has("{stem}e")
 }
