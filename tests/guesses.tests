@@ -83,6 +83,12 @@ test "a piece can be a set of initials" {
   expect spelled("vat_amt", "The amount of value-added tax.") == "value added tax amount"
 }
 
+test "initials can skip a linking word that has the next one's letter" {
+  prose = "The date of order approval (DOA). The date of arrival."
+  expect spelled("doa", prose) == "date of order approval"
+  expect spelled("rad", "Research and analysis division.") == "research and analysis division"
+}
+
 test "two initials have to be seen more than once" {
   expect first_label("po", "A purchase order.").pieces[0].outcome is :unknown
   expect spelled("po", "Purchase orders. A purchase order.") == "purchase order"
