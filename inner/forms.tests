@@ -86,3 +86,37 @@ test "initials don't skip other words, or begin or end with a linking word" {
   expect span(each("dc", "do", "d", "dobcx"), "date of birth certificate") is none
   expect span("ob", "of birth") is none
 }
+
+type Word = of | and_ | order | area | date
+
+test "initials fit exactly when some choice of linking words spells them" (drawn: [Word; 5]) {
+  words = drawn.map(word => copy word.name.trim_suffix("_"))
+  for size in 2..=words.size {
+    phrase = words[..size]
+    spellings = every_spelling(phrase)
+    for piece in every_piece(size) {
+      expect (initials_span(piece, phrase) == size) == spellings.has(piece)
+    }
+  }
+}
+
+fn every_spelling(phrase: [Text]) -> List<List<Char>> {
+  if english.is_linking(phrase[0]) or english.is_linking(phrase[phrase.size - 1]) { return [] }
+  var spellings: List<List<Char>> = [[]]
+  for word in phrase {
+    counted = spellings.map(start => start + [initial(word)])
+    spellings = if english.is_linking(word) { spellings + counted } else { counted }
+  }
+
+  spellings
+}
+
+fn every_piece(longest: Int) -> List<List<Char>> {
+  var all = List<List<Char>>(), pieces: List<List<Char>> = [[]]
+  for _ in 0..longest {
+    pieces = pieces.flat_map(start => "oad".char_list().map(c => start + [c]))
+    all.extend(pieces)
+  }
+
+  all
+}
