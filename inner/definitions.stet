@@ -22,7 +22,7 @@ fn defined_phrase(abbreviation: Str, words: [Text]) -> List<Text>? {
   wanted = abbreviation.char_list()
   for start in reverse 0..words.size {
     ending = words[start..]
-    if forms.initials_span(wanted, ending) == ending.size { return copy ending }
+    if forms.initials_spans(wanted, ending).has(ending.size) { return copy ending }
   }
 
   last = try words.last()

@@ -52,25 +52,40 @@ pub fn shortening(piece: Spelling, word: Spelling) -> Form? {
   if keeps_ending or is_cut_short { :contraction } else { none }
 }
 
-// How many of the first words the piece is the initials of, if any. A linking word may give a
-// letter or not, as in "dob" and "db" for "date of birth", but can't begin or end the phrase.
-pub fn initials_span(piece: [Char], words: [Text]) -> Size? {
-  if piece.size < 2 { return none }
-  var found = 0
-  for at, word in words {
-    is_next = initial(word) == piece[found]
-    if english.is_linking(word) {
-      if at == 0 { return none }
-      if is_next and found + 1 < piece.size { found += 1 }
-    } else if is_next {
-      found += 1
-      if found == piece.size { return at + 1 }
-    } else {
-      return none
+// Each count of the first words that the piece is the initials of. A linking word may give a letter
+// or not, as in "dob" and "db" for "date of birth", but can't begin or end the phrase.
+pub fn initials_spans(piece: [Char], words: [Text]) -> List<Size> {
+  var spans = List<Size>()
+  if not could_start(piece, words) { return spans }
+
+  // How many of the piece's letters the words so far can have given.
+  var counts: List<Size> = [1]
+  for at in 1..words.size {
+    letter = initial(words[at])
+    longer = counts.filter(count => piece[count] == letter).map(count => count + 1)
+    if not english.is_linking(words[at]) {
+      counts.clear()
+      if longer.has(piece.size) { spans.push(at + 1) }
     }
+
+    for count in longer {
+      if count < piece.size { counts.push_unique(count) }
+    }
+
+    if counts.is_empty() { break }
   }
 
-  none
+  spans
+}
+
+// Looks no further than the second word that has to give a letter, which rules out most phrases.
+fn could_start(piece: [Char], words: [Text]) -> Bool {
+  piece.size >= 2
+    and words.first() is some(first)
+    and initial(first) == piece[0]
+    and not english.is_linking(first)
+    and words[1..].first_where(word => not english.is_linking(word)) is some(second)
+    and piece[1..].has(initial(second))
 }
 
 // Whether the text has all the wanted letters in order, with anything between them.

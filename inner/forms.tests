@@ -72,19 +72,20 @@ test "letters are in order exactly when deleting others leaves them" (
   expect has_in_order(spelled(text), spelled(short)) == can_be_left
 }
 
-fn span(piece: Str, words: Str) -> Size? {
-  initials_span(piece.char_list(), words.words().map(word => copy word))
+fn spans(piece: Str, words: Str) -> List<Size> {
+  initials_spans(piece.char_list(), words.words().map(word => copy word))
 }
 
 test "initials may count a linking word or skip it" {
-  expect span(each("dob", "db"), "date of birth certificate") == 3
-  expect span("do", "date of order") == 3
-  expect span("cogs", "cost of the goods sold") == 5
+  expect spans(each("dob", "db"), "date of birth certificate") == [3]
+  expect spans("do", "date of order") == [3]
+  expect spans("cogs", "cost of the goods sold") == [5]
+  expect spans("noo", "number of open orders") == [3, 4]
 }
 
 test "initials don't skip other words, or begin or end with a linking word" {
-  expect span(each("dc", "do", "d", "dobcx"), "date of birth certificate") is none
-  expect span("ob", "of birth") is none
+  expect spans(each("dc", "do", "d", "dobcx"), "date of birth certificate").is_empty()
+  expect spans("ob", "of birth").is_empty()
 }
 
 type Word = of | and_ | order | area | date
@@ -95,7 +96,7 @@ test "initials fit exactly when some choice of linking words spells them" (drawn
     phrase = words[..size]
     spellings = every_spelling(phrase)
     for piece in every_piece(size) {
-      expect (initials_span(piece, phrase) == size) == spellings.has(piece)
+      expect initials_spans(piece, phrase).has(size) == spellings.has(piece)
     }
   }
 }

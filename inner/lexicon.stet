@@ -127,15 +127,17 @@ pub fn Lexicon.phrases(self, piece: Str) -> List<Fit> {
     for place in family.places {
       passage = @passages[place.passage]
       rest = passage.words[place.word..]
-      phrase = rest[..forms.initials_span(wanted, rest) else continue]
-      edit fit = fits.get_or_insert(@singulars_of(phrase), Fit {
-        words: phrase,
-        form: :initials,
-        sightings: Sightings {},
-      })
+      for span in forms.initials_spans(wanted, rest) {
+        phrase = rest[..span]
+        edit fit = fits.get_or_insert(@singulars_of(phrase), Fit {
+          words: phrase,
+          form: :initials,
+          sightings: Sightings {},
+        })
 
-      if brevity(phrase) < brevity(fit.words) { fit.words = phrase }
-      fit.sightings.add(passage.origin)
+        if brevity(phrase) < brevity(fit.words) { fit.words = phrase }
+        fit.sightings.add(passage.origin)
+      }
     }
   }
 
