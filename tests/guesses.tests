@@ -29,6 +29,22 @@ test "the prose chooses between two meanings in the glossary" {
   expect spelled("po", "A purchase order, or purchase orders by post.", entries) == "purchase order"
 }
 
+test "a meaning is counted where the prose has all of it, and nowhere else" {
+  expect spelled("ns", "It shipped. ".repeat(4), [("ns", "not shipped"), ("ns", "new stock")])
+    == "ns"
+  prose = "Profit & loss. ".repeat(9) + "A price list. ".repeat(2)
+  expect spelled("pl", prose, [("pl", "profit & loss"), ("pl", "price list")]) == "profit & loss"
+}
+
+test "a name is no evidence for a meaning that's spelled like its own piece" {
+  expect spelled("ORD_NO", entries: [("no", "no"), ("no", "number")]) == "ORD NO"
+}
+
+test "a definition counts toward one of the glossary's meanings" {
+  prose = "A purchase order (PO). " + "The post office. ".repeat(4)
+  expect spelled("po", prose, [("po", "purchase order"), ("po", "post office")]) == "purchase order"
+}
+
 test "a tie stays as written, with the evidence for each side" {
   piece = first_label("Prod", "Products come from production.").pieces[0]
   expect piece.text == "Prod" and piece.outcome is :unclear
