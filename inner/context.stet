@@ -4,8 +4,9 @@ import ./definitions { Definitions }
 import ./glossary { Glossary }
 import ./letters
 import ./lexicon { Fit, Lexicon }
+import ./mentions { Mentions }
 import ./pairs { Pairs }
-import ./passages
+import ./passages { Passage }
 import ./prose
 import ./reading { Reading }
 import ./siblings
@@ -15,6 +16,7 @@ pub type Context {
   pub readonly pairs: Pairs,
   defined: Definitions,
   lexicon: Lexicon,
+  mentions: Mentions,
 }
 
 pub fn Context.new(names: [Text], glossary: Glossary, text: Str) -> Context {
@@ -25,7 +27,8 @@ pub fn Context.new(names: [Text], glossary: Glossary, text: Str) -> Context {
   written = passages.from_glossary(glossary) + passages.from_prose(runs, glossary, defined)
   pieces = siblings.pieces_of(names, glossary)
   lexicon = Lexicon.of(written + siblings.words_in(pieces, glossary, defined, written))
-  Context { glossary, pairs: Pairs.of(written + pieces, lexicon), defined, lexicon }
+  mentions = Mentions.of([Passage { origin: :prose, words: prose.wording(text) }] + pieces, lexicon)
+  Context { glossary, pairs: Pairs.of(written + pieces, lexicon), defined, lexicon, mentions }
 }
 
 // The ends are the singulars of the reading's first and last words.
@@ -93,9 +96,11 @@ fn Context.glossary_reading(self, key: Str, meaning: Str) -> Reading {
   claim result.abbreviation == key and result.words == meaning and result.form is :glossary
 
   var entry = Reading(key, meaning, :glossary)
-  [run] = prose.runs(meaning) else return entry
-  for source in @lexicon.sightings(run.words).sources() {
-    if source is not :glossary { entry.support(:used(source)) }
+  phrase = prose.phrase_of(meaning)
+  if @is_defined_as(key, phrase) { entry.support(:defined_in_prose) }
+  for source in @mentions.sightings(@lexicon.singulars_of(phrase)).sources() {
+    // A name that has the piece doesn't spell it out.
+    if source is not :name(_) or phrase != [key] { entry.support(:used(source)) }
   }
 
   entry
@@ -104,8 +109,7 @@ fn Context.glossary_reading(self, key: Str, meaning: Str) -> Reading {
 fn Context.guess(self, key: Str, fit: Fit) -> Reading? {
   claim if result is some(found) { found.abbreviation == key and found.form == fit.form }
 
-  is_defined = @defined.get(key) is some(phrases)
-    and phrases.any(phrase => @lexicon.singulars_of(phrase) == @lexicon.singulars_of(fit.words))
+  is_defined = @is_defined_as(key, fit.words)
 
   // Some pair of words in the prose has almost any two initials, so one sighting means nothing.
   is_chance = fit.form is :initials and key.char_count() == 2 and fit.sightings.is_once_in_prose()
@@ -115,6 +119,11 @@ fn Context.guess(self, key: Str, fit: Fit) -> Reading? {
   if is_defined { guess.support(:defined_in_prose) }
   for source in fit.sightings.sources() { guess.support(:used(source)) }
   guess
+}
+
+fn Context.is_defined_as(self, key: Str, words: [Text]) -> Bool {
+  @defined.get(key) is some(phrases)
+    and phrases.any(phrase => @lexicon.singulars_of(phrase) == @lexicon.singulars_of(words))
 }
 
 // Whether the guess that a fit makes, if any, is among the readings. It needn't be if the glossary

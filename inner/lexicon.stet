@@ -146,18 +146,3 @@ pub fn Lexicon.phrases(self, piece: Str) -> List<Fit> {
 
 // The shortest way of writing a phrase is the one with the fewest plurals.
 fn brevity(phrase: [Text]) -> (Int, Text) { (phrase.sum(word => word.size), phrase.join(" ")) }
-
-// Where some words have been seen one after another.
-pub fn Lexicon.sightings(self, phrase: [Text]) -> Sightings {
-  var sightings = Sightings {}
-  wanted = @singulars_of(phrase)
-  first = wanted.first() else return sightings
-  family = @families.get(initial(first))?.get(first) else return sightings
-  for place in family.places {
-    passage = @passages[place.passage]
-    seen = passage.words[place.word..].first_items(wanted.size)
-    if @singulars_of(seen) == wanted { sightings.add(passage.origin) }
-  }
-
-  sightings
-}

@@ -35,6 +35,26 @@ pub fn runs(text: Str) -> List<Run> {
   all
 }
 
+// Every word and number of a text, folded, and the punctuation wherever a phrase ends.
+pub fn wording(text: Str) -> List<Text> {
+  plain = backticks.without_code(text)
+  var found = List<Text>()
+  for chunk in chunks(plain) {
+    if not is_within_phrase(chunk.gap) { found.push(unicode.trim(chunk.gap)) }
+    if not chunk.text.is_empty() { found.push(letters.fold(without_possessive(chunk.text))) }
+  }
+
+  found
+}
+
+// The same without the punctuation at its ends, which depends on where a phrase is used.
+pub fn phrase_of(text: Str) -> List<Text> {
+  all = wording(text)
+  first = all.find_where(one => is_word_char_at(one, 0)) else return []
+  last = all.find_last_where(one => is_word_char_at(one, 0)) else panic("there's a first word")
+  copy all[first..last + 1]
+}
+
 // The last chunk has no text. It's there for its gap.
 fn chunks(text: Str) -> List<Chunk> {
   var found = List<Chunk>(), start = 0, end = 0, is_inside = false
@@ -72,7 +92,7 @@ fn is_within_phrase(gap: Str) -> Bool {
 
 // In a text that's all capitals, they don't mark an abbreviation.
 fn word_of(chunk: Chunk, capitals_abbreviate: Bool) -> Text? {
-  bare = chunk.text.trim_suffix("'s").trim_suffix("’s")
+  bare = without_possessive(chunk.text)
   chars = bare.char_list()
   if chars.is_empty() or not chars.all(c => letters.is_letter(c)) { return none }
   if chunk.gap.ends_with("`") { return none }
@@ -81,6 +101,8 @@ fn word_of(chunk: Chunk, capitals_abbreviate: Bool) -> Text? {
   word = letters.fold(bare)
   if english.is_function_word(word) or not could_be_word(word) { none } else { word }
 }
+
+fn without_possessive(word: Str) -> Str { word.trim_suffix("'s").trim_suffix("’s") }
 
 // An English word needs a vowel, which rules out qty and mgr. A y counts as one in "gym".
 pub fn could_be_word(word: Str) -> Bool {
