@@ -120,6 +120,14 @@ test "a definition in the prose beats other guesses and a whole word, but not th
   expect spelled("so_qty", prose, [("so", "stock out")]) == "stock out quantity"
 }
 
+test "a definition holds even if no guess could use its words" {
+  expect spelled("dba", "Doing business as (DBA). A default billing address.")
+    == "doing business as"
+  prose = "The cardiac output (CO). " + "A change order. ".repeat(2)
+  expect spelled("co", prose, [("cardiac", "heart")]) == "cardiac output"
+  expect spelled("so", "A sales order\u{a0}(SO).") == "sales order"
+}
+
 test "two definitions tie, unless they differ only by a plural" {
   expect spelled("po", "Purchase orders (PO). A purchase order (po).") == "purchase order"
   expect spelled("po", "A purchase order (PO). A post office (PO).") == "po"
