@@ -22,12 +22,13 @@ pub type Context {
 pub fn Context.new(names: [Text], glossary: Glossary, text: Str) -> Context {
   claim identical(result.glossary, glossary)
 
+  wording = prose.wording(text)
   runs = prose.runs(text)
-  defined = definitions.find(runs)
+  defined = definitions.find(wording, runs)
   written = passages.from_glossary(glossary) + passages.from_prose(runs, glossary, defined)
   pieces = siblings.pieces_of(names, glossary)
   lexicon = Lexicon.of(written + siblings.words_in(pieces, glossary, defined, written))
-  mentions = Mentions.of([Passage { origin: :prose, words: prose.wording(text) }] + pieces, lexicon)
+  mentions = Mentions.of([Passage { origin: :prose, words: wording }] + pieces, lexicon)
   Context { glossary, pairs: Pairs.of(written + pieces, lexicon), defined, lexicon, mentions }
 }
 
@@ -79,7 +80,7 @@ pub fn Context.readings(self, written: Str) -> List<Reading> {
   meanings = @glossary.meanings(written)
   var readings = meanings.map(meaning => @glossary_reading(key, meaning))
   if @lexicon.is_whole_word(key) { readings.push(Reading(key, key, :whole_word)) }
-  fits = @lexicon.longer_words(key) + @lexicon.phrases(key)
+  fits = @with_definitions(key, @lexicon.longer_words(key) + @lexicon.phrases(key))
   for at, fit in fits {
     invariant reading.are_for(readings, key, meanings)
     invariant every done in fits[..at] { @is_offered(done, key, meanings, readings) }
@@ -89,6 +90,22 @@ pub fn Context.readings(self, written: Str) -> List<Reading> {
   }
 
   readings
+}
+
+// The lexicon lacks a definition that has a word which no guess may use, such as "not".
+fn Context.with_definitions(self, key: Str, take fits: List<Fit>) -> List<Fit> {
+  claim every fit in old fits { result.has(fit) }
+
+  defined = @defined.get(key) else return fits
+  var seen = Set.of(fits.map(fit => @lexicon.singulars_of(fit.words)))
+  for one in defined {
+    singulars = @lexicon.singulars_of(one.words)
+    if seen.has(singulars) { continue }
+    fits.push(Fit { words: one.words, form: one.form, sightings: @mentions.sightings(singulars) })
+    seen.add(singulars)
+  }
+
+  fits
 }
 
 // The evidence only matters if the glossary has another meaning for the same piece.
@@ -122,8 +139,8 @@ fn Context.guess(self, key: Str, fit: Fit) -> Reading? {
 }
 
 fn Context.is_defined_as(self, key: Str, words: [Text]) -> Bool {
-  @defined.get(key) is some(phrases)
-    and phrases.any(phrase => @lexicon.singulars_of(phrase) == @lexicon.singulars_of(words))
+  @defined.get(key) is some(defined)
+    and defined.any(one => @lexicon.singulars_of(one.words) == @lexicon.singulars_of(words))
 }
 
 // Whether the guess that a fit makes, if any, is among the readings. It needn't be if the glossary

@@ -6,11 +6,7 @@ import ./forms
 import ./letters
 
 // Folded words that follow each other, with no punctuation or function word between them.
-pub data Run {
-  words: List<Text>,
-  // What stands alone in parentheses after the run, as "dob" does in "date of birth (DOB)".
-  aside: Text? = none,
-}
+pub data Run { words: List<Text> }
 
 // What looks like one word of the text, and all that lies between it and the one before.
 data Chunk { gap: Str, text: Str }
@@ -20,12 +16,8 @@ data Chunk { gap: Str, text: Str }
 pub fn runs(text: Str) -> List<Run> {
   has_lower_case = text.char_list().any(c => unicode.is_lower(c))
   plain = backticks.without_code(text)
-  found = chunks(plain)
   var all: List<Run> = [Run { words: [] }]
-  for at, chunk in found {
-    is_closed = found.get(at + 1) is some(next) and next.gap.starts_with(")")
-    if chunk.gap.trim() == "(" and is_closed { all[all.size - 1].aside = letters.fold(chunk.text) }
-
+  for chunk in chunks(plain) {
     word = word_of(chunk, has_lower_case)
     if word is none or not is_within_phrase(chunk.gap) { all.push(Run { words: [] }) }
     if word is some(folded) { all[all.size - 1].words.push(folded) }

@@ -26,9 +26,10 @@ test "other alphabets have words" {
   expect phrases("Дата рождения; Nume\u{301}ro") == "дата рождения|numéro"
 }
 
-test "a run keeps the one word in parentheses after it" {
-  expect runs("date of birth (DOB)") == [Run { words: ["date", "of", "birth"], aside: "dob" }]
-  expect runs("weight (in grams)").all(run => run.aside is none)
+test "the wording has all that the runs leave out, apart from code" {
+  expect wording("Bob's 2nd ID (not `x y`).").join("|") == "bob|2nd|id|(|not|`)."
+  expect phrase_of("(net) amount (USD)").join("|") == "net|)|amount|(|usd"
+  expect phrase_of("%").is_empty()
 }
 
 test "any text gives runs of words without digits or spaces" (text: Text) {
