@@ -79,6 +79,11 @@ test "a heading leaves a first word that has capitals alone" {
   expect first_label("état_2").heading() == "État 2"
 }
 
+test "capitals after a symbol don't belong to a heading's first word" {
+  expect first_label("amt(USD)", "The amount.").heading() == "Amount(USD)"
+  expect first_label("price/SKU").heading() == "Price/SKU"
+}
+
 test "an explanation gives each kind of evidence, and passes over a number" {
   label =
     first_label("qty_purch_whs_xq_2 warehouse", "A quantity (qty).", [("po", "purchase order")])
