@@ -191,6 +191,24 @@ test "what the prose has in backticks makes no difference" (seed: u32) {
   expect given.labels() == blanked.labels()
 }
 
+test "a heading capitalizes a first piece that's all small letters" (seed: u32) {
+  var rng = random.new(seed), given = sample(seed)
+  given.entries = []
+  for edit name in given.names {
+    name = pick(edit rng, parts) + pick(edit rng, joints + characters("(/%'")) + name
+  }
+
+  for label in given.labels() {
+    first = label.pieces[0].text
+    is_small = first.bytes.all(byte => byte is 'a'..='z' | ' ')
+    if is_small {
+      expect label.heading() == first[..1].upper_ascii() + label.text[1..]
+    }
+
+    expect plain(label.heading()) == plain(label.text)
+  }
+}
+
 test "the only entry for a whole name decides its label" (seed: u32) {
   var given = sample(seed)
   given.entries = [(given.names[0], "Zebra")]
