@@ -145,7 +145,8 @@ fn joined(pieces: [Piece]) -> Text {
 
 // The text with a capital at the start, unless its first word has capitals already, as "pH" does.
 pub fn Label.heading(self) -> Text {
-  if @text.cut(' ').0.char_list().any(c => unicode.is_upper(c)) { return @text }
+  start = @pieces.first()?.text else @text
+  if start.cut(' ').0.char_list().any(c => unicode.is_upper(c)) { return @text }
   var rest: Str = @text
   first = rest.next_char() else return ""
   if unicode.is_lower(first) { "{unicode.title_char(first)}{rest}" } else { @text }
