@@ -94,6 +94,10 @@ test "accents needn't be typed the same way" {
   expect spelled("RE\u{301}F_дт", "Référence. Дата.") == "référence дата"
 }
 
+test "a Greek abbreviation in capitals is guessed too" {
+  expect spelled(each("ποσ", "ΠΟΣ"), "Η ποσότητα.") == "ποσότητα"
+}
+
 test "a piece can be a set of initials" {
   expect spelled("uom", "Give the unit of measure.") == "unit of measure"
   expect spelled("vat_amt", "The amount of value-added tax.") == "value added tax amount"
