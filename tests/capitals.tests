@@ -1,0 +1,38 @@
+// Clips words of several alphabets in each way, and writes the result in both cases.
+import spellout { Glossary }
+import unicode
+import ./helpers
+
+const phrases: List<Text> = [
+  "ποσοτητα πωλησης",
+  "κοστος συστηματος",
+  "δικαιουχος σταθερος συνολικος",
+  "дата рождения",
+  "état résumé",
+  "customer address",
+]
+
+// Every way of keeping the first character and up to three more.
+fn clippings(chars: [Char]) -> List<Text> {
+  var found: List<Text> = ["{chars[0]}"]
+  for c in chars[1..].filter(c => c != ' ') {
+    found += found.filter(one => one.char_count() < 4).map(one => "{one}{c}")
+  }
+
+  found
+}
+
+fn guesses(names: [Text], prose: Str) -> List<List<(Text, Int)>> {
+  spellout.expand(names, Glossary.empty(), prose).map(label => {
+    helpers.readings(label.pieces[0]).map(one => (one.words, one.score))
+  })
+}
+
+test "a piece has the same guesses in capitals as in small letters" {
+  phrase = each(phrases)
+  names = clippings(phrase.char_list())
+  capitals = names.map(name => unicode.upper(name))
+  initials = phrase.words().map(word => unicode.upper(word.first_chars(1))).join("")
+  prose = "{phrase} ({initials})"
+  expect guesses(capitals, prose) == guesses(names, prose)
+}
