@@ -96,7 +96,7 @@ pub fn Context.readings(self, written: Str) -> List<Reading> {
 fn Context.with_definitions(self, key: Str, take fits: List<Fit>) -> List<Fit> {
   claim every fit in old fits { result.has(fit) }
 
-  defined = @defined.get(key) else return fits
+  defined = @defined.get(letters.to_match(key)) else return fits
   var seen = Set.of(fits.map(fit => @lexicon.singulars_of(fit.words)))
   for one in defined {
     singulars = @lexicon.singulars_of(one.words)
@@ -139,7 +139,7 @@ fn Context.guess(self, key: Str, fit: Fit) -> Reading? {
 }
 
 fn Context.is_defined_as(self, key: Str, words: [Text]) -> Bool {
-  @defined.get(key) is some(defined)
+  @defined.get(letters.to_match(key)) is some(defined)
     and defined.any(one => @lexicon.singulars_of(one.words) == @lexicon.singulars_of(words))
 }
 

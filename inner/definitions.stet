@@ -6,8 +6,8 @@ import ./prose { Run }
 
 pub data Definition { words: List<Text>, form: Form }
 
-// What each abbreviation is defined as.
-pub type Definitions = Map<Text, List<Definition>>
+// What each abbreviation is defined as, filed under its letters.
+pub type Definitions = Map<List<Char>, List<Definition>>
 
 // Takes the wording and the runs of the same prose.
 pub fn find(wording: [Text], runs: [Run]) -> Definitions {
@@ -18,7 +18,7 @@ pub fn find(wording: [Text], runs: [Run]) -> Definitions {
     if not closing.starts_with(")") { continue }
     start = 1 + (wording[..at].find_last_where(one => not is_word(one)) else -1)
     meaning = definition(abbreviation, wording[start..at], plain_words) else continue
-    found.get_or_insert(abbreviation, []).push_unique(meaning)
+    found.get_or_insert(letters.to_match(abbreviation), []).push_unique(meaning)
   }
 
   found
@@ -31,7 +31,7 @@ fn is_word(text: Str) -> Bool {
 // The shortest ending of the words that the abbreviation stands for. If there's none, then what was
 // in the parentheses is just a remark.
 fn definition(abbreviation: Str, words: [Text], plain_words: Set<Text>) -> Definition? {
-  wanted = abbreviation.char_list()
+  wanted = letters.to_match(abbreviation)
   for start in reverse 0..words.size {
     ending = words[start..]
     if forms.initials_spans(wanted, ending).has(ending.size) {

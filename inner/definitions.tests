@@ -1,7 +1,7 @@
 fn found_in(text: Str) -> Definitions { find(prose.wording(text), prose.runs(text)) }
 
 test "only one word in parentheses is defined" {
-  expect found_in("date of birth (DOB)")["dob"]
+  expect found_in("date of birth (DOB)")["dob".char_list()]
     == [Definition { words: ["date", "of", "birth"], form: :initials }]
   expect found_in("ingot (in grams)").is_empty()
 }

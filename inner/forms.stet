@@ -1,7 +1,7 @@
 // The ways in which a piece can stand for words.
 import unicode
 import ./english
-import ./letters { initial }
+import ./letters { initial, to_match }
 
 pub table Form   | description: Str {
   glossary       | "in the glossary"
@@ -19,7 +19,7 @@ pub type Spelling { pub readonly letters: List<Char>, skeleton: List<Char> }
 
 // The word has to be folded already.
 pub fn Spelling.of(word: Str) -> Spelling {
-  letters = word.char_list()
+  letters = to_match(word)
   var skeleton = List<Char>()
   for at, c in letters {
     if at == 0 or not (is_vowel(c) or c == 'y') { skeleton.push(c) }

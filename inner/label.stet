@@ -205,7 +205,7 @@ pub spec fn is_faithful_to(piece: Piece, key: Str, meanings: [Text]) -> Bool {
   :chosen(winner) = piece.outcome else return piece.text == piece.written and meanings.size != 1
   if meanings.is_empty() {
     winner.form is not :glossary
-      and forms.is_scattered_in(key.char_list(), winner.words.char_list())
+      and forms.is_scattered_in(letters.to_match(key), letters.to_match(winner.words))
   } else {
     winner.form is :glossary and meanings.has(winner.words)
   }

@@ -6,6 +6,12 @@ pub fn fold(text: Str) -> Text {
   if text.bytes.is_ascii() { text.lower_ascii() } else { unicode.nfc(unicode.lower(text)) }
 }
 
+// The letters of a folded text, to match an abbreviation by. Σ is folded to ς at the end of a piece
+// and to σ inside a word, so those count as one.
+pub fn to_match(folded: Str) -> List<Char> {
+  folded.char_list().map(c => if c == 'ς' { 'σ' } else { c })
+}
+
 // An accent that was typed as a character of its own counts as a letter.
 pub fn is_letter(c: Char) -> Bool {
   if is_ascii(c) { return c is 'a'..='z' | 'A'..='Z' }

@@ -121,7 +121,7 @@ pub fn Lexicon.longer_words(self, piece: Str) -> List<Fit> {
 
 // The phrases that a piece is the initials of. Those that differ only by plurals count as one.
 pub fn Lexicon.phrases(self, piece: Str) -> List<Fit> {
-  wanted = piece.char_list()
+  wanted = letters.to_match(piece)
   var fits = Map<List<Text>, Fit>()
   for _, family in @families.get(initial(piece)) else return [] {
     for place in family.places {

@@ -2,6 +2,7 @@
 import ./definitions { Definitions }
 import ./english
 import ./glossary { Glossary }
+import ./letters
 import ./prose
 
 pub type Origin = prose | glossary | name(Text)
@@ -22,7 +23,7 @@ pub fn from_prose(runs: [prose.Run], glossary: Glossary, defined: Definitions) -
 
 // A known abbreviation isn't a word, even if the prose uses it as one.
 pub fn is_abbreviation(word: Str, glossary: Glossary, defined: Definitions) -> Bool {
-  not english.is_common(word) and (defined.has(word) or glossary.has(word))
+  not english.is_common(word) and (defined.has(letters.to_match(word)) or glossary.has(word))
 }
 
 // Drops some words, and divides each passage where they were.

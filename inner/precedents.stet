@@ -1,18 +1,19 @@
 // What a piece's neighbors made of it in one name, for use in names where it has no such help.
 import ./label { Label }
+import ./letters { to_match }
 import ./reading { Evidence, Reading }
 
 // The first name in which an abbreviation was read as some words.
-pub type Precedents { names: Map<(Text, Text), Text> }
+pub type Precedents { names: Map<(List<Char>, Text), Text> }
 
 pub fn Precedents.empty() -> Precedents { Precedents { names: Map() } }
 
 pub fn Precedents.of(labels: [Label]) -> Precedents {
-  var names = Map<(Text, Text), Text>()
+  var names = Map<(List<Char>, Text), Text>()
   for one in labels {
     for piece in one.pieces {
       if piece.outcome is :chosen(winner) and sets_precedent(winner) {
-        _ = names.get_or_insert((winner.abbreviation, winner.words), one.name)
+        _ = names.get_or_insert((to_match(winner.abbreviation), winner.words), one.name)
       }
     }
   }
@@ -26,5 +27,5 @@ fn sets_precedent(winner: Reading) -> Bool {
 }
 
 pub fn Precedents.evidence(self, candidate: Reading) -> Evidence? {
-  :chosen_in(try @names.get((candidate.abbreviation, candidate.words)))
+  :chosen_in(try @names.get((to_match(candidate.abbreviation), candidate.words)))
 }

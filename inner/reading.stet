@@ -1,6 +1,6 @@
 // One thing that a piece could mean, and the evidence for it.
 import ./forms { Form }
-import ./letters { chars_of }
+import ./letters { chars_of, to_match }
 import ./numbers
 
 // Where a word or a phrase was seen. The prose says how many times, and a name says which.
@@ -75,14 +75,14 @@ pub type Reading {
   pub readonly score: Int,
 }
   // Only the glossary can give a meaning that lacks the abbreviation's letters.
-  claim @form is :glossary or forms.is_scattered_in(@abbreviation.char_list(), @words.char_list())
+  claim @form is :glossary or forms.is_scattered_in(to_match(@abbreviation), to_match(@words))
   // Or one that has a number.
   claim @form is :glossary or numbers.has_no_digit(chars_of(@words))
 
 pub Reading is Equal
 
 internal fn Reading.new(abbreviation: Str, words: Str, form: Form) -> Reading {
-  require form is :glossary or forms.has_in_order(words.char_list(), abbreviation.char_list())
+  require form is :glossary or forms.has_in_order(to_match(words), to_match(abbreviation))
   require form is :glossary or every c in words.chars { not letters.is_digit(c) }
 
   Reading {

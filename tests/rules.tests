@@ -69,6 +69,8 @@ fn is_scattered_in(few: [Text], many: [Text]) -> Bool {
 
 fn characters(text: Str) -> List<Text> { text.char_list().map(c => "{c}") }
 
+fn caseless(text: Str) -> List<Text> { characters(text.replace("ς", "σ")) }
+
 fn is_in_category(chars: [Char], at: Int, initials: Str) -> Bool {
   chars.get(at) is some(c) and initials.has(unicode.category(c).label[0])
 }
@@ -140,7 +142,7 @@ fn expect_rules(given: Sample) {
 
       if winner.form is :glossary { continue }
       expect given.entries.all(((abbreviation, _)) => plain(abbreviation) != plain(piece.written))
-      expect is_scattered_in(characters(plain(piece.written)), characters(piece.text))
+      expect is_scattered_in(caseless(plain(piece.written)), caseless(piece.text))
     }
   }
 }
