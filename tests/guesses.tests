@@ -13,6 +13,11 @@ test "the glossary's meanings supply words too" {
   expect spelled("purch_dt", entries: [("po", "Purchase Order")]) == "purchase dt"
 }
 
+test "the glossary's order doesn't choose between two plurals" {
+  entries: List<(Text, Text)> = [("a", "standbys"), ("b", "standbies"), ("c", "standby")]
+  expect spelled("stndbs", entries: entries) == spelled("stndbs", entries: entries.reversed())
+}
+
 test "the glossary beats a guess, which is still offered" {
   piece = first_label("cust", "Customer. ".repeat(500), [("cust", "custodian")]).pieces[0]
   expect piece.text == "custodian"
