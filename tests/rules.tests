@@ -169,6 +169,20 @@ test "neither order nor repeats change a label or its evidence" (seed: u32) {
   for label in mixed.labels() { expect label == labels[label.name] }
 }
 
+test "nor does the glossary's order, however its meanings spell a word" (seed: u32) {
+  spellings: List<Text> = ["city", "citys", "cities", "Cities", "index", "indexs", "indexes", "of"]
+  var rng = random.new(seed), given = sample(seed)
+  given.names += ["cts", "cit", "indxs", "ci", "ic_cts"]
+  for _ in 0..rng.below(6) {
+    meaning = "{pick(edit rng, spellings)} {pick(edit rng, spellings)}"
+    given.entries.push((pick(edit rng, parts), meaning))
+  }
+
+  var mixed = copy given
+  rng.shuffle(edit mixed.entries)
+  expect mixed.labels() == given.labels()
+}
+
 test "listing fewer alternatives only shortens their lists" (seed: u32) {
   given = sample(seed)
   count = each(0, 1, 5)
