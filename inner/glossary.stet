@@ -109,13 +109,14 @@ fn sorted_once(take texts: List<Text>) -> List<Text> {
 
 pub fn Glossary.has(self, written: Str) -> Bool { not @meanings(written).is_empty() }
 
+// They're sorted, so that nothing that's worked out from them depends on the order of the pairs.
 internal fn Glossary.all_meanings(self) -> List<Text> {
   var meanings = List<Text>()
   for _, entries in @entries {
     for entry in entries { meanings.push(entry.meaning) }
   }
 
-  meanings
+  sorted_once(meanings)
 }
 
 // Splits a name, and rejoins the tokens that one entry covers. The entry that starts first is
