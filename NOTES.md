@@ -2,11 +2,33 @@
 
 ## Open questions about the spec
 - **What if a glossary entry drops or changes a number, as `q1` = "first quarter" does?** The spec
-  wants both the entry to win and the digits kept. The label has both: "first quarter (q1)". The same
-  goes for a point or a sign that's dropped or added, so `pm2_5` = "PM2.5" gives "PM2.5 (pm2_5)". An
-  entry for an abbreviation with no digits may add some, as `sqm` = "m2" does.
+  wants both the entry to win and the digits kept. The label has both: "first quarter (q1)". The
+  same goes for a point or a sign that's dropped or added, so `pm2_5` = "PM2.5" gives "PM2.5
+  (pm2_5)". An entry for an abbreviation with no digits may add some, as `sqm` = "m2" does.
 - **What if the glossary gives one abbreviation two meanings?** The context chooses between them. If
   it can't, the piece stays as written, and no guess takes their place.
+- **How closely must a name match an entry?** Case and the entry's separators are ignored, so that
+  `uom` covers `UoM` and `ord_no` covers `ORDNO`. But then `inc` covers the end of `tempInC`,
+  `p_age` covers `page`, and `mid` ties between entries for `mid` and `m_id`. The alternative is to
+  prefer an exact entry, and to join or divide letters only where that makes no known word.
+- **Is a hyphen after a letter a minus sign?** It's a separator, as in `col-5`. So `price_t-1` is
+  "price t 1", `1e-5` is "1 e 5" and `AA-` is "AA". The alternative is to keep the hyphen in a name
+  that has other separators.
+- **Should a word that only a name has be offered?** It is, unless it looks like pieces run
+  together. That keeps `custname` out, but also `transaction` if some name has `trans`, and it lets
+  `widgetid` in if "widget" is nowhere else. The alternative is to offer only words that are known
+  elsewhere.
+- **Should a name's initials win alone?** They do, so with no "date" anywhere, `order_dt` beside
+  `delivery_type` is "order delivery type". The alternative is to ask more of two letters.
+- **What if the prose uses an abbreviation like a word?** `descr` in "descr: the description" counts
+  as whole, and so do the parts of `cust-addr`, and `len` if there's a "lens". Such a piece isn't
+  spelled out, and its label is called complete. Telling them apart would take a dictionary.
+- **Should any letters in order make a definition?** They have to fit one of the forms, so
+  "circumference (cm)" defines nothing. But nor does "database (DB)", and another guess may then
+  win. The alternative is to trust any that are in capitals.
+- **Should the glossary decide where a name is cut?** It only joins pieces. `SKUIsActive` is cut
+  like `APIsUsed`, and `addr1St` has the number `1St`, so entries for `sku` and `st` aren't used
+  there.
 
 ## Rules that always hold
 1. My glossary is never overruled by a guess.
@@ -21,8 +43,8 @@
 - A chosen whole word or guess is in lower case, and a meaning keeps the glossary's capitals. A
   piece with no winner keeps its own case, and only `heading()` may give it a capital.
 - The glossary ignores case, letter for letter, so `Σ` matches `σ` and `ς`, but `SS` doesn't match
-  `ß`. A name may leave out an entry's separators but not add any: `ord_no` covers `OrdNo`, and `mid`
-  doesn't cover `m_id`. It has to have the entry's numbers, so `q1_1` doesn't cover `q11`.
+  `ß`. A name may leave out an entry's separators but not add any: `ord_no` covers `OrdNo`, and
+  `mid` doesn't cover `m_id`. It has to have the entry's numbers, so `q1_1` doesn't cover `q11`.
 - Where entries overlap in a name, the one that starts first is taken, and then the longest.
 - A single letter is never guessed.
 - A point or a minus sign before a digit is part of the number, unless it follows a letter. So is
@@ -31,12 +53,17 @@
 - A meaning may give a number an ending, as `q1` = "1st quarter" does. If it drops one, the piece is
   shown in parentheses too.
 - A symbol such as `%` stays in the label, against whatever it touched, unless the glossary has it.
+- `heading()` adds no capital if the first word of the first piece has one, as "pH" does.
 - A name that has only separators is its own label.
-- The prose's field names, words in backticks and words in capitals aren't taken for words, unless
-  the prose has no lower case at all. Nor are ASCII words without a vowel.
+- In the prose, these aren't taken for words: anything in backticks or a fenced block, a word with
+  an underscore, a dot or a digit in it, and an ASCII word without a vowel. Nor is one with a
+  capital after its first letter, unless the prose has no lower case at all. Apart from what's in
+  backticks, they still count as part of a glossary's meaning, and those that are all letters can be
+  part of what initials are defined as.
+- One of several meanings is only counted where the prose or a name has all of it.
 - A plural counts toward its singular, and the singular is offered if it's a known word that fits.
-- Initials may count or skip a word such as "of". Two initials that only fit one place in the prose
-  aren't offered, unless the prose defines them.
+- Initials may count or skip a word such as "of", and both ways are offered. Two initials that only
+  fit one place in the prose aren't offered, unless the prose defines them.
 - A name's piece is only offered as a word if it's known from elsewhere, or else has at least five
   letters, has a vowel, abbreviates no other word, and isn't known words or pieces run together.
 - Neighbors count in either order, and across numbers and words such as "of".

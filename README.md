@@ -45,7 +45,7 @@ together, as in `custaddr`, are one piece, so give those an entry in the glossar
 
 A piece's readings fall into four ranks, and no score lifts one over a higher rank:
 1. Its meanings in the glossary.
-2. What the prose defines it as, as in "sales order (SO)".
+2. What the prose defines it as, as in "sales order (SO)", if that has one of the forms below.
 3. The piece itself, if it's a word of the prose or of a meaning, or a common English word.
 4. Other guesses.
 
@@ -66,13 +66,15 @@ in all. Guesses only use words from the prose, the glossary's meanings and the n
 | A name spells it out | 3 |
 | It's beside what a neighboring piece could be, in one of those places | 2 more than that place gives, for each neighbor |
 | The prose defines it | 4 |
-| A neighbor backed it where it won in another name, and there's no winner here otherwise | 3 |
+| A neighbor backed it where it won elsewhere in the names, and there's no winner here otherwise | 3 |
 
 A guess can still be wrong, most of all when the right word is nowhere in what you passed. Words in
 any alphabet are matched, but the common words and the plurals that it knows are English.
 
 10,000 names with 1 MB of prose take about 2 seconds. Time grows with both: 100,000 names, many with
-two-letter pieces, took about 35 seconds and 600 MB.
+two-letter pieces, took about 35 seconds and 600 MB. Evidence holds a copy of the name that it cites,
+so memory grows with the square of a name's length: one name of 40 KB took 1.8 GB. Refuse names that
+are far longer than a column's if they come from a stranger.
 
 ## What's proved
 These are proved of what `expand` returns, for any input. That it returns, and never panics, is only
@@ -87,7 +89,7 @@ tested. The claims are in spellout.stet and proved.stet.
 | A label has every number of its name, in order, with the same digits, points and minus signs. It has no other number, unless a chosen meaning from the glossary has one. | Keeping the ending of `1st` in a meaning is only tested. That a guess has no digit is checked as each is made. |
 | If one of your pairs covers a piece, no guess is chosen for it. A chosen meaning is from a pair that covers it and has the same numbers, and if those pairs all agree, their meaning is chosen. A pair always covers a piece that's written just like its abbreviation. | Which other spellings a pair covers, such as another case, is only tested. So are tidying a meaning's spaces, and making one piece of an entry that spans several, such as `ord_no` or `q1`. |
 | A chosen guess has the piece's letters in order, ignoring case. | This is checked as each guess is made. It's proved that the check passes no bad guess, and that no guess skips it. |
-| A reading is chosen exactly when it's the clear winner among all that were found for its piece, whether or not they're listed. The alternatives are the best of the rest, from the best down. | Finding the words that fit, and scoring them, are only tested. |
+| A reading is chosen exactly when it's the clear winner among all that were found for its piece, whether or not they're listed. The alternatives are the best of the rest, from the best down. | Finding the words that fit, and scoring them, are only tested. So it isn't proved that the evidence is true, or that the winner is the right word. |
 
 It's also proved that `Glossary.of` keeps every pair, and only fails on a blank abbreviation or
 meaning. The proofs rely on how the package tells a digit, a letter or a space, and on its
@@ -95,4 +97,5 @@ way of ignoring case. Those, `heading()`, `is_complete()` and `explain()` are on
 
 Most of what's only tested has generated tests as well as examples. tests/rules.tests tries the
 rules on whole labels, tests/lookup.tests sets the glossary against a plain search of its pairs, and
-tests/rivals.tests works out winners from the tables above.
+tests/rivals.tests works out winners from the tables above. tests/meanings.tests sets a meaning's
+evidence against a plain count of the prose.
