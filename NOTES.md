@@ -16,7 +16,7 @@
   that has other separators.
 - **Should a word that only a name has be offered?** It is, unless it looks like pieces run
   together. That keeps `custname` out, but also `transaction` if some name has `trans`, and it lets
-  `widgetid` in if "widget" is nowhere else. The alternative is to offer only words that are known
+  `vehicleid` in if "vehicle" is nowhere else. The alternative is to offer only words known
   elsewhere.
 - **Should a name's initials win alone?** They do, so with no "date" anywhere, `order_dt` beside
   `delivery_type` is "order delivery type". The alternative is to ask more of two letters.
