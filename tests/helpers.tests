@@ -15,3 +15,9 @@ pub fn readings(piece: Piece) -> List<Reading> {
   if piece.outcome is :chosen(winner) { all.insert(0, winner) }
   all
 }
+
+// The heading of each name, when they're labeled together.
+pub fn headings(names: Str, prose: Str = "", entries: [(Text, Text)] = []) -> List<Text> {
+  spellout.expand(names.split(' ').map(name => copy name), Glossary.of(entries), prose)
+    .map(label => label.heading())
+}

@@ -1,0 +1,33 @@
+// Two initials that the other names spell out.
+import ./helpers { first_label, headings, spelled }
+
+test "two initials that only a name spells out aren't offered" {
+  expect headings("status_cd created_date") == ["Status cd", "Created date"]
+  label = first_label("status_cd created_date")
+  expect not label.is_complete() and label.pieces[1].alternatives.is_empty()
+  expect headings("order_dt delivery_type", "The date is kept.") == ["Order date", "Delivery type"]
+}
+
+test "they're offered if a neighbor is beside them in that name" {
+  expect headings("po_no purchase_order_no")[0] == "Purchase order no"
+  expect spelled("po_nbr purchase_order_id purchase_order_number") == "purchase order number"
+  expect spelled("bu_cc business_unit_cost_center") == "business unit cost center"
+}
+
+test "a neighbor that's only beside one of their words elsewhere doesn't back them" {
+  expect spelled("status_cd created_date status_date") == "status cd"
+  expect spelled("status_cd created_date", "The status date.") == "status cd"
+}
+
+test "they only vouch for a neighbor where they're offered" {
+  expect spelled("st_cd created_date", "A start date. A status.") == "st cd"
+  expect spelled("st_cd created_date sales_tax_date") == "st cd"
+  expect spelled("po_st purchase_order_status start_time") == "purchase order status"
+}
+
+test "longer initials need no neighbor, and nor do those from the prose or a meaning" {
+  expect headings("dob date_of_birth")[0] == "Date of birth"
+  expect spelled("po purchase_order", "A purchase order.") == "purchase order"
+  expect spelled("po purchase_order", "A PURCHASE ORDER (po).") == "purchase order"
+  expect spelled("po purchase_order", "", [("x", "purchase order")]) == "purchase order"
+}
