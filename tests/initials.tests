@@ -1,4 +1,6 @@
 // Two initials that the other names spell out.
+import random
+import spellout { Glossary }
 import ./helpers { first_label, headings, spelled }
 
 test "two initials that only a name spells out aren't offered" {
@@ -30,4 +32,35 @@ test "longer initials need no neighbor, and nor do those from the prose or a mea
   expect spelled("po purchase_order", "A purchase order.") == "purchase order"
   expect spelled("po purchase_order", "A PURCHASE ORDER (po).") == "purchase order"
   expect spelled("po purchase_order", "", [("x", "purchase order")]) == "purchase order"
+}
+
+const words: List<Text> = ["credit", "card", "date", "desk", "status", "order"]
+const joints: List<Text> = ["_", "_", "_2_"]
+
+fn pick(edit rng: random.Rng, pool: [Text]) -> Text { pool[rng.below(pool.size)] }
+
+test "two initials are offered just where a plain search finds them backed" (seed: u32) {
+  var rng = random.new(seed), names = List<Text>(), expected = Set<Text>(), prose = ""
+  before = pick(edit rng, words)
+  after = pick(edit rng, words)
+  for _ in 0..1 + rng.below(12) {
+    name = List.filled_by(2 + rng.below(4), _ => pick(edit rng, words))
+    names.push(name.join(pick(edit rng, joints)))
+    for at in 1..name.size {
+      if not (name[at - 1].starts_with("c") and name[at].starts_with("d")) { continue }
+      own = name[at - 1..at + 1]
+      is_backed = [before, after].any(neighbor => {
+        not own.has(neighbor) and (name.get(at - 2) == neighbor or name.get(at + 1) == neighbor)
+      })
+
+      is_in_prose = rng.below(8) == 0
+      if is_in_prose { prose.add("{own.join(" ")}. ") }
+      if is_backed or is_in_prose { expected.add(own.join(" ")) }
+    }
+  }
+
+  names.push("{before}_cd_of_{after}")
+  piece = spellout.expand(names, Glossary.empty(), prose, 99)[names.size - 1].pieces[1]
+  offered = helpers.readings(piece).filter(one => one.form is :initials).map(one => one.words)
+  expect offered.sorted() == expected.keys().sorted()
 }
