@@ -18,8 +18,10 @@
   together. That keeps `custname` out, but also `transaction` if some name has `trans`, and it lets
   `vehicleid` in if "vehicle" is nowhere else. The alternative is to offer only words known
   elsewhere.
-- **Should a name's initials win alone?** They do, so with no "date" anywhere, `order_dt` beside
-  `delivery_type` is "order delivery type". The alternative is to ask more of two letters.
+- **Where does a neighbor have to back two initials?** Right beside their words, in a name that
+  spells them out. So `po_no` is "purchase order no" beside `purchase_order_no`, but not beside
+  `purchase_order_id` and `order_no`. The alternative is to accept a neighbor that's beside either
+  word anywhere, but then `status_date` brings back "status created date" for `status_cd`.
 - **What if the prose uses an abbreviation like a word?** `descr` in "descr: the description" counts
   as whole, and so do the parts of `cust-addr`, and `len` if there's a "lens". Such a piece isn't
   spelled out, and its label is called complete. Telling them apart would take a dictionary.
@@ -64,6 +66,8 @@
 - A plural counts toward its singular, and the singular is offered if it's a known word that fits.
 - Initials may count or skip a word such as "of", and both ways are offered. Two initials that only
   fit one place in the prose aren't offered, unless the prose defines them.
+- Where two initials aren't offered, their words are no evidence for the piece beside them. Two such
+  pieces back each other if one name spells out both, as `business_unit_cost_center` does `bu_cc`.
 - A name's piece is only offered as a word if it's known from elsewhere, or else has at least five
   letters, has a vowel, abbreviates no other word, and isn't known words or pieces run together.
 - Neighbors count in either order, and across numbers and words such as "of".

@@ -50,7 +50,9 @@ A piece's readings fall into four ranks, and no score lifts one over a higher ra
 4. Other guesses.
 
 Within a rank, a clear winner is at least 2 points ahead of every rival. A guess also needs 4 points
-in all. Guesses only use words from the prose, the glossary's meanings and the names.
+in all. Guesses only use words from the prose, the glossary's meanings and the names. Two initials that
+only the names spell out are offered just where a neighboring piece is beside them in such a name
+too. So `po_no` can draw on `purchase_order_no`, but `status_cd` can't on `created_date`.
 
 | Form of a guess | Points, for 3 letters or more | For 2 letters |
 |-|-|-|

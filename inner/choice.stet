@@ -61,6 +61,9 @@ pub fn contenders(readings: [Reading]) -> List<Reading> {
   readings.filter(each => rank(each) == highest)
 }
 
+// Whether one more guess that the prose doesn't define would be a contender.
+pub fn are_open_to_a_guess(readings: [Reading]) -> Bool { readings.all(each => rank(each) == 0) }
+
 // The rule as README.md gives it.
 pub spec fn is_clear_winner(readings: [Reading], at: Int) -> Bool {
   0 <= at < readings.size

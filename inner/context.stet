@@ -5,7 +5,7 @@ import ./glossary { Glossary }
 import ./letters
 import ./lexicon { Fit, Lexicon }
 import ./mentions { Mentions }
-import ./pairs { Pairs }
+import ./pairs { Pairs, shared_keys }
 import ./passages { Passage }
 import ./prose
 import ./reading { Reading }
@@ -35,26 +35,87 @@ pub fn Context.new(names: [Text], glossary: Glossary, text: Str) -> Context {
 // The ends are the singulars of the reading's first and last words.
 pub data Candidate { reading: Reading, ends: List<Text> }
 
-// What a piece could mean, wherever it is. Its senses are the words that it shows to its neighbors.
-pub data Options { candidates: List<Candidate>, senses: Set<Text> }
+// What a piece could mean.
+pub data Options {
+  // These are offered wherever the piece is.
+  candidates: List<Candidate>,
+  // These are only offered where a neighbor backs them.
+  held_back: List<Candidate>,
+  // For each sense that a neighbor could have, which of those it backs.
+  backers: Map<Text, List<Size>>,
+  // Whether those that are held back would be of the highest rank.
+  is_open: Bool,
+  // The words that the piece shows to its neighbors. What's held back only shows its two words as
+  // one sense, so all that it backs is other initials that a name spells out right beside it.
+  senses: Set<Text>,
+}
 
 pub fn Context.options(self, written: Str) -> Options {
   claim identical(result.candidates.map(one => one.reading), @readings(written))
+  claim identical(result.held_back.map(one => one.reading), @held_back(written))
   claim reading.are_for(
     result.candidates.map(one => one.reading),
     letters.fold(written),
     @glossary.meanings(written),
   )
 
+  claim reading.are_for(result.held_back.map(one => one.reading), letters.fold(written), [])
+
   own = @lexicon.singular(letters.fold(written))
   readings = @readings(written)
+  held_back = @held_back(written)
   var senses = Set.of(choice.contenders(readings).flat_map(one => @ends(one)))
   senses.add(own)
 
-  // The piece is always beside its neighbor in its own name, which is evidence of nothing.
-  candidates =
-    readings.map(one => Candidate { reading: one, ends: @ends(one).filter(end => end != own) })
-  Options { candidates, senses }
+  phrases = held_back.map(one => one.words.split(' ').map(word => @lexicon.singular(word)))
+  is_open = choice.are_open_to_a_guess(readings)
+  if is_open {
+    senses.extend(phrases.map(phrase => "{phrase[0]} {phrase[phrase.size - 1]}"))
+  }
+
+  Options {
+    candidates: readings.map(one => @candidate(one, own)),
+    held_back: held_back.map(one => @candidate(one, own)),
+    backers: @backers(phrases),
+    is_open,
+    senses,
+  }
+}
+
+// The piece is always beside its neighbor in its own name, which is evidence of nothing.
+fn Context.candidate(self, one: Reading, own: Str) -> Candidate {
+  claim identical(result.reading, one)
+
+  Candidate { reading: one, ends: @ends(one).filter(end => end != own) }
+}
+
+// As in Pairs, a phrase's own words don't vouch for it.
+fn Context.backers(self, phrases: [List<Text>]) -> Map<Text, List<Size>> {
+  var backers = Map<Text, List<Size>>()
+  for at, beside in @mentions.beside_in_names(phrases) {
+    for sense in beside {
+      if not phrases[at].has(sense) { backers.get_or_insert(sense, []).push(at) }
+    }
+  }
+
+  backers
+}
+
+// The candidates that were held back, and that one of these neighbors backs.
+pub fn Options.backed_by(self, neighbors: [read Options]) -> List<Candidate> {
+  claim every one in result { @held_back.has(one) }
+
+  var found = neighbors
+    .flat_map(neighbor => shared_keys(@backers, neighbor.senses))
+    .flat_map(sense => @backers[sense])
+  found.sort()
+  found.dedup()
+  found.map(at => @held_back[at])
+}
+
+// The words that a piece also shows where those candidates are offered.
+pub fn Options.senses_among(self, neighbors: [read Options]) -> Set<Text> {
+  if @is_open { Set.of(@backed_by(neighbors).flat_map(one => one.ends)) } else { Set() }
 }
 
 fn Context.ends(self, one: Reading) -> List<Text> {
@@ -64,7 +125,7 @@ fn Context.ends(self, one: Reading) -> List<Text> {
   ends
 }
 
-// Every reading that fits a piece, before its neighbors are weighed.
+// Every reading that fits a piece wherever it is, before its neighbors are weighed.
 pub fn Context.readings(self, written: Str) -> List<Reading> {
   spec folded = letters.fold(written)
 
@@ -91,6 +152,27 @@ pub fn Context.readings(self, written: Str) -> List<Reading> {
 
   readings
 }
+
+// The readings that only fit a piece where a neighbor backs them.
+pub fn Context.held_back(self, written: Str) -> List<Reading> {
+  claim reading.are_for(result, letters.fold(written), [])
+
+  key = letters.fold(written)
+  if key.char_count() != 2 { return [] }
+  meanings = @glossary.meanings(written).map(meaning => letters.fold(meaning))
+  @lexicon.phrases(key)
+    .filter(fit => @needs_backing(key, fit) and not meanings.has(fit.words.join(" ")))
+    .map(fit => sighted(Reading(key, fit.words.join(" "), fit.form), fit))
+}
+
+// Some name in a schema has almost any two initials, as created_date has those of cd.
+fn Context.needs_backing(self, key: Str, fit: Fit) -> Bool {
+  is_two_initials(key, fit)
+    and fit.sightings.is_only_in_names()
+    and not @is_defined_as(key, fit.words)
+}
+
+fn is_two_initials(key: Str, fit: Fit) -> Bool { fit.form is :initials and key.char_count() == 2 }
 
 // The lexicon lacks a definition that has a word which no guess may use, such as "not".
 fn Context.with_definitions(self, key: Str, take fits: List<Fit>) -> List<Fit> {
@@ -126,14 +208,21 @@ fn Context.glossary_reading(self, key: Str, meaning: Str) -> Reading {
 fn Context.guess(self, key: Str, fit: Fit) -> Reading? {
   claim if result is some(found) { found.abbreviation == key and found.form == fit.form }
 
+  if @needs_backing(key, fit) { return none }
   is_defined = @is_defined_as(key, fit.words)
 
   // Some pair of words in the prose has almost any two initials, so one sighting means nothing.
-  is_chance = fit.form is :initials and key.char_count() == 2 and fit.sightings.is_once_in_prose()
+  is_chance = is_two_initials(key, fit) and fit.sightings.is_once_in_prose()
   if is_chance and not is_defined { return none }
 
   var guess = Reading(key, fit.words.join(" "), fit.form)
   if is_defined { guess.support(:defined_in_prose) }
+  sighted(guess, fit)
+}
+
+fn sighted(take guess: Reading, fit: Fit) -> Reading {
+  claim reading.builds_on(result, old guess)
+
   for source in fit.sightings.sources() { guess.support(:used(source)) }
   guess
 }

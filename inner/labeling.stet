@@ -1,10 +1,11 @@
 // Labels a list of names, weighing each piece's readings against the pieces beside it.
 import ./choice
-import ./context { Context, Options }
+import ./context { Candidate, Context, Options }
 import ./english
 import ./glossary { Glossary }
 import ./label { Label, Piece }
 import ./letters
+import ./pairs { Senses }
 import ./precedents { Precedents }
 import ./reading { Reading }
 import ./split { Token }
@@ -24,6 +25,10 @@ type Labeler {
       letters.fold(written),
       @context.glossary.meanings(written),
     )
+  }
+  claim every written, found in @options {
+    identical(found.held_back.map(one => one.reading), @context.held_back(written))
+      and reading.are_for(found.held_back.map(one => one.reading), letters.fold(written), [])
   }
 
 // Labels are worked out from this list, so that neither order nor repeats can matter.
@@ -88,7 +93,9 @@ fn Labeler.label(self, name: Str, precedents: Precedents) -> Label {
   tokens = @context.glossary.split(name)
   var pieces = List<Piece>()
   for at, token in tokens {
-    pieces.push(@piece(token, neighbors(tokens, at), precedents))
+    backed = @options[token.written].backed_by(@options_beside(tokens, at))
+    beside = neighbors(tokens, at).map(other => @senses(tokens, other))
+    pieces.push(@piece(token, backed, beside, precedents))
   }
 
   proof split.splitting_loses_nothing(name, tokens)
@@ -96,11 +103,28 @@ fn Labeler.label(self, name: Str, precedents: Precedents) -> Label {
   Label.of(name, pieces)
 }
 
-fn Labeler.piece(self, token: Token, beside: [Text], precedents: Precedents) -> Piece {
+fn Labeler.options_beside(self, tokens: [Token], at: Size) -> List<read Options> {
+  neighbors(tokens, at).map(other => @options[tokens[other].written])
+}
+
+fn Labeler.senses(self, tokens: [Token], at: Size) -> Senses {
+  options = @options[tokens[at].written]
+  Senses { anywhere: options.senses, here: options.senses_among(@options_beside(tokens, at)) }
+}
+
+fn Labeler.piece(
+  self,
+  token: Token,
+  backed: [Candidate],
+  beside: [Senses],
+  precedents: Precedents,
+) -> Piece {
+  proved require @options.has(token.written)
+  proved require every one in backed { @options[token.written].held_back.has(one) }
   claim result.written == token.written and label.is_faithful(result, @context.glossary)
   claim is_fairly_chosen(result, @context, @max_alternatives)
 
-  var readings = @weigh(token, beside)
+  var readings = @weigh(@options[token.written].candidates, beside) + @weigh(backed, beside)
   if choice.winner(readings) is none { follow(precedents, edit readings) }
   spec weighed = readings
   decided = Piece.decide(token, readings, @max_alternatives)
@@ -115,11 +139,11 @@ fn Labeler.piece(self, token: Token, beside: [Text], precedents: Precedents) -> 
 }
 
 // The nearest piece on each side that says something about the subject.
-fn neighbors(tokens: [Token], at: Size) -> List<Text> {
-  var found = List<Text>()
+fn neighbors(tokens: [Token], at: Size) -> List<Size> {
+  var found = List<Size>()
   if not is_telling(tokens[at]) { return found }
-  if tokens[..at].last_where(is_telling) is some(before) { found.push(before.written) }
-  if tokens[at + 1..].first_where(is_telling) is some(after) { found.push(after.written) }
+  if tokens[..at].find_last_where(is_telling) is some(before) { found.push(before) }
+  if tokens[at + 1..].find_where(is_telling) is some(after) { found.push(at + 1 + after) }
   found
 }
 
@@ -127,23 +151,17 @@ fn is_telling(token: Token) -> Bool {
   token.kind is :letters and not english.is_linking(letters.fold(token.written))
 }
 
-fn Labeler.weigh(self, token: Token, beside: [Text]) -> List<Reading> {
-  claim reading.all_build_on(result, @context.readings(token.written))
-  claim reading.are_for(
-    result,
-    letters.fold(token.written),
-    @context.glossary.meanings(token.written),
-  )
+fn Labeler.weigh(self, candidates: [Candidate], beside: [Senses]) -> List<Reading> {
+  claim reading.all_build_on(result, candidates.map(one => one.reading))
 
   var readings = List<Reading>()
-  candidates = @options[token.written].candidates
   for at, candidate in candidates {
     invariant readings.size == at
       and every i in 0..at { reading.builds_on(readings[i], candidates[i].reading) }
 
     var weighed = candidate.reading
     for neighbor in beside {
-      if @context.pairs.evidence(candidate.ends, @options[neighbor].senses) is some(evidence) {
+      if @context.pairs.evidence(candidate.ends, neighbor) is some(evidence) {
         weighed.support(evidence)
       }
     }
@@ -162,13 +180,18 @@ fn follow(precedents: Precedents, edit readings: List<Reading>) {
   }
 }
 
-// Whether a piece was decided among all the readings that fit it, each with the evidence that it
-// was found with, and any that other pieces add.
+// Whether a piece was decided among all the readings that fit it anywhere and some that were held
+// back, each with the evidence that it was found with, and any that other pieces add.
 pub spec fn is_fairly_chosen(piece: Piece, context: Context, max_alternatives: Size) -> Bool {
   opaque
-  if context.readings(piece.written) returns found {
+  if context.readings(piece.written) returns found
+      and context.held_back(piece.written) returns held_back {
     any weighed: List<Reading> {
-      reading.all_build_on(weighed, found)
+      weighed.size >= found.size
+        and reading.all_build_on(weighed[..found.size], found)
+        and (every one in weighed[found.size..] {
+          any held in held_back { reading.builds_on(one, held) }
+        })
         and label.is_decided_from(piece, weighed, max_alternatives)
     }
   }

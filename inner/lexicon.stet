@@ -22,6 +22,8 @@ pub fn Sightings.add(edit self, origin: Origin) {
 
 pub fn Sightings.is_once_in_prose(self) -> Bool { self == Sightings { times_in_prose: 1 } }
 
+pub fn Sightings.is_only_in_names(self) -> Bool { @times_in_prose == 0 and not @is_in_glossary }
+
 pub fn Sightings.sources(self) -> List<Source> {
   var sources = List<Source>()
   if @times_in_prose > 0 { sources.push(:prose(@times_in_prose)) }

@@ -1,4 +1,5 @@
 // Where a given phrase appears. The lexicon can't say, since it only has what a guess may use.
+import ./english
 import ./lexicon { Lexicon, Sightings }
 import ./passages { Passage }
 
@@ -32,4 +33,48 @@ pub fn Mentions.sightings(self, singulars: [Text]) -> Sightings {
   }
 
   sightings
+}
+
+// What the names have right beside each of some phrases of singulars: the nearest word on either
+// side, and the nearest two together, as in "cost center". Linking words are passed over.
+pub fn Mentions.beside_in_names(self, phrases: [List<Text>]) -> List<Set<Text>> {
+  found = @find(phrases)
+  phrases.map(phrase => {
+    var beside = Set<Text>()
+    for place in found[phrase] {
+      passage = @passages[place.passage]
+      if passage.origin is not :name(_) { continue }
+      beside.extend(nearest_before(passage.words[..place.word]))
+      beside.extend(nearest_after(passage.words[place.word + phrase.size..]))
+    }
+
+    beside
+  })
+}
+
+fn nearest_before(words: [Text]) -> List<Text> {
+  at = words.find_last_where(is_telling) else return []
+  next = words[..at].last_where(is_telling) else return [words[at]]
+  [words[at], "{next} {words[at]}"]
+}
+
+fn nearest_after(words: [Text]) -> List<Text> {
+  at = words.find_where(is_telling) else return []
+  next = words[at + 1..].first_where(is_telling) else return [words[at]]
+  [words[at], "{words[at]} {next}"]
+}
+
+fn is_telling(word: Text) -> Bool { not english.is_linking(word) }
+
+// Where each phrase starts. Thousands may share a first word, so they share a pass over its places.
+fn Mentions.find(self, phrases: [List<Text>]) -> Map<List<Text>, List<Place>> {
+  var found = Map.of(phrases, phrase => (phrase, List<Place>()))
+  for (first, size) in Set.of(phrases.map(phrase => (phrase[0], phrase.size))) {
+    for place in @places.get(first) else continue {
+      rest = @passages[place.passage].words[place.word..]
+      if rest.size >= size and edit found.get(rest[..size]) is some(places) { places.push(place) }
+    }
+  }
+
+  found
 }

@@ -22,13 +22,16 @@ pub fn Pairs.of(passages: [Passage], lexicon: Lexicon) -> Pairs {
   Pairs { partners }
 }
 
+// The words that a piece could be in any name, and those that it could only be where it is.
+pub data Senses { anywhere: read Set<Text>, here: Set<Text> }
+
 // The strongest evidence that a reading, which begins and ends with the given words, goes with any
 // of the words that its neighbor could be.
-pub fn Pairs.evidence(self, ends: [Text], neighbor: Set<Text>) -> Evidence? {
+pub fn Pairs.evidence(self, ends: [Text], neighbor: Senses) -> Evidence? {
   var found = List<(Text, Evidence)>()
   for end in ends {
     partners = @partners.get(end) else continue
-    for partner in shared_keys(partners, neighbor) {
+    for partner in shared_keys(partners, neighbor.anywhere) + shared_keys(partners, neighbor.here) {
       // A phrase would otherwise vouch for itself.
       if ends.has(partner) { continue }
       for source in partners[partner].sources() { found.push((partner, :beside(partner, source))) }
@@ -40,7 +43,7 @@ pub fn Pairs.evidence(self, ends: [Text], neighbor: Set<Text>) -> Evidence? {
 }
 
 // Either side can have thousands of words, so this goes through the smaller.
-fn shared_keys(partners: Map<Text, Sightings>, words: Set<Text>) -> List<Text> {
+pub fn shared_keys<T>(partners: Map<Text, T>, words: Set<Text>) -> List<Text> {
   if words.size < partners.size {
     words.keys().filter(word => partners.has(word))
   } else {

@@ -6,7 +6,8 @@ import ./helpers { first_label, headings, spelled }
 test "two initials that only a name spells out aren't offered" {
   expect headings("status_cd created_date") == ["Status cd", "Created date"]
   label = first_label("status_cd created_date")
-  expect not label.is_complete() and label.pieces[1].alternatives.is_empty()
+  expect not label.is_complete()
+    and label.pieces[1].alternatives.map(one => one.words) == ["created"]
   expect headings("order_dt delivery_type", "The date is kept.") == ["Order date", "Delivery type"]
 }
 
@@ -24,6 +25,7 @@ test "a neighbor that's only beside one of their words elsewhere doesn't back th
 test "they only vouch for a neighbor where they're offered" {
   expect spelled("st_cd created_date", "A start date. A status.") == "st cd"
   expect spelled("st_cd created_date sales_tax_date") == "st cd"
+  expect spelled("st_dd date_1_date_2", "A start date. A status.") == "st dd"
   expect spelled("po_st purchase_order_status start_time") == "purchase order status"
 }
 
