@@ -1,5 +1,5 @@
 import spellout { Glossary }
-import ./helpers { first_label, spelled }
+import ./helpers { first_label, headings, spelled }
 
 test "the glossary spells out a name" {
   entries: List<(Text, Text)> = [("cust", "customer"), ("addr", "address"), ("ln", "line")]
@@ -60,6 +60,32 @@ test "an entry for two numbers doesn't cover the one that they'd make together" 
   expect spelled("q11", entries: entries) == "q 11"
   expect spelled("Q1_1", entries: entries) == "age of first child (Q1_1)"
   expect spelled("q11", entries: entries + [("q11", "income")]) == "income (q11)"
+}
+
+test "an entry with a separator doesn't swallow a common word" {
+  entries: List<(Text, Text)> = [
+    ("val_id", "value ID"),
+    ("p_age", "patient age"),
+    ("ord_no", "order number"),
+  ]
+
+  expect headings("is_valid PAGE ValId p_age ORDNO", "", entries)
+    == ["Is valid", "Page", "Value ID", "Patient age", "Order number"]
+  expect spelled("is_valid", entries: [("is_val_id", "is a value ID")]) == "is valid"
+  expect spelled("no", entries: [(each("no.", "_no"), "number")]) == "number"
+}
+
+test "only the entries that are divided like a piece count, if there are any" {
+  entries: List<(Text, Text)> = [
+    ("mid", "middle"),
+    ("m_id", "merchant ID"),
+    ("inc", "income"),
+    ("in_c", "in Celsius"),
+  ]
+
+  expect headings("mid MID m_id mId inc heightInC", "", entries)
+    == ["Middle", "Middle", "Merchant ID", "Merchant ID", "Income", "Height in Celsius"]
+  expect spelled("heightInC", entries: [("inc", "income")]) == "height income"
 }
 
 test "symbols stay where they were, unless the glossary has them" {
