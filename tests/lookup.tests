@@ -4,47 +4,70 @@ import spellout { Glossary }
 import ./helpers
 
 // Names and abbreviations are lists of these syllables. No two lists spell the same letters.
-const syllables: List<Text> = ["ka", "zi", "quv", "σεσ"]
-const capitalized: List<Text> = ["Ka", "Zi", "Quv", "Σες"]
+const syllables: List<Text> = ["val", "id", "quv", "σεσ"]
+const capitalized: List<Text> = ["Val", "Id", "Quv", "Σες"]
 
-// A syllable follows an underscore, or else it's marked by its capital.
-data Step { syllable: Int, is_separated: Bool }
+// The only common words that they can spell.
+const common_words: List<Text> = ["id", "valid"]
+
+// How a syllable is set off from the one before it.
+type Joint = underscore | capital | nothing
+
+data Step { syllable: Int, joint: Joint }
 data Pair { abbreviation: List<Step>, meaning: Text }
 
 fn steps(edit rng: random.Rng, most: Int) -> List<Step> {
-  var found = List<Step>()
-  for _ in 0..1 + rng.below(most) {
-    found.push(Step { syllable: rng.below(syllables.size), is_separated: rng.below(2) == 0 })
-  }
-
-  found
+  List.filled_by(1 + rng.below(most), _ => {
+    Step { syllable: rng.below(syllables.size), joint: Joint.all[rng.below(Joint.all.size)] }
+  })
 }
 
 fn written(path: [Step]) -> Text {
   path
-    .map(step => if step.is_separated {
-      "_" + syllables[step.syllable]
-    } else {
-      capitalized[step.syllable]
+    .map(step => match step.joint {
+      :underscore => "_" + syllables[step.syllable]
+      :capital => capitalized[step.syllable]
+      :nothing => syllables[step.syllable]
     })
     .join("")
     .trim_prefix("_")
 }
 
+// The positions at which a path is divided, and then its end.
+fn cuts(path: [Step]) -> List<Int> {
+  List
+    .filled_by(path.size + 1, at => at)
+    .filter(at => at == 0 or at == path.size or path[at].joint is not :nothing)
+}
+
+fn covers(entry: [Step], piece: [Step]) -> Bool {
+  if entry.map(step => step.syllable) != piece.map(step => step.syllable) { return false }
+  for at in 1..piece.size {
+    if piece[at].joint is :underscore and entry[at].joint is :nothing { return false }
+  }
+
+  ends = cuts(piece)
+  for at in 1..ends.size {
+    run = entry[ends[at - 1]..ends[at]]
+    is_word = common_words.has(run.map(step => syllables[step.syllable]).join(""))
+    if is_word and run[1..].any(step => step.joint is :underscore) { return false }
+  }
+
+  true
+}
+
 fn meanings(pairs: [Pair], path: [Step]) -> List<Text> {
-  var found = pairs
-    .filter(pair => pair.abbreviation.map(step => step.syllable) == path.map(step => step.syllable))
-    .map(pair => pair.meaning)
-  found.sort()
-  found.dedup()
-  found
+  covering = pairs.filter(pair => covers(pair.abbreviation, path))
+  closest = covering.filter(pair => cuts(pair.abbreviation) == cuts(path))
+  counted = if closest.is_empty() { covering } else { closest }
+  Set.of(counted.map(pair => pair.meaning)).keys().sorted()
 }
 
 // Each piece as it's written, with its meanings. The first entry is taken, and then the longest.
 fn expected_pieces(pairs: [Pair], name: [Step]) -> List<(Text, List<Text>)> {
   if name.is_empty() { return [] }
-  var count = name.size
-  while count > 1 and meanings(pairs, name[..count]).is_empty() { count -= 1 }
+  ends = cuts(name)[1..]
+  count = ends.last_where(end => not meanings(pairs, name[..end]).is_empty()) else ends[0]
   first: List<(Text, List<Text>)> = [(written(name[..count]), meanings(pairs, name[..count]))]
   first + expected_pieces(pairs, name[count..])
 }
@@ -56,9 +79,12 @@ test "each piece is offered just the meanings that the caller gave for it" (seed
   }
 
   glossary = Glossary.of(pairs.map(pair => (written(pair.abbreviation), pair.meaning)))
-  name = steps(edit rng, 10)
-  label = spellout.expand([written(name)], glossary, max_alternatives: 200)[0]
-  expect label.pieces.map(piece => (piece.written, offered(piece))) == expected_pieces(pairs, name)
+  for _ in 0..10 {
+    name = steps(edit rng, 10)
+    label = spellout.expand([written(name)], glossary, max_alternatives: 200)[0]
+    expect label.pieces.map(piece => (piece.written, offered(piece)))
+      == expected_pieces(pairs, name)
+  }
 }
 
 fn offered(piece: spellout.Piece) -> List<Text> {
