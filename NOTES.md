@@ -7,10 +7,6 @@
   (pm2_5)". An entry for an abbreviation with no digits may add some, as `sqm` = "m2" does.
 - **What if the glossary gives one abbreviation two meanings?** The context chooses between them. If
   it can't, the piece stays as written, and no guess takes their place.
-- **How closely must a name match an entry?** Case and the entry's separators are ignored, so that
-  `uom` covers `UoM` and `ord_no` covers `ORDNO`. But then `inc` covers the end of `tempInC`,
-  `p_age` covers `page`, and `mid` ties between entries for `mid` and `m_id`. The alternative is to
-  prefer an exact entry, and to join or divide letters only where that makes no known word.
 - **Is a hyphen after a letter a minus sign?** It's a separator, as in `col-5`. So `price_t-1` is
   "price t 1", `1e-5` is "1 e 5" and `AA-` is "AA". The alternative is to keep the hyphen in a name
   that has other separators.
@@ -47,6 +43,9 @@
 - The glossary ignores case, letter for letter, so `Σ` matches `σ` and `ς`, but `SS` doesn't match
   `ß`. A name may leave out an entry's separators but not add any: `ord_no` covers `OrdNo`, and
   `mid` doesn't cover `m_id`. It has to have the entry's numbers, so `q1_1` doesn't cover `q11`.
+- An entry's separator never divides a common English word, even in a longer piece, so `is_val_id`
+  doesn't cover `is_valid`. Words such as "us" and "am" are common, but a plural such as "pages" isn't
+  unless it's listed. A separator at an entry's start or end divides nothing.
 - Where entries overlap in a name, the one that starts first is taken, and then the longest.
 - A single letter is never guessed.
 - A point or a minus sign before a digit is part of the number, unless it follows a letter. So is

@@ -43,6 +43,12 @@ demo/main.stet labels a whole table.
 A name is split at underscores, hyphens, dots, spaces, capitals and digits. Letters that run
 together, as in `custaddr`, are one piece, so give those an entry in the glossary.
 
+An entry covers a piece whatever its case, and `ord_no` covers `ORDNO` too. But an entry with a
+separator doesn't cover letters that make a common English word, so `val_id` leaves `is_valid` alone.
+If some of the entries that cover a piece are divided just where it is, by separators, capitals or
+digits, only those count. So with entries for `mid` and `m_id`, `MID` gets the first and `mId` the
+second.
+
 A piece's readings fall into four ranks, and no score lifts one over a higher rank:
 1. Its meanings in the glossary.
 2. What the prose defines it as, as in "sales order (SO)", if that has one of the forms below.
@@ -89,7 +95,7 @@ tested. The claims are in spellout.stet and proved.stet.
 | A label's pieces are all of its name, in order, apart from separators. Its text is the pieces' texts, in order, with at most a space between two. A name with no pieces is its own label. | Where a name is cut, and where the spaces go, are only tested. |
 | A piece's text is its chosen words, perhaps followed by the piece in parentheses. With nothing chosen, it's exactly as written. | That the parentheses only appear when they're needed is only tested. |
 | A label has every number of its name, in order, with the same digits, points and minus signs. It has no other number, unless a chosen meaning from the glossary has one. | Keeping the ending of `1st` in a meaning is only tested. That a guess has no digit is checked as each is made. |
-| If one of your pairs covers a piece, no guess is chosen for it. A chosen meaning is from a pair that covers it and has the same numbers, and if those pairs all agree, their meaning is chosen. A pair always covers a piece that's written just like its abbreviation. | Which other spellings a pair covers, such as another case, is only tested. So are tidying a meaning's spaces, and making one piece of an entry that spans several, such as `ord_no` or `q1`. |
+| If one of your pairs covers a piece, no guess is chosen for it. A chosen meaning is from a pair that counts for it and has the same numbers, and if those pairs all agree, their meaning is chosen. A pair always counts for a piece that's written just like its abbreviation. | Which other spellings a pair covers, such as another case, is only tested, as are finding a common word and where an entry is divided. So are tidying a meaning's spaces, and making one piece of an entry that spans several, such as `ord_no` or `q1`. |
 | A chosen guess has the piece's letters in order, ignoring case. | This is checked as each guess is made. It's proved that the check passes no bad guess, and that no guess skips it. |
 | A reading is chosen exactly when it's the clear winner among all that were found for its piece, whether or not they're listed. The alternatives are the best of the rest, from the best down. | Finding the words that fit, and scoring them, are only tested. So it isn't proved that the evidence is true, or that the winner is the right word. |
 

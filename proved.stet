@@ -1,6 +1,6 @@
 // Laws that take more than one call to state. This file is only here for its proofs.
 import ./inner/forms { is_scattered_in }
-import ./inner/glossary as glossaries { covers, tidied }
+import ./inner/glossary as glossaries { counts, covers, tidied }
 import ./inner/label
 import ./inner/labeling
 import ./inner/letters
@@ -52,17 +52,17 @@ spec fn follows(piece: Piece, pairs: [(Text, Text)]) -> Bool {
   match piece.outcome {
     // A meaning is one that the caller gave for this piece, and never for other numbers.
     :chosen(winner) if winner.form is :glossary => any (abbreviation, meaning) in pairs {
-      covers(abbreviation, piece.written)
+      counts(abbreviation, piece.written, pairs)
         and winner.words == tidied(meaning)
         and numbers_in(abbreviation) == numbers_in(piece.written)
     }
     // Nothing else is chosen if the caller gave any.
     :chosen(_) => every (abbreviation, _) in pairs { not covers(abbreviation, piece.written) }
-    // A meaning is only passed over if the caller gave another too.
+    // A meaning is only passed over if the caller gave another that counts too.
     else => every (abbreviation, meaning) in pairs {
-      if covers(abbreviation, piece.written) {
+      if counts(abbreviation, piece.written, pairs) {
         any (rival, other) in pairs {
-          covers(rival, piece.written) and tidied(other) != tidied(meaning)
+          counts(rival, piece.written, pairs) and tidied(other) != tidied(meaning)
         }
       }
     }

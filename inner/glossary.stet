@@ -1,5 +1,6 @@
 // The caller's abbreviations, and how they're found in a name.
 import unicode
+import ./english
 import ./letters
 import ./numbers { numbers_in }
 import ./split { Token }
@@ -8,8 +9,9 @@ import ./split { Token }
 pub type Glossary { entries: Map<Text, List<Entry>>, longest_key: Size }
   claim every key, _ in @entries { key.size <= @longest_key }
 
-// The breaks are the offsets in the key at which the abbreviation's tokens begin.
-type Entry { breaks: List<Int>, numbers: List<List<Char>>, meaning: Text }
+// The breaks are the offsets in the key at which the abbreviation's tokens begin, and the
+// separators are those of them that have a gap before them.
+type Entry { breaks: List<Int>, separators: List<Int>, numbers: List<List<Char>>, meaning: Text }
 
 // The position counts the pairs from 0.
 pub type EntryError = blank_abbreviation(Int) | blank_meaning(Int)
@@ -45,6 +47,7 @@ pub fn Glossary.of(pairs: [(Text, Text)]) -> Glossary fails EntryError {
     key = key_of(tokens)
     entry = Entry {
       breaks: offsets(tokens),
+      separators: separators(tokens),
       numbers: numbers.find(abbreviation),
       meaning: tidied(meaning),
     }
@@ -60,41 +63,52 @@ pub fn Glossary.of(pairs: [(Text, Text)]) -> Glossary fails EntryError {
 pub fn tidied(meaning: Str) -> Text { unicode.words(meaning).join(" ") }
 
 // Returns the meanings of an abbreviation, in sorted order. Case is ignored, and so are the
-// separators of an entry, but not those of a name: `ord_no` covers OrdNo, and `mid` doesn't cover
-// m_id. The numbers have to be the same, so `q1_1` doesn't cover q11.
+// separators of an entry, but not those of a name: `ord_no` covers ORDNO, and `mid` doesn't cover
+// m_id. A common word isn't divided, so `val_id` doesn't cover valid. The numbers have to be the
+// same, so `q1_1` doesn't cover q11. If some entries are divided just as it is, only those count.
 pub fn Glossary.meanings(self, written: Str) -> List<Text> {
   spec filed = @filed_under(key_of(split.tokens(written)))
 
   claim result.strictly_sorted((a, b) => a < b)
   claim result.is_empty() or is_outlined(written)
   claim every entry in filed {
-    if entry.is_for(written) { result.has(entry.meaning) }
+    if entry.counts_for(written, filed) { result.has(entry.meaning) }
   }
 
   claim every meaning in result {
-    any entry in filed { entry.meaning == meaning and entry.is_for(written) }
+    any entry in filed {
+      entry.meaning == meaning and entry.counts_for(written, filed)
+    }
   }
 
   tokens = split.tokens(written)
   entries = @entries.get(key_of(tokens)) else return []
   starts = offsets(tokens)
   own_numbers = numbers.find(written)
-  allowed = entries.filter(entry => entry.numbers == own_numbers and entry.allows(tokens, starts))
+  inside = inside_common_words(tokens)
+  has_closest = entries.any(entry => entry.numbers == own_numbers and entry.breaks == starts)
+  counted = entries.filter(entry => {
+    entry.numbers == own_numbers
+      and if has_closest { entry.breaks == starts } else { entry.allows(tokens, starts, inside) }
+  })
+
   prove every entry in entries {
-    entry.allows(tokens, starts) == has_breaks_for(entry.breaks, tokens)
+    entry.allows(tokens, starts, inside) == fits_loosely(entry.breaks, entry.separators, tokens)
   }
 
-  found = sorted_once(allowed.map(entry => entry.meaning))
+  found = sorted_once(counted.map(entry => entry.meaning))
   prove every meaning in found {
-    any entry in allowed { entry.meaning == meaning }
+    any entry in counted { entry.meaning == meaning }
   }
 
   found
 }
 
-// Whether the entry is divided wherever the tokens, which begin at these offsets, have a gap.
-fn Entry.allows(self, tokens: [Token], starts: [Int]) -> Bool {
-  every at in 0..tokens.size { tokens[at].gap.is_empty() or @breaks.has(starts[at]) }
+// Whether the entry is divided wherever the tokens, which begin at these offsets, have a gap, and
+// has no separator inside one of their common words.
+fn Entry.allows(self, tokens: [Token], starts: [Int], inside: [Int]) -> Bool {
+  (every at in 0..tokens.size { tokens[at].gap.is_empty() or @breaks.has(starts[at]) })
+    and @separators.all(offset => not inside.has(offset))
 }
 
 fn sorted_once(take texts: List<Text>) -> List<Text> {
@@ -177,6 +191,27 @@ fn offsets(tokens: [Token]) -> List<Int> {
   starts
 }
 
+fn separators(tokens: [Token]) -> List<Int> {
+  var found = List<Int>()
+  for at, start in offsets(tokens) {
+    if not tokens[at].gap.is_empty() { found.push(start) }
+  }
+
+  found
+}
+
+// The offsets that are between two letters of a common English word.
+fn inside_common_words(tokens: [Token]) -> List<Int> {
+  var found = List<Int>()
+  for at, start in offsets(tokens) {
+    word = key_part(tokens[at])
+    if not english.is_common(word) { continue }
+    for offset in start + 1..start + word.size { found.push(offset) }
+  }
+
+  found
+}
+
 // Whether there's an entry for each of the pairs, and no other.
 pub spec fn Glossary.holds(self, pairs: [(Text, Text)]) -> Bool {
   (every (abbreviation, meaning) in pairs {
@@ -198,7 +233,9 @@ spec fn Glossary.filed_under(self, key: Str) -> [Entry] { @entries.get(key) else
 spec fn is_entry_for(entry: Entry, abbreviation: Str, meaning: Str) -> Bool {
   is_outlined(abbreviation)
     and tidied(meaning) returns _
+    and separators(split.tokens(abbreviation)) returns _
     and entry.breaks == offsets(split.tokens(abbreviation))
+    and entry.separators == separators(split.tokens(abbreviation))
     and entry.numbers == numbers_in(abbreviation)
     and entry.meaning == tidied(meaning)
 }
@@ -210,35 +247,58 @@ spec fn is_outlined(text: Str) -> Bool {
     and offsets(split.tokens(text)) returns _
 }
 
-// Whether an abbreviation has the same characters and numbers as a piece, and is divided wherever
-// the piece has a separator.
+// Whether an abbreviation has the same characters and numbers as a piece, and is divided either in
+// the same places or in a way that the piece allows.
 pub spec fn covers(abbreviation: Str, written: Str) -> Bool {
+  spec own = split.tokens(abbreviation)
+
+  key_of(own) == key_of(split.tokens(written))
+    and numbers_in(abbreviation) == numbers_in(written)
+    and (is_divided_like(abbreviation, written)
+      or fits_loosely(offsets(own), separators(own), split.tokens(written)))
+}
+
+spec fn is_divided_like(abbreviation: Str, written: Str) -> Bool {
+  offsets(split.tokens(abbreviation)) == offsets(split.tokens(written))
+}
+
+spec fn fits_loosely(breaks: [Int], separators: [Int], tokens: [Token]) -> Bool {
+  (every at, token in tokens { token.gap.is_empty() or breaks.has(offsets(tokens)[at]) })
+    and every offset in separators { not inside_common_words(tokens).has(offset) }
+}
+
+// Whether an abbreviation covers a piece, and none of the pairs covers it more closely.
+pub spec fn counts(abbreviation: Str, written: Str, pairs: [(Text, Text)]) -> Bool {
   claim if abbreviation == written { result }
 
-  key_of(split.tokens(abbreviation)) == key_of(split.tokens(written))
-    and numbers_in(abbreviation) == numbers_in(written)
-    and has_breaks_for(offsets(split.tokens(abbreviation)), split.tokens(written))
+  covers(abbreviation, written)
+    and (is_divided_like(abbreviation, written) or every (rival, _) in pairs {
+      not (covers(rival, written) and is_divided_like(rival, written))
+    })
 }
 
-// The same, of an entry that's filed under the piece's key.
-spec fn Entry.is_for(self, written: Str) -> Bool {
-  @numbers == numbers_in(written) and has_breaks_for(@breaks, split.tokens(written))
+// The same, of one of the entries that are filed under the piece's key.
+spec fn Entry.counts_for(self, written: Str, filed: [Entry]) -> Bool {
+  @is_closest_to(written)
+    or (@numbers == numbers_in(written)
+      and fits_loosely(@breaks, @separators, split.tokens(written))
+      and every rival in filed { not rival.is_closest_to(written) })
 }
 
-spec fn has_breaks_for(breaks: [Int], tokens: [Token]) -> Bool {
-  every at, token in tokens { token.gap.is_empty() or breaks.has(offsets(tokens)[at]) }
+spec fn Entry.is_closest_to(self, written: Str) -> Bool {
+  @numbers == numbers_in(written) and @breaks == offsets(split.tokens(written))
 }
 
-// A lookup gives the meanings of the pairs that cover a piece, and no others.
+// A lookup gives the meanings of the pairs that count for a piece, and no others.
 pub proof fn lookup_follows_the_pairs(glossary: Glossary, pairs: [(Text, Text)], written: Str) {
   require glossary.holds(pairs), glossary.meanings(written) returns _
   claim every (abbreviation, meaning) in pairs {
-    if covers(abbreviation, written) { glossary.meanings(written).has(tidied(meaning)) }
+    if counts(abbreviation, written, pairs) { glossary.meanings(written).has(tidied(meaning)) }
   }
 
   claim every found in glossary.meanings(written) {
     any (abbreviation, meaning) in pairs {
-      covers(abbreviation, written) and found == tidied(meaning)
+      counts(abbreviation, written, pairs) and found == tidied(meaning)
     }
   }
 }
