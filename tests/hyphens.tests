@@ -1,0 +1,34 @@
+// Which of a name's hyphens stay in its label.
+import ./helpers { first_label, headings, spelled }
+
+test "a hyphen that ends a word stays against it" {
+  expect headings("rating_AA- rating_AA blood_O-_count")
+    == ["Rating AA-", "Rating AA", "Blood O- count"]
+  expect spelled("amt-", entries: [("amt", "amount")]) == "amount-"
+  expect first_label("order-").is_complete()
+}
+
+test "an entry can have such a hyphen" {
+  expect headings("rating_AA- rating_AA", "", [("AA-", "lower high grade")])
+    == ["Rating lower high grade", "Rating AA"]
+}
+
+test "an entry for what follows such a hyphen doesn't take it along" {
+  expect spelled("x-_5", entries: [("5", "grade 5"), ("-5", "minus 5")]) == "x- grade 5"
+}
+
+test "a hyphen before a number stays if the name has another separator" {
+  expect headings("price_t-1 line-5 first-name_2") == ["Price t-1", "Line 5", "First name 2"]
+  expect spelled("price_t-1", entries: [("t", "time")]) == "price time-1"
+}
+
+test "an entry still covers a hyphen before a number" {
+  expect headings("icd-10_code", "", [("icd10", "ICD-10")]) == ["ICD-10 code"]
+  expect spelled("price_t-1", entries: [("t1", "time 1")]) == "price time 1"
+  expect spelled("price_t-1", entries: [("t1", "opening")]) == "price opening (t-1)"
+}
+
+test "a hyphen never becomes part of a number because of the meaning before it" {
+  meaning = each("tier 2", "time (s)")
+  expect spelled("price_t-1", entries: [("t", meaning)]) == "price {meaning}- 1"
+}
