@@ -1,4 +1,5 @@
 // Which of a name's hyphens stay in its label.
+import spellout { Glossary }
 import ./helpers { first_label, headings, spelled }
 
 test "a hyphen that ends a word stays against it" {
@@ -31,4 +32,42 @@ test "an entry still covers a hyphen before a number" {
 test "a hyphen never becomes part of a number because of the meaning before it" {
   meaning = each("tier 2", "time (s)")
   expect spelled("price_t-1", entries: [("t", meaning)]) == "price {meaning}- 1"
+}
+
+fn starts_with_number(text: Str) -> Bool {
+  ["1", "-1", ".1", "-.1"].any(one => text.starts_with(one))
+}
+
+fn is_kept(name: Str, at: Int) -> Bool {
+  rest = name[at + 1..]
+  if name.get(at - 1) != 'x' { return starts_with_number(name[at..]) }
+  if rest.is_empty() or rest[0] is '_' | ' ' { return true }
+  starts_with_number(rest) and (name.has('_') or name.has(' '))
+}
+
+// A name or a label without its separators, but with a space wherever a hyphen has one beside it.
+fn outline(text: Str, is_shown: fn(Int) -> Bool) -> Text {
+  var kept = ""
+  for at, byte in text.bytes {
+    kept.push_char(if is_shown(at) { Char(byte) } else { ' ' })
+  }
+
+  kept.words().list().join(" ").replace("x- ", "x-|").replace("x -", "x|-").replace(" ", "")
+}
+
+test "every short name keeps just the hyphens that it should, against what they touched" {
+  var names: List<Text> = [""]
+  for _ in 0..6 {
+    names = names.flat_map(name => "x1-_ .+".char_list().map(next => "{name}{next}"))
+    for label in spellout.expand(names.filter(name => name.contains("x-")), Glossary.empty()) {
+      name = label.name
+      expected = outline(name, at => match name[at] {
+        '-' => is_kept(name, at)
+        '.' => name.get(at - 1) != 'x' and starts_with_number(name[at..])
+        else => name[at] != '_'
+      })
+
+      expect (name, outline(label.text, _ => true)) == (name, expected)
+    }
+  }
 }
