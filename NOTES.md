@@ -7,9 +7,9 @@
   (pm2_5)". An entry for an abbreviation with no digits may add some, as `sqm` = "m2" does.
 - **What if the glossary gives one abbreviation two meanings?** The context chooses between them. If
   it can't, the piece stays as written, and no guess takes their place.
-- **Is a hyphen after a letter a minus sign?** It's a separator, as in `col-5`. So `price_t-1` is
-  "price t 1", `1e-5` is "1 e 5" and `AA-` is "AA". The alternative is to keep the hyphen in a name
-  that has other separators.
+- **What if a hyphen that stays would change a number?** With `t` = "tier 2" or "time (s)",
+  `price_t-1` would read as the number 2-1 or -1. Rule 3 outranks keeping the hyphen against the
+  number, so after a meaning that doesn't end in a letter, it's "price tier 2- 1".
 - **Should a word that only a name has be offered?** It is, unless it looks like pieces run
   together. That keeps `custname` out, but also `transaction` if some name has `trans`, and it lets
   `vehicleid` in if "vehicle" is nowhere else. The alternative is to offer only words known
@@ -54,6 +54,8 @@
 - A meaning may give a number an ending, as `q1` = "1st quarter" does. If it drops one, the piece is
   shown in parentheses too.
 - A symbol such as `%` stays in the label, against whatever it touched, unless the glossary has it.
+- An entry that ends in a letter and a hyphen, as `AA-` does, only covers a name in which that hyphen
+  is a symbol too. A hyphen alone is still a blank abbreviation.
 - `heading()` adds no capital if the first word of the first piece has one, as "pH" does.
 - A name that has only separators is its own label.
 - In the prose, these aren't taken for words: anything in backticks or a fenced block, a word with

@@ -43,6 +43,11 @@ demo/main.stet labels a whole table.
 A name is split at underscores, hyphens, dots, spaces, capitals and digits. Letters that run
 together, as in `custaddr`, are one piece, so give those an entry in the glossary.
 
+A hyphen right after a letter stays in the label in two places. At the name's end, or before an
+underscore or a space, it's a symbol like `+`, in an entry too: `rating_AA-` is "rating AA-". Before
+a number, it stays if the name has an underscore or a space, unless an entry spans it: `price_t-1`
+is "price t-1", but `line-5` is "line 5".
+
 An entry covers a piece whatever its case, and `ord_no` covers `ORDNO` too. But an entry with a
 separator doesn't cover letters that make a common English word, so `val_id` leaves `is_valid` alone.
 If some of the entries that cover a piece are divided just where it is, by separators, capitals or
@@ -92,7 +97,7 @@ tested. The claims are in spellout.stet and proved.stet.
 |-|-|
 | There's one label for each name, in the names' order. | |
 | A name's label and evidence are the same however the names are ordered or repeated. | That the order of the glossary's pairs doesn't matter is only tested. |
-| A label's pieces are all of its name, in order, apart from separators. Its text is the pieces' texts, in order, with at most a space between two. A name with no pieces is its own label. | Where a name is cut, and where the spaces go, are only tested. |
+| A label's pieces are all of its name, in order, apart from separators. Its text is the pieces' texts, in order, with at most a hyphen and a space between two. A name with no pieces is its own label. | Where a name is cut, where the spaces go, and which hyphens stay are only tested. |
 | A piece's text is its chosen words, perhaps followed by the piece in parentheses. With nothing chosen, it's exactly as written. | That the parentheses only appear when they're needed is only tested. |
 | A label has every number of its name, in order, with the same digits, points and minus signs. It has no other number, unless a chosen meaning from the glossary has one. | Keeping the ending of `1st` in a meaning is only tested. That a guess has no digit is checked as each is made. |
 | If one of your pairs covers a piece, no guess is chosen for it. A chosen meaning is from a pair that counts for it and has the same numbers, and if those pairs all agree, their meaning is chosen. A pair always counts for a piece that's written just like its abbreviation. | Which other spellings a pair covers, such as another case, is only tested, as are finding a common word and where an entry is divided. So are tidying a meaning's spaces, and making one piece of an entry that spans several, such as `ord_no` or `q1`. |

@@ -157,7 +157,10 @@ internal fn Glossary.split(self, name: Str) -> List<Token> {
 // How many of the first tokens an entry covers, or 1 if there's no entry.
 fn Glossary.longest_entry(self, tokens: [Token]) -> Int {
   require not tokens.is_empty()
-  claim 1 <= result <= tokens.size
+  claim 1 <= result <= tokens.size and (result == 1 or not tokens[0].is_hyphen())
+
+  // No entry starts with such a hyphen. Without its letter, it would be read as a separator.
+  if tokens[0].is_hyphen() { return 1 }
 
   var key = "", longest = 1
   for at, token in tokens {

@@ -26,6 +26,7 @@ pub type Piece {
   // The readings that weren't chosen, from the best down.
   pub readonly alternatives: List<Reading>,
   is_after_gap: Bool,
+  is_after_minus: Bool,
   is_bare_symbol: Bool,
 }
   claim if @outcome is :chosen(winner) {
@@ -73,6 +74,7 @@ internal fn Piece.decide(
     },
     alternatives: choice.best(others, max_alternatives),
     is_after_gap: not token.gap.is_empty(),
+    is_after_minus: token.is_after_minus,
     is_bare_symbol: token.kind is :symbol and outcome is not :chosen(_),
     outcome,
   }
@@ -115,7 +117,6 @@ internal fn Label.of(name: Str, take pieces: List<Piece>) -> Label {
   Label { name, text: if pieces.is_empty() { name } else { joined(pieces) }, pieces }
 }
 
-// A symbol stays against whatever it touched in the name, as in "amount(usd)".
 fn joined(pieces: [Piece]) -> Text {
   claim result == spaced(pieces) and parts.is_made_of(result, pieces.map(piece => piece.text))
 
@@ -124,16 +125,16 @@ fn joined(pieces: [Piece]) -> Text {
     spec shown = pieces[..at].map(one => one.text)
 
     invariant text == spaced(pieces[..at]) and parts.are_made_of(chars_of(text), shown)
-    invariant if at > 0 and pieces[at - 1].is_bare_symbol {
-      chars_of(text).last() == chars_of(pieces[at - 1].text)[0]
+    invariant if at > 0 and not pieces[at - 1].text.is_empty() {
+      chars_of(text).last() == chars_of(pieces[at - 1].text).last()
     }
 
-    if at > 0
-        and (piece.is_after_gap or not (piece.is_bare_symbol or pieces[at - 1].is_bare_symbol)) {
-      proof parts.adding_separators(chars_of(text), shown, [' '])
+    if at > 0 {
+      gap = joint(pieces[at - 1], piece)
+      proof parts.adding_separators(chars_of(text), shown, chars_of(gap))
       spec before = chars_of(text)
-      text.add(" ")
-      prove chars_of(text) == before + [' ']
+      text.add(gap)
+      prove chars_of(text) == before + chars_of(gap)
     }
 
     proof parts.adding_a_part(chars_of(text), shown, piece.text)
@@ -141,6 +142,25 @@ fn joined(pieces: [Piece]) -> Text {
   }
 
   text
+}
+
+// What goes between two pieces. A symbol stays against whatever it touched in the name, as in
+// "amount(usd)". A hyphen that's a symbol only ever touches the piece before it.
+fn joint(previous: Piece, piece: Piece) -> Str {
+  if piece.is_after_minus {
+    return if would_join_number(previous, piece) { "- " } else { "-" }
+  }
+
+  has_symbol = piece.is_bare_symbol or (previous.is_bare_symbol and previous.text != "-")
+  if has_symbol and not piece.is_after_gap { "" } else { " " }
+}
+
+// Whether a hyphen between two pieces would be read as part of a number. In the name it follows a
+// letter, but a meaning may end otherwise, and "tier 2-1" or "time (s)-1" would change the 1.
+fn would_join_number(previous: Piece, piece: Piece) -> Bool {
+  not (previous.text.char_list().last() is some(last) and letters.is_letter(last))
+    and piece.text.char_list().first() is some(first)
+    and (letters.is_digit(first) or first == '.')
 }
 
 // The text with a capital at the start, unless its first word has capitals already, as "pH" does.
@@ -190,7 +210,13 @@ spec fn spaced(pieces: [Piece]) -> [u8] {
   last = pieces.last() else return []
   before = pieces[..pieces.size - 1]
   previous = before.last() else return last.text.bytes
-  touches = not last.is_after_gap and (previous.is_bare_symbol or last.is_bare_symbol)
+  if last.is_after_minus {
+    hyphen: [u8] = if would_join_number(previous, last) { ['-', ' '] } else { ['-'] }
+    return spaced(before) + hyphen + last.text.bytes
+  }
+
+  touches = not last.is_after_gap
+    and ((previous.is_bare_symbol and previous.text != "-") or last.is_bare_symbol)
   if touches { spaced(before) + last.text.bytes } else { spaced(before) + [' '] + last.text.bytes }
 }
 

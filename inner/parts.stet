@@ -31,8 +31,13 @@ pub proof fn adding_separators(chars: [Char], parts: [Text], gap: [Char]) {
 }
 
 pub proof fn adding_a_part(chars: [Char], parts: [Text], part: Str) {
-  require are_made_of(chars, parts), part.is_empty() or numbers.can_follow(chars, chars_of(part)[0])
+  require are_made_of(chars, parts)
+  require numbers.has_no_digit(chars_of(part)) or numbers.can_follow(chars, chars_of(part)[0])
   claim are_made_of(chars + chars_of(part), parts + [part])
 
-  numbers.joining_keeps_numbers(chars, chars_of(part))
+  if numbers.has_no_digit(chars_of(part)) {
+    numbers.adding_no_digit(chars, chars_of(part))
+  } else {
+    numbers.joining_keeps_numbers(chars, chars_of(part))
+  }
 }

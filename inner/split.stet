@@ -6,15 +6,25 @@ import ./parts
 
 pub type Kind = letters | number | symbol
 
-// The gap is the separators that come before the token, if there are any.
-pub type Token { pub readonly gap: Text, pub readonly written: Text, pub readonly kind: Kind }
+pub type Token {
+  // The separators that come before the token, if there are any.
+  pub readonly gap: Text,
+  pub readonly written: Text,
+  pub readonly kind: Kind,
+  // Whether the gap is a hyphen that the label should show, as in price_t-1. It's still a gap, so
+  // that an entry for icd10 covers the start of icd-10_code.
+  pub readonly is_after_minus: Bool,
+}
   claim parts.are_separators(chars_of(@gap)) and not @written.is_empty()
   claim if @kind is :symbol { is_symbol(@written) }
+
+pub fn Token.is_hyphen(self) -> Bool { @kind is :symbol and @written == "-" }
 
 pub fn tokens(name: Str) -> List<Token> {
   claim is_split_into(name, result)
 
   chars = name.char_list()
+  has_other_separator = chars.any(is_plain_separator)
   var found = List<Token>(), gap = ""
   for at, c in chars {
     // Nothing has been lost so far.
@@ -42,8 +52,10 @@ pub fn tokens(name: Str) -> List<Token> {
     }
 
     // A token never starts in the middle of a number.
-    prove numbers.can_follow(chars[..at], c)
-    found.push(Token { gap: replace(edit gap, ""), written: "{c}", kind })
+    prove kind is :symbol or numbers.can_follow(chars[..at], c)
+    is_after_minus =
+      has_other_separator and kind is :number and is_hyphen_after_letter(chars, at - 1)
+    found.push(Token { gap: replace(edit gap, ""), written: "{c}", kind, is_after_minus })
     proof pushing(before, found)
   }
 
@@ -61,11 +73,24 @@ fn kind_at(chars: [Char], at: Size) -> Kind? {
   c = chars[at]
   if letters.is_digit(c) { return :number }
   if letters.is_letter(c) { return :letters }
+  if is_closing_hyphen(chars, at) { return :symbol }
   if c is '.' | '-' {
     return if numbers.is_mark_at(chars, at) { :number } else { none }
   }
 
-  if c == '_' or letters.is_space(c) { none } else { :symbol }
+  if is_plain_separator(c) { none } else { :symbol }
+}
+
+// Unlike a hyphen or a point, these never mean anything.
+fn is_plain_separator(c: Char) -> Bool { c == '_' or letters.is_space(c) }
+
+// Whether there's a hyphen here that separates nothing, as in rating_AA- and blood_O-_count.
+fn is_closing_hyphen(chars: [Char], at: Size) -> Bool {
+  is_hyphen_after_letter(chars, at) and (chars.get(at + 1).map(is_plain_separator) else true)
+}
+
+fn is_hyphen_after_letter(chars: [Char], at: Int) -> Bool {
+  chars.get(at) == '-' and chars.get(at - 1) is some(previous) and letters.is_letter(previous)
 }
 
 // Whether a character goes on from the one before it, which is of the same kind.
@@ -140,6 +165,7 @@ fn ordinal_ending(number: Str) -> Str? {
 pub fn rejoin(run: [Token]) -> Token {
   require not run.is_empty()
   claim result.gap == run[0].gap and result.first() == run[0].first()
+  claim if run.size == 1 { identical(result, run[0]) }
   claim spelled([result]) == spelled(run)
 
   var whole = copy run[0]
@@ -174,7 +200,7 @@ pub spec fn cuts_no_number(found: [Token]) -> Bool {
 
 pub spec fn Token.can_follow(self, before: [Char]) -> Bool {
   opaque
-  numbers.can_follow(before + chars_of(@gap), @first())
+  @is_hyphen() or numbers.can_follow(before + chars_of(@gap), @first())
 }
 
 pub spec fn Token.first(self) -> Char { chars_of(@written)[0] }
@@ -190,7 +216,7 @@ pub spec fn is_symbol(text: Str) -> Bool {
 }
 
 spec fn is_symbol_char(c: Char) -> Bool {
-  not (letters.is_digit(c) or letters.is_letter(c) or c is '.' | '-')
+  not (letters.is_digit(c) or letters.is_letter(c) or c == '.')
 }
 
 // Adding a token where it cuts no number.
@@ -205,7 +231,8 @@ proof fn lengthening(before: [Token], after: [Token], added: [Char]) {
   spec last = before.size - 1
 
   require after.size == before.size > 0, identical(after[..last], before[..last])
-  require after[last].gap == before[last].gap,
+  require before[last].kind is not :symbol,
+    after[last].gap == before[last].gap,
     chars_of(after[last].written) == chars_of(before[last].written) + added
   require cuts_no_number(before)
 

@@ -8,7 +8,7 @@ import ./helpers
 const parts: List<Text> = [
   "cust", "CUST", "Customer", "custom", "st", "street", "state", "ord", "order", "orders", "ln",
   "ordrs", "line", "os", "sol", "prod", "product", "of", "q", "1", "01", "2nd", "2.5", "²", "#",
-  "É", "xq", "cstm", "-1", ".5",
+  "É", "xq", "cstm", "-1", ".5", "q-",
 ]
 
 const joints: List<Text> = ["_", "_", "_", "", "-", " ", "."]
