@@ -1,5 +1,5 @@
 import spellout { Glossary }
-import ./helpers { first_label, spelled }
+import ./helpers { first_label, headings, spelled }
 
 test "the prose supplies words for prefixes, dropped vowels and contractions" {
   label = first_label("cust_ln2_amt", "Each customer pays the amount on a line.")
@@ -145,4 +145,26 @@ test "two definitions tie, unless they differ only by a plural" {
 test "parentheses define nothing unless they hold the words' letters in order" {
   expect spelled("net", "The nightly total (net).") == "net"
   expect spelled("txn", "A transaction (txn).") == "txn"
+}
+
+test "capitals in parentheses define the word before them, if it has their letters in order" {
+  prose = "The database (DB) holds each electrocardiogram (ECG) and head circumference (cm)."
+  expect headings("db_name ecg_date head_cm", prose)
+    == ["Database name", "Electrocardiogram date", "Head cm"]
+  expect not first_label("head_cm", prose).is_complete()
+  expect first_label("db", prose).pieces[0].outcome is :chosen(reading)
+    and reading.form is :contraction
+  expect spelled("wo", "With or without (WO).") == "without"
+}
+
+test "a definition in one of the usual forms comes first, wherever it is" {
+  expect spelled("db", "The daily database (DB).") == "database"
+  expect spelled("dd", "The daily dividend (DD).") == "daily dividend"
+  prose = "Each electrocardiogram (ECG). ".repeat(9)
+  other = "An export credit guarantee (ECG). "
+  expect spelled("ecg", each(prose + other, other + prose)) == "export credit guarantee"
+}
+
+test "a word in capitals doesn't define itself" {
+  expect spelled("wdg", "A widget (WIDGET).") == "widget"
 }
