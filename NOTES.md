@@ -21,9 +21,9 @@
 - **What if the prose uses an abbreviation like a word?** `descr` in "descr: the description" counts
   as whole, and so do the parts of `cust-addr`, and `len` if there's a "lens". Such a piece isn't
   spelled out, and its label is called complete. Telling them apart would take a dictionary.
-- **Should any letters in order make a definition?** They have to fit one of the forms, so
-  "circumference (cm)" defines nothing. But nor does "database (DB)", and another guess may then
-  win. The alternative is to trust any that are in capitals.
+- **How far do the usual definitions "come first"?** If the prose has one for an abbreviation
+  anywhere, those that only its capitals would make, as in "database (DB)", are ignored. The
+  alternative is to prefer it just at the same parentheses, and let the two compete on points.
 - **Should the glossary decide where a name is cut?** It only joins pieces. `SKUIsActive` is cut
   like `APIsUsed`, and `addr1St` has the number `1St`, so entries for `sku` and `st` aren't used
   there.
@@ -63,6 +63,9 @@
   capital after its first letter, unless the prose has no lower case at all. Apart from what's in
   backticks, they still count as part of a glossary's meaning, and those that are all letters can be
   part of what initials are defined as.
+- For "database (DB)" to define a word, all the abbreviation's letters have to be capitals, so
+  "(DBs)" doesn't. The word has to be one that the prose is taken to have, so "JavaScript (JS)"
+  doesn't either. No word is defined by itself or by its singular.
 - One of several meanings is only counted where the prose or a name has all of it.
 - A plural counts toward its singular, and the singular is offered if it's a known word that fits.
 - Initials may count or skip a word such as "of", and both ways are offered. Two initials that only

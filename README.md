@@ -57,6 +57,9 @@ second.
 A piece's readings fall into four ranks, and no score lifts one over a higher rank:
 1. Its meanings in the glossary.
 2. What the prose defines it as, as in "sales order (SO)", if that has one of the forms below.
+   Failing any such, two or more capitals define the word just before them, if they start with its
+   first letter and are in it in order. So "database (DB)" counts, as a contraction, but
+   "circumference (cm)" doesn't.
 3. The piece itself, if it's a word of the prose or of a meaning, or a common English word.
 4. Other guesses.
 

@@ -22,9 +22,10 @@ pub type Context {
 pub fn Context.new(names: [Text], glossary: Glossary, text: Str) -> Context {
   claim identical(result.glossary, glossary)
 
-  wording = prose.wording(text)
+  var wording = prose.cased_wording(text)
   runs = prose.runs(text)
   defined = definitions.find(wording, runs)
+  for edit one in wording { one = letters.fold(one) }
   written = passages.from_glossary(glossary) + passages.from_prose(runs, glossary, defined)
   pieces = siblings.pieces_of(names, glossary)
   lexicon = Lexicon.of(written + siblings.words_in(pieces, glossary, defined, written))

@@ -1,4 +1,4 @@
-fn found_in(text: Str) -> Definitions { find(prose.wording(text), prose.runs(text)) }
+fn found_in(text: Str) -> Definitions { find(prose.cased_wording(text), prose.runs(text)) }
 
 test "only one word in parentheses is defined" {
   expect found_in("date of birth (DOB)")["dob".char_list()]
@@ -13,4 +13,5 @@ test "a definition doesn't reach over punctuation or a number" {
 
 test "a word isn't defined as its plural, or as a field name" {
   expect found_in("{each("widgets", "widgetId", "WIDGETID")} (Widget)").is_empty()
+  expect found_in("a {each("widgets", "widgetId", "WIDGETID")} (WIDGET)").is_empty()
 }

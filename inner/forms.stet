@@ -30,12 +30,17 @@ pub fn Spelling.of(word: Str) -> Spelling {
   Spelling { letters, skeleton }
 }
 
-// How a piece abbreviates one longer word, if it does. A single letter abbreviates nothing, since
-// it's as likely to be a name in itself, as in vitamin_d.
+// Whether a piece is a longer word's first letter and some more of its letters, in order. A single
+// letter abbreviates nothing, since it's as likely to be a name in itself, as in vitamin_d.
+pub fn is_taken_from(piece: Spelling, word: Spelling) -> Bool {
+  2 <= piece.letters.size < word.letters.size
+    and piece.letters[0] == word.letters[0]
+    and has_in_order(word.letters, piece.letters)
+}
+
+// How a piece abbreviates one longer word, if it does so in one of the usual forms.
 pub fn shortening(piece: Spelling, word: Spelling) -> Form? {
-  if not (2 <= piece.letters.size < word.letters.size) { return none }
-  if piece.letters[0] != word.letters[0] { return none }
-  if not has_in_order(word.letters, piece.letters) { return none }
+  if not is_taken_from(piece, word) { return none }
   if word.letters[..piece.letters.size] == piece.letters { return :prefix }
 
   last = piece.letters.last()

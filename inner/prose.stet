@@ -28,18 +28,21 @@ pub fn runs(text: Str) -> List<Run> {
 }
 
 // Every word and number of a text, folded, and the punctuation wherever a phrase ends.
-pub fn wording(text: Str) -> List<Text> {
+pub fn wording(text: Str) -> List<Text> { cased_wording(text).map(one => letters.fold(one)) }
+
+// The same before it's folded.
+pub fn cased_wording(text: Str) -> List<Text> {
   plain = backticks.without_code(text)
   var found = List<Text>()
   for chunk in chunks(plain) {
     if not is_within_phrase(chunk.gap) { found.push(unicode.trim(chunk.gap)) }
-    if not chunk.text.is_empty() { found.push(letters.fold(without_possessive(chunk.text))) }
+    if not chunk.text.is_empty() { found.push(without_possessive(chunk.text)) }
   }
 
   found
 }
 
-// The same without the punctuation at its ends, which depends on where a phrase is used.
+// The wording without the punctuation at its ends, which depends on where a phrase is used.
 pub fn phrase_of(text: Str) -> List<Text> {
   all = wording(text)
   first = all.find_where(one => is_word_char_at(one, 0)) else return []
