@@ -51,6 +51,34 @@ test "a meaning that has the same numbers stands alone" {
   expect spelled(name, entries: [(name, meaning)]) == meaning
 }
 
+test "a meaning may put a hyphen or a point where the name separates two numbers" {
+  (name, meaning) = each(
+    ("age_18_24", "Age 18-24"),
+    ("pm2_5", "PM2.5"),
+    ("due_2024_01_31", "Due 2024-01-31"),
+    ("t_-5__.5", "From -5-.5"),
+    ("grade_1_2nd", "Grade 1-2nd"),
+  )
+  expect headings(name, "", [(name, meaning)]) == [meaning]
+}
+
+test "any other change to a number still shows the piece" {
+  (name, meaning) = each(
+    ("pm25", "PM2.5"),
+    ("t_-40", "Temperature 40"),
+    ("a_5", "Angle -5"),
+    ("v2.5", "Version 2-5"),
+    ("t_1_-5", "From 1-5"),
+    ("t_1_5", "From 1 -5"),
+    ("t_1_5", "From 1-.5"),
+    ("a1b2", "Area 1-2"),
+    ("a1+2", "Area 1-2"),
+    ("1st_2", "Grade 1-2"),
+    ("2nd_1_2", "Grade 2 1-2nd"),
+  )
+  expect headings(name, "", [(name, meaning)]) == ["{meaning} ({name})"]
+}
+
 test "a meaning can't lose the ending of 1st" {
   expect spelled("1st_qtr", entries: [("1st_qtr", "quarter 1")]) == "quarter 1 (1st_qtr)"
 }
