@@ -3,8 +3,8 @@
 ## Open questions about the spec
 - **What if a glossary entry drops or changes a number, as `q1` = "first quarter" does?** The spec
   wants both the entry to win and the digits kept. The label has both: "first quarter (q1)". The
-  same goes for a point or a sign that's dropped or added, so `pm2_5` = "PM2.5" gives "PM2.5
-  (pm2_5)". An entry for an abbreviation with no digits may add some, as `sqm` = "m2" does.
+  same goes for a point or a sign that's dropped or added, so `pm25` = "PM2.5" gives "PM2.5
+  (pm25)". An entry for an abbreviation with no digits may add some, as `sqm` = "m2" does.
 - **What if the glossary gives one abbreviation two meanings?** The context chooses between them. If
   it can't, the piece stays as written, and no guess takes their place.
 - **What if a hyphen that stays would change a number?** With `t` = "tier 2" or "time (s)",
@@ -32,7 +32,8 @@
 1. My glossary is never overruled by a guess.
 2. A guess has all the letters of my abbreviation, in their order.
 3. Every number in a name is in its label, digit for digit, with its point and its sign, and in
-   order. No guess adds one.
+   order. A meaning may put one hyphen or one point where the name has only separators between two
+   numbers. No guess adds a number.
 4. A piece with no clear winner is left exactly as I wrote it.
 5. I get the same labels whatever order I list the names in.
 6. I get one label for each name, and no part of a name goes missing from it.

@@ -4,7 +4,7 @@ import ./inner/glossary as glossaries { counts, covers, tidied }
 import ./inner/label
 import ./inner/labeling
 import ./inner/letters
-import ./inner/numbers { numbers_in }
+import ./inner/numbers { numbers_in, run_together }
 import ./spellout { Glossary, Label, Piece }
 
 // A name gets the same label, evidence included, from any two lists that have the same names.
@@ -85,8 +85,8 @@ proof fn piece_follows(piece: Piece, glossary: Glossary, pairs: [(Text, Text)]) 
   }
 }
 
-// A label has every number of its name, in order. It has no others, unless a meaning from the
-// glossary has one.
+// A label has every number of its name, in order, though a meaning from the glossary may join two.
+// It has no others, unless such a meaning has one. No digit, point or sign is ever lost.
 pub proof fn numbers_are_kept(
   names: [Text],
   glossary: Glossary,
@@ -104,12 +104,22 @@ spec fn has_its_numbers(found: Label) -> Bool {
 
 spec fn keeps_numbers(written: [[Char]], shown: [[Char]], pieces: [Piece]) -> Bool {
   opaque
-  is_scattered_in(written, shown)
+  written == pieces.flat_map(piece => numbers_in(piece.written))
+    and is_scattered_in(pieces.flat_map(piece => numbers_owed(piece)), shown)
+    and is_scattered_in(run_together(written), run_together(shown))
     and (shown == written or any piece in pieces {
       piece.outcome is :chosen(winner)
         and winner.form is :glossary
         and not numbers_in(winner.words).is_empty()
     })
+}
+
+// A piece's numbers, with any joins that its meaning has made.
+spec fn numbers_owed(piece: Piece) -> [[Char]] {
+  is_joined = piece.outcome is :chosen(winner)
+    and winner.form is :glossary
+    and numbers.are_at_most_joined(piece.written, piece.text)
+  numbers_in(if is_joined { piece.text } else { piece.written })
 }
 
 proof fn label_keeps_numbers(found: Label) {
@@ -133,21 +143,57 @@ proof fn pieces_keep_numbers(pieces: [Piece]) {
     written = before.map(piece => piece.written).flat_map(part => numbers_in(part))
     shown = before.map(piece => piece.text).flat_map(part => numbers_in(part))
     pieces_keep_numbers(before)
-    scattered_after(written, shown, [], numbers_in(last.written))
-    if last.outcome is :chosen(winner) {
-      scattered_after(written, shown, numbers_in(winner.words), numbers_in(last.written))
+    piece_keeps_numbers(last)
+    scattered_after(
+      before.flat_map(piece => numbers_owed(piece)),
+      shown,
+      numbers_owed(last),
+      numbers_in(last.text),
+    )
+    scattered_after(
+      run_together(written),
+      run_together(shown),
+      run_together(numbers_in(last.written)),
+      run_together(numbers_in(last.text)),
+    )
+  }
+}
+
+proof fn piece_keeps_numbers(piece: Piece) {
+  spec written = numbers_in(piece.written)
+  spec shown = numbers_in(piece.text)
+
+  claim is_scattered_in(numbers_owed(piece), shown)
+  claim is_scattered_in(run_together(written), run_together(shown))
+
+  scattered_at_end([], shown)
+  scattered_at_end([], run_together(shown))
+  if piece.outcome is :chosen(winner) {
+    scattered_at_end(numbers_in(winner.words), written)
+    scattered_at_end(run_together(numbers_in(winner.words)), run_together(written))
+    if numbers.are_at_most_joined(piece.written, piece.text) {
+      numbers.joining_loses_nothing(piece.written, piece.text)
     }
   }
 }
 
-proof fn scattered_after(wanted: [[Char]], all: [[Char]], extra: [[Char]], both: [[Char]]) {
-  require is_scattered_in(wanted, all)
-  decreases both.size + extra.size
-  claim is_scattered_in(wanted + both, all + extra + both)
+proof fn scattered_at_end<T: Equal + Exact>(extra: [T], wanted: [T]) {
+  decreases wanted.size
+  claim is_scattered_in(wanted, extra + wanted)
 
-  if not both.is_empty() {
-    scattered_after(wanted, all, extra, both[..both.size - 1])
-  } else if not extra.is_empty() {
-    scattered_after(wanted, all, extra[..extra.size - 1], [])
+  if not wanted.is_empty() { scattered_at_end(extra, wanted[..wanted.size - 1]) }
+}
+
+proof fn scattered_after<T: Equal + Exact>(wanted: [T], all: [T], more_wanted: [T], more: [T]) {
+  require is_scattered_in(wanted, all), is_scattered_in(more_wanted, more)
+  decreases more.size
+  claim is_scattered_in(wanted + more_wanted, all + more)
+
+  if more.is_empty() { return }
+  rest = more[..more.size - 1]
+  if is_scattered_in(more_wanted, rest) {
+    scattered_after(wanted, all, more_wanted, rest)
+  } else {
+    scattered_after(wanted, all, more_wanted[..more_wanted.size - 1], rest)
   }
 }

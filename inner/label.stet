@@ -35,11 +35,13 @@ pub type Piece {
     @text == @written
   }
   claim if @is_bare_symbol { split.is_symbol(@text) }
-  // The text has the piece's numbers, and only a meaning from the glossary can put others first.
+  // The text has the piece's numbers, and only a meaning from the glossary can put others first,
+  // or join two that the piece separates.
   claim numbers_in(@text) == numbers_in(@written)
     or (@outcome is :chosen(winner)
       and winner.form is :glossary
-      and numbers_in(@text) == numbers_in(winner.words) + numbers_in(@written))
+      and (numbers_in(@text) == numbers_in(winner.words) + numbers_in(@written)
+        or (@text == winner.words and numbers.are_at_most_joined(@written, @text))))
   // No alternative that's listed comes close to a reading that was chosen.
   claim if @outcome is :chosen(winner) {
     every other in @alternatives { choice.is_well_ahead(winner, other) }
@@ -85,9 +87,10 @@ fn keeping_numbers(written: Str, words: Str) -> Text {
   claim result == words or result == "{words} ({written})"
   claim numbers_in(result) == numbers_in(written)
     or numbers_in(result) == numbers_in(words) + numbers_in(written)
+    or (result == words and numbers.are_at_most_joined(written, words))
 
-  wanted = numbers.find(written)
-  if wanted.is_empty() or (numbers.find(words) == wanted and keeps_endings(written, words)) {
+  if numbers.find(written).is_empty()
+      or (numbers.are_kept(written, words) and keeps_endings(written, words)) {
     words
   } else {
     with_original(words, written)

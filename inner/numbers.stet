@@ -1,5 +1,7 @@
 // The numbers in a text, each with its points and its sign.
+import ./forms { is_scattered_in }
 import ./letters { chars_of }
+import ./parts
 
 pub fn find(text: Str) -> List<List<Char>> {
   claim result == numbers_in(text)
@@ -10,19 +12,66 @@ pub fn find(text: Str) -> List<List<Char>> {
     invariant found == all_in(chars[..at])
 
     if not letters.is_digit(c) { continue }
-    start = if not is_mark_at(chars, at - 1) {
-      at
-    } else if not is_mark_at(chars, at - 2) {
-      at - 1
-    } else {
-      at - 2
-    }
-
-    prove start == at - marks_at_end(chars[..at])
+    start = start_of_marks(chars, at)
     if start > 0 and letters.is_digit(chars[start - 1]) {
       found[found.size - 1].extend(chars[start..at + 1])
     } else {
       found.push(chars[start..at + 1])
+    }
+  }
+
+  found
+}
+
+// Where the marks before a digit begin.
+fn start_of_marks(chars: [Char], at: Size) -> Int {
+  proved require at < chars.size and letters.is_digit(chars[at])
+  claim result == at - marks_at_end(chars[..at])
+
+  if not is_mark_at(chars, at - 1) {
+    at
+  } else if not is_mark_at(chars, at - 2) {
+    at - 1
+  } else {
+    at - 2
+  }
+}
+
+// Whether a meaning has a piece's numbers, though it may put one hyphen or one point between two
+// that the piece only separates, as "age 18-24" does for age_18_24.
+pub fn are_kept(written: Str, words: Str) -> Bool {
+  claim result == are_at_most_joined(written, words)
+
+  wanted = outline(written)
+  shown = outline(words)
+  wanted.size == shown.size and every at in 0..wanted.size {
+    match wanted[at] {
+      '_' => shown[at] is '_' | ' ' | '-' | '.'
+      ' ' => shown[at] is '_' | ' '
+      else => shown[at] == wanted[at]
+    }
+  }
+}
+
+fn outline(text: Str) -> List<Char> {
+  claim result == outline_of(chars_of(text))
+
+  chars = text.char_list()
+  var found = List<Char>(), is_only_separated = false
+  for at, c in chars {
+    invariant found == outline_of(chars[..at])
+    invariant is_only_separated == ends_in_digit(parts.without_separators(chars[..at]))
+
+    if letters.is_digit(c) {
+      start = start_of_marks(chars, at)
+      if not found.is_empty() and start > 0 and not letters.is_digit(chars[start - 1]) {
+        found.push(if is_only_separated { '_' } else { ' ' })
+      }
+
+      found.extend(chars[start..at + 1])
+      is_only_separated = true
+    } else if letters.is_letter(c) or not (c is '_' | '-' | '.' or letters.is_space(c)) {
+      is_only_separated = false
     }
   }
 
@@ -56,6 +105,38 @@ pub spec fn all_in(chars: [Char]) -> [[Char]] {
     earlier + [chars[start..]]
   }
 }
+
+// A text's numbers in a row. Two have an underscore between them if the text has only separators
+// there, and otherwise a space.
+pub spec fn outline_of(chars: [Char]) -> [Char] {
+  claim result.is_empty() == has_no_digit(chars)
+
+  last = chars.last() else return []
+  before = chars[..chars.size - 1]
+  earlier = outline_of(before)
+  if not letters.is_digit(last) { return earlier }
+
+  start = before.size - marks_at_end(before)
+  if earlier.is_empty() or ends_in_digit(chars[..start]) { return earlier + chars[start..] }
+  divider = if ends_in_digit(parts.without_separators(before)) { '_' } else { ' ' }
+  earlier + [divider] + chars[start..]
+}
+
+// Whether the shown numbers are the written ones, but for a hyphen or a point in place of the
+// separators between two.
+pub spec fn are_at_most_joined(written: Str, shown: Str) -> Bool {
+  may_become(outline_of(chars_of(written)), outline_of(chars_of(shown)))
+}
+
+spec fn may_become(written: [Char], shown: [Char]) -> Bool {
+  written.size == shown.size and every at, c in written {
+    shown[at] == c
+      or (is_divider(c) and is_divider(shown[at]))
+      or (c == '_' and shown[at] is '-' | '.')
+  }
+}
+
+spec fn is_divider(c: Char) -> Bool { c is '_' | ' ' }
 
 // How many of a text's last characters would belong to a digit that came next.
 spec fn marks_at_end(chars: [Char]) -> Int {
@@ -116,4 +197,35 @@ pub proof fn joining_keeps_numbers(a: [Char], b: [Char]) {
 pub proof fn adding_no_digit(chars: [Char], added: [Char]) {
   require has_no_digit(added)
   claim all_in(chars + added) == all_in(chars)
+}
+
+// Every digit, point and sign of some numbers.
+pub spec fn run_together(found: [[Char]]) -> [Char] { found.flat_map(number => number) }
+
+pub proof fn joining_loses_nothing(written: Str, shown: Str) {
+  require are_at_most_joined(written, shown)
+  claim is_scattered_in(run_together(numbers_in(written)), run_together(numbers_in(shown)))
+
+  outline_has_the_numbers(chars_of(written))
+  outline_has_the_numbers(chars_of(shown))
+  becoming_loses_nothing(outline_of(chars_of(written)), outline_of(chars_of(shown)))
+}
+
+spec fn undivided(chars: [Char]) -> [Char] { chars.filter(c => not is_divider(c)) }
+
+proof fn outline_has_the_numbers(chars: [Char]) {
+  decreases chars.size
+  claim undivided(outline_of(chars)) == run_together(all_in(chars))
+
+  if not chars.is_empty() { outline_has_the_numbers(chars[..chars.size - 1]) }
+}
+
+proof fn becoming_loses_nothing(written: [Char], shown: [Char]) {
+  require may_become(written, shown)
+  decreases written.size
+  claim is_scattered_in(undivided(written), undivided(shown))
+
+  if not written.is_empty() {
+    becoming_loses_nothing(written[..written.size - 1], shown[..shown.size - 1])
+  }
 }

@@ -137,11 +137,16 @@ fn join_ordinals(take found: List<Token>) -> List<Token> {
   joined
 }
 
-// The numbers in a text that have an ending, as 1st does, in lower case.
-pub fn ordinals(text: Str) -> List<Text> {
-  tokens(text)
-    .filter(token => token.kind is :number and token.written.bytes.any(byte => byte.is_letter()))
-    .map(token => token.written.lower_ascii())
+// For each number that has an ending, as 1st does, how many of the text's digits come before that.
+pub fn ordinals(text: Str) -> List<Int> {
+  var found = List<Int>(), digits = 0
+  for token in tokens(text) {
+    if token.kind is not :number { continue }
+    digits += token.written.char_list().count(c => letters.is_digit(c))
+    if token.written.bytes.any(byte => byte.is_letter()) { found.push(digits) }
+  }
+
+  found
 }
 
 fn is_ordinal(number: Token, ending: Token) -> Bool {

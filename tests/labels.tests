@@ -34,7 +34,7 @@ test "nor can it lose or add a number's point or sign" {
     ("t_-40", "temperature-40"),
     ("t40", "temperature -40"),
     ("pm2.5", "particles 2 to 5"),
-    ("pm2_5", "particles 2.5"),
+    ("pm25", "particles 2.5"),
     ("p_.05", "probability 05"),
   )
   expect spelled(name, entries: [(name, meaning)]) == "{meaning} ({name})"

@@ -92,6 +92,43 @@ fn numbers(text: Str) -> List<Text> {
   blanked.words().map(number => copy number)
 }
 
+// A number, and whether there are only separators between it and the one before.
+data Number { text: Text, is_joinable: Bool }
+
+fn numbers_to_keep(name: Str) -> List<Number> {
+  chars = name.char_list()
+  var blanked = "", found = List<Number>()
+  for at, c in chars {
+    is_separator = without_separators("{c}").is_empty()
+    blanked.push_char(if is_in_number(chars, at) { c } else if is_separator { ' ' } else { '|' })
+  }
+
+  for stretch in blanked.split('|') {
+    for at, text in stretch.words().list() { found.push(Number { text, is_joinable: at > 0 }) }
+  }
+
+  found
+}
+
+// Whether the numbers are shown in order, each alone or joined to the next by a hyphen or a point.
+fn are_shown(wanted: [Number], shown: [Text]) -> Bool {
+  if wanted.is_empty() { return true }
+  for at, number in shown {
+    var rest: Str = number
+    for count, next in wanted {
+      if count > 0 {
+        if not next.is_joinable { break }
+        rest = (rest.strip_prefix("-") else rest.strip_prefix(".")) else break
+      }
+
+      rest = rest.strip_prefix(next.text) else break
+      if rest.is_empty() and are_shown(wanted[count + 1..], shown[at + 1..]) { return true }
+    }
+  }
+
+  false
+}
+
 fn without_separators(text: Str) -> List<Char> {
   text.char_list().filter(c => {
     category = unicode.category(c).label
@@ -128,7 +165,7 @@ fn expect_rules(given: Sample) {
     shown = label.pieces.map(piece => piece.text).join("")
     expect without_separators(shown) == without_separators(label.text)
 
-    expect is_scattered_in(numbers(label.name), numbers(label.text))
+    expect are_shown(numbers_to_keep(label.name), numbers(label.text))
     if given.entries.all(((_, meaning)) => numbers(meaning).is_empty()) {
       expect numbers(label.text) == numbers(label.name)
     }
