@@ -57,6 +57,11 @@ fn check(name: Str, prose: Str, expected: Str) {
 fn main() {
   label_a_large_schema()
   check("cust_".repeat(100_000), "A customer.", "customer ".repeat(100_000).trim())
+  check(
+    "cust_customer_addr_address_".repeat(3_000),
+    "",
+    "customer customer address address ".repeat(3_000).trim(),
+  )
   check("of_".repeat(100_000), "of ".repeat(100_000), "of ".repeat(100_000).trim())
   check("x".repeat(1_000_000), "xa ".repeat(1_000), "x".repeat(1_000_000))
   check("9".repeat(1_000_000), "(".repeat(1_000_000), "9".repeat(1_000_000))

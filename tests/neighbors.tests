@@ -59,3 +59,10 @@ test "nothing carries over if the names disagree, or from two letters" {
   expect spelled("prod_id prod_wt prod_ln", factory) == "prod id"
   expect spelled("st_id st_addr", post) == "st id"
 }
+
+test "a long name that sets a precedent is cited shortened" {
+  name = "prod_wt_" + "9".repeat(500)
+  expect first_label("prod_id {name}", factory)
+    .explain()
+    .contains("chosen in the name {name.first_chars(199)}…)")
+}

@@ -72,3 +72,15 @@ test "a name without its separators changes no other label" (seed: u32) {
   labels = spellout.expand(names, Glossary.empty(), (words + words).join(". "))
   expect labels[..words.size].map(label => label.text) == words
 }
+
+test "a long name's evidence grows in step with its length" {
+  sizes =
+    [100, 200].map(times => first_label("cust_customer_addr_address_".repeat(times)).explain().size)
+  expect sizes[1] <= 2 * sizes[0]
+}
+
+test "a name is cited whole up to 200 characters, and then shortened" {
+  name = "customer_" + "é".repeat(191)
+  (extra, cited) = each(("", name), ("é", name.first_chars(199) + "…"))
+  expect first_label("cust {name}{extra}").explain().ends_with("used in the name {cited})")
+}
