@@ -18,6 +18,7 @@ pub type Reading = reading.Reading
 pub type Form = forms.Form
 pub type Evidence = reading.Evidence
 pub type Source = reading.Source
+pub type CitedName = reading.CitedName
 
 // Returns a label for each name, in the same order. The prose is any writing about the subject.
 // Each piece of a label lists up to max_alternatives of the readings that weren't chosen.

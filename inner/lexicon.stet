@@ -3,13 +3,13 @@ import ./english
 import ./forms { Form, Spelling }
 import ./letters { initial }
 import ./passages { Origin, Passage }
-import ./reading { Source }
+import ./reading { CitedName, Source }
 
 // Where a word or a phrase has been seen.
 pub data Sightings {
   times_in_prose: Int = 0,
   is_in_glossary: Bool = false,
-  first_name: Text? = none,
+  first_name: CitedName? = none,
 }
 
 pub fn Sightings.add(edit self, origin: Origin) {

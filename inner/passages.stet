@@ -4,8 +4,9 @@ import ./english
 import ./glossary { Glossary }
 import ./letters
 import ./prose
+import ./reading { CitedName }
 
-pub type Origin = prose | glossary | name(Text)
+pub type Origin = prose | glossary | name(CitedName)
 
 // Folded words that follow each other.
 pub data Passage { origin: Origin, words: List<Text> }

@@ -1,15 +1,15 @@
 // What a piece's neighbors made of it in one name, for use in names where it has no such help.
 import ./label { Label }
 import ./letters { to_match }
-import ./reading { Evidence, Reading }
+import ./reading { CitedName, Evidence, Reading }
 
 // The first name in which an abbreviation was read as some words.
-pub type Precedents { names: Map<(List<Char>, Text), Text> }
+pub type Precedents { names: Map<(List<Char>, Text), CitedName> }
 
 pub fn Precedents.empty() -> Precedents { Precedents { names: Map() } }
 
 pub fn Precedents.of(labels: [Label]) -> Precedents {
-  var names = Map<(List<Char>, Text), Text>()
+  var names = Map<(List<Char>, Text), CitedName>()
   for one in labels {
     for piece in one.pieces {
       if piece.outcome is :chosen(winner) and sets_precedent(winner) {

@@ -3,8 +3,13 @@ import ./forms { Form }
 import ./letters { chars_of, to_match }
 import ./numbers
 
+// Each piece of a name may cite it, so a whole copy would make memory grow with the square of its
+// length.
+const longest_citation = 200
+pub type CitedName = Text where it.char_count() <= longest_citation
+
 // Where a word or a phrase was seen. The prose says how many times, and a name says which.
-pub type Source = prose(Int) | glossary | name(Text)
+pub type Source = prose(Int) | glossary | name(CitedName)
 
 pub type Evidence =
   | used(Source)
@@ -13,7 +18,7 @@ pub type Evidence =
   // The prose has the words, and then the abbreviation in parentheses.
   | defined_in_prose
   // The same piece was read this way in this name, thanks to a neighbor there.
-  | chosen_in(Text)
+  | chosen_in(CitedName)
 
 // What a piece of evidence adds to a reading's score.
 pub fn Evidence.points(self) -> Int {
