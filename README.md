@@ -88,9 +88,9 @@ A guess can still be wrong, most of all when the right word is nowhere in what y
 any alphabet are matched, but the common words and the plurals that it knows are English.
 
 10,000 names with 1 MB of prose take about 2 seconds. Time grows with both: 100,000 names, many with
-two-letter pieces, took about 35 seconds and 600 MB. Evidence holds a copy of the name that it cites,
-so memory grows with the square of a name's length: one name of 40 KB took 1.8 GB. Refuse names that
-are far longer than a column's if they come from a stranger.
+two-letter pieces, took about 35 seconds and 600 MB. Evidence cites a name of more than 200
+characters by its first 199 and "…", so memory grows in step with a name's length: one of 81 KB
+takes about 13 MB.
 
 ## What's proved
 These are proved of what `expand` returns, for any input. That it returns, and never panics, is only

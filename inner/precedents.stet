@@ -13,7 +13,10 @@ pub fn Precedents.of(labels: [Label]) -> Precedents {
   for one in labels {
     for piece in one.pieces {
       if piece.outcome is :chosen(winner) and sets_precedent(winner) {
-        _ = names.get_or_insert((to_match(winner.abbreviation), winner.words), one.name)
+        _ = names.get_or_insert(
+          (to_match(winner.abbreviation), winner.words),
+          reading.cited(one.name),
+        )
       }
     }
   }

@@ -8,6 +8,11 @@ import ./numbers
 const longest_citation = 200
 pub type CitedName = Text where it.char_count() <= longest_citation
 
+pub fn cited(name: Str) -> CitedName {
+  is_short = name.first_chars(longest_citation) == name
+  if is_short { name } else { "{name.first_chars(longest_citation - 1)}…" }
+}
+
 // Where a word or a phrase was seen. The prose says how many times, and a name says which.
 pub type Source = prose(Int) | glossary | name(CitedName)
 

@@ -6,6 +6,7 @@ import ./glossary { Glossary }
 import ./letters
 import ./lexicon { Lexicon }
 import ./passages { Passage }
+import ./reading
 
 // Most pieces shorter than this are abbreviations, so one has to be known from elsewhere.
 const shortest_new_word = 5
@@ -16,7 +17,7 @@ const longest_part = 24
 // Each name's pieces, words or not, apart from its numbers and symbols.
 pub fn pieces_of(names: [Text], glossary: Glossary) -> List<Passage> {
   names.map(name => Passage {
-    origin: :name(name),
+    origin: :name(reading.cited(name)),
     words: glossary.split(name)
       .filter(token => token.kind is :letters)
       .map(token => letters.fold(token.written)),
