@@ -35,4 +35,16 @@ fn check(name: Str, sentence: Str) {
   if long > most_slowdown * short { panic("time grows faster than the count of definitions") }
 }
 
-fn main() { check("so_no", "The s* o* (SO).") }
+fn main() {
+  check("so_no", "The s* o* (SO).")
+
+  // They may share a word, have words that no guess may use, or be of one word in either way.
+  check("so_no", "The sales o* (SO).")
+  check("so_no", "The s* order (SO).")
+  check("so_no", "Some o* (SO).")
+  check("so_no", "The so* (SO).")
+  check("so_no", "The s*o* (SO).")
+
+  // The piece beside it may have as many.
+  check("so_po", "The sales o* (SO). The purchase o* (PO).")
+}
