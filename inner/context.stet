@@ -1,6 +1,6 @@
 // All that's known about the names of one call, and what it says a piece could mean.
 import ./choice
-import ./definitions { Definitions }
+import ./definitions { Definition }
 import ./glossary { Glossary }
 import ./letters
 import ./lexicon { Fit, Lexicon }
@@ -14,7 +14,9 @@ import ./siblings
 pub type Context {
   pub readonly glossary: Glossary,
   pub readonly pairs: Pairs,
-  defined: Definitions,
+  // Each abbreviation's definitions, by their singulars. Of those that share them, it has the
+  // first.
+  defined: Map<List<Char>, Map<List<Text>, Definition>>,
   lexicon: Lexicon,
   mentions: Mentions,
 }
@@ -30,7 +32,22 @@ pub fn Context.new(names: [Text], glossary: Glossary, text: Str) -> Context {
   pieces = siblings.pieces_of(names, glossary)
   lexicon = Lexicon.of(written + siblings.words_in(pieces, glossary, defined, written))
   mentions = Mentions.of([Passage { origin: :prose, words: wording }] + pieces, lexicon)
-  Context { glossary, pairs: Pairs.of(written + pieces, lexicon), defined, lexicon, mentions }
+  Context {
+    glossary,
+    pairs: Pairs.of(written + pieces, lexicon),
+    defined: Map.of_pairs(defined.map((key, all) => (key, by_singulars(all, lexicon)))),
+    lexicon,
+    mentions,
+  }
+}
+
+fn by_singulars(all: [Definition], lexicon: Lexicon) -> Map<List<Text>, Definition> {
+  var filed = Map<List<Text>, Definition>()
+  for one in all {
+    _ = filed.get_or_insert(lexicon.singulars_of(one.words), one)
+  }
+
+  filed
 }
 
 // The ends are the singulars of the reading's first and last words.
@@ -180,12 +197,11 @@ fn Context.with_definitions(self, key: Str, take fits: List<Fit>) -> List<Fit> {
   claim every fit in old fits { result.has(fit) }
 
   defined = @defined.get(letters.to_match(key)) else return fits
-  var seen = Set.of(fits.map(fit => @lexicon.singulars_of(fit.words)))
-  for one in defined {
-    singulars = @lexicon.singulars_of(one.words)
-    if seen.has(singulars) { continue }
-    fits.push(Fit { words: one.words, form: one.form, sightings: @mentions.sightings(singulars) })
-    seen.add(singulars)
+  seen = Set.of(fits.map(fit => @lexicon.singulars_of(fit.words)))
+  missing = defined.keys().filter(singulars => not seen.has(singulars))
+  for at, sightings in @mentions.sightings(missing) {
+    one = defined[missing[at]]
+    fits.push(Fit { words: one.words, form: one.form, sightings })
   }
 
   fits
@@ -198,7 +214,7 @@ fn Context.glossary_reading(self, key: Str, meaning: Str) -> Reading {
   var entry = Reading(key, meaning, :glossary)
   phrase = prose.phrase_of(meaning)
   if @is_defined_as(key, phrase) { entry.support(:defined_in_prose) }
-  for source in @mentions.sightings(@lexicon.singulars_of(phrase)).sources() {
+  for source in @mentions.sightings([@lexicon.singulars_of(phrase)])[0].sources() {
     // A name that has the piece doesn't spell it out.
     if source is not :name(_) or phrase != [key] { entry.support(:used(source)) }
   }
@@ -229,8 +245,7 @@ fn sighted(take guess: Reading, fit: Fit) -> Reading {
 }
 
 fn Context.is_defined_as(self, key: Str, words: [Text]) -> Bool {
-  @defined.get(letters.to_match(key)) is some(defined)
-    and defined.any(one => @lexicon.singulars_of(one.words) == @lexicon.singulars_of(words))
+  @defined.get(letters.to_match(key)) is some(defined) and defined.has(@lexicon.singulars_of(words))
 }
 
 // Whether the guess that a fit makes, if any, is among the readings. It needn't be if the glossary

@@ -7,7 +7,7 @@ import ./prose { Run }
 
 pub data Definition { words: List<Text>, form: Form }
 
-// What each abbreviation is defined as, filed under its letters.
+// What each abbreviation is defined as, filed under its letters, as often as the prose says it.
 pub type Definitions = Map<List<Char>, List<Definition>>
 
 // Takes the cased wording and the runs of the same prose.
@@ -21,10 +21,10 @@ pub fn find(wording: [Text], runs: [Run]) -> Definitions {
     words = wording[start..at].map(word => letters.fold(word))
     abbreviation = letters.fold(written)
     if definition(abbreviation, words, plain_words) is some(meaning) {
-      found.get_or_insert(letters.to_match(abbreviation), []).push_unique(meaning)
+      found.get_or_insert(letters.to_match(abbreviation), []).push(meaning)
     } else if is_capitals(written)
         and loose_definition(abbreviation, words, plain_words) is some(meaning) {
-      by_capitals.get_or_insert(letters.to_match(abbreviation), []).push_unique(meaning)
+      by_capitals.get_or_insert(letters.to_match(abbreviation), []).push(meaning)
     }
   }
 

@@ -154,16 +154,16 @@ fn is_telling(token: Token) -> Bool {
 fn Labeler.weigh(self, candidates: [Candidate], beside: [Senses]) -> List<Reading> {
   claim reading.all_build_on(result, candidates.map(one => one.reading))
 
+  ends = candidates.map(one => one.ends[..])
+  by_neighbor = beside.map(neighbor => @context.pairs.evidence(ends, neighbor))
   var readings = List<Reading>()
   for at, candidate in candidates {
     invariant readings.size == at
       and every i in 0..at { reading.builds_on(readings[i], candidates[i].reading) }
 
     var weighed = candidate.reading
-    for neighbor in beside {
-      if @context.pairs.evidence(candidate.ends, neighbor) is some(evidence) {
-        weighed.support(evidence)
-      }
+    for found in by_neighbor {
+      if found[at] is some(evidence) { weighed.support(evidence) }
     }
 
     readings.push(weighed)

@@ -21,18 +21,14 @@ pub fn Mentions.of(written: [Passage], lexicon: Lexicon) -> Mentions {
   Mentions { passages, places }
 }
 
-// Where some singulars have been seen one after another.
-pub fn Mentions.sightings(self, singulars: [Text]) -> Sightings {
-  var sightings = Sightings {}
-  first = singulars.first() else return sightings
-  for place in @places.get(first) else return sightings {
-    passage = @passages[place.passage]
-    if passage.words[place.word..].first_items(singulars.size) == singulars {
-      sightings.add(passage.origin)
-    }
-  }
-
-  sightings
+// Where each of some phrases of singulars has been seen.
+pub fn Mentions.sightings(self, phrases: [List<Text>]) -> List<Sightings> {
+  found = @find(phrases)
+  phrases.map(phrase => {
+    var sightings = Sightings {}
+    for place in found[phrase] { sightings.add(@passages[place.passage].origin) }
+    sightings
+  })
 }
 
 // What the names have right beside each of some phrases of singulars: the nearest word on either
@@ -69,7 +65,9 @@ fn is_telling(word: Text) -> Bool { not english.is_linking(word) }
 // Where each phrase starts. Thousands may share a first word, so they share a pass over its places.
 fn Mentions.find(self, phrases: [List<Text>]) -> Map<List<Text>, List<Place>> {
   var found = Map.of(phrases, phrase => (phrase, List<Place>()))
-  for (first, size) in Set.of(phrases.map(phrase => (phrase[0], phrase.size))) {
+  for (first, size) in Set.of(
+    phrases.filter_map(phrase => (copy try phrase.first(), phrase.size))
+  ) {
     for place in @places.get(first) else continue {
       rest = @passages[place.passage].words[place.word..]
       if rest.size >= size and edit found.get(rest[..size]) is some(places) { places.push(place) }

@@ -25,21 +25,48 @@ pub fn Pairs.of(passages: [Passage], lexicon: Lexicon) -> Pairs {
 // The words that a piece could be in any name, and those that it could only be where it is.
 pub data Senses { anywhere: read Set<Text>, here: Set<Text> }
 
-// The strongest evidence that a reading, which begins and ends with the given words, goes with any
-// of the words that its neighbor could be.
-pub fn Pairs.evidence(self, ends: [Text], neighbor: Senses) -> Evidence? {
-  var found = List<(Text, Evidence)>()
-  for end in ends {
-    partners = @partners.get(end) else continue
-    for partner in shared_keys(partners, neighbor.anywhere) + shared_keys(partners, neighbor.here) {
+// The evidence that a word goes with this partner.
+data Link { partner: Text, evidence: Evidence }
+
+// The strongest comes first, and ties go in alphabetical order.
+fn Link.order(self) -> (Int, Str) { (-@evidence.points(), @partner) }
+
+// For each reading, which begins and ends with the given words, the strongest evidence that it goes
+// with any of the words that its neighbor could be.
+pub fn Pairs.evidence(self, readings: [[Text]], neighbor: Senses) -> List<Evidence?> {
+  // Thousands of readings may share a word that has thousands of partners.
+  var links = Map<Str, List<Link>>(), best = List<Evidence?>()
+  for ends in readings {
+    var found = List<Link>()
+    for end in ends {
+      partners = @partners.get(end) else continue
+      strongest = links.get_or_insert_by(end, () => strongest_links(partners, neighbor))
+
       // A phrase would otherwise vouch for itself.
-      if ends.has(partner) { continue }
-      for source in partners[partner].sources() { found.push((partner, :beside(partner, source))) }
+      if strongest.first_where(link => not ends.has(link.partner)) is some(link) {
+        found.push(link)
+      }
     }
+
+    best.push(found.min_by(link => link.order())?.evidence)
   }
 
-  (_, best) = try found.min_by(((partner, evidence)) => (-evidence.points(), partner[..]))
   best
+}
+
+// The best three are enough, since a reading can only rule out its own two ends.
+fn strongest_links(partners: Map<Text, Sightings>, neighbor: Senses) -> List<Link> {
+  only_here = shared_keys(partners, neighbor.here).filter(word => not neighbor.anywhere.has(word))
+  var links = List<Link>()
+  for partner in shared_keys(partners, neighbor.anywhere) + only_here {
+    all = partners[partner].sources().map(source => Evidence.beside(partner, source))
+    evidence = all.min_by(one => -one.points()) else panic("a partner has been seen")
+    links.push(Link { partner, evidence })
+  }
+
+  links.sort_by(link => link.order())
+  links.truncate(3)
+  links
 }
 
 // Either side can have thousands of words, so this goes through the smaller.
