@@ -138,6 +138,7 @@ fn joined(pieces: [Piece]) -> Text {
       spec before = chars_of(text)
       text.add(gap)
       prove chars_of(text) == before + chars_of(gap)
+      proof joint_keeps_numbers(before, pieces[at - 1], piece)
     }
 
     proof parts.adding_a_part(chars_of(text), shown, piece.text)
@@ -164,6 +165,15 @@ fn would_join_number(previous: Piece, piece: Piece) -> Bool {
   not (previous.text.char_list().last() is some(last) and letters.is_letter(last))
     and piece.text.char_list().first() is some(first)
     and (letters.is_digit(first) or first == '.')
+}
+
+proof fn joint_keeps_numbers(before: [Char], previous: Piece, piece: Piece) {
+  spec next = chars_of(piece.text)
+
+  require previous.text.is_empty() or before.last() == chars_of(previous.text).last()
+
+  claim numbers.has_no_digit(next)
+    or numbers.can_follow(before + chars_of(joint(previous, piece)), next[0])
 }
 
 // The text with a capital at the start, unless its first word has capitals already, as "pH" does.

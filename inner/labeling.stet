@@ -124,9 +124,16 @@ fn Labeler.piece(
   claim result.written == token.written and label.is_faithful(result, @context.glossary)
   claim is_fairly_chosen(result, @context, @max_alternatives)
 
-  var readings = @weigh(@options[token.written].candidates, beside) + @weigh(backed, beside)
+  var readings = @readings(token, backed, beside)
+  spec found = readings
   if choice.winner(readings) is none { follow(precedents, edit readings) }
   spec weighed = readings
+  proof building_on(
+    weighed,
+    found,
+    @context.readings(token.written),
+    @context.held_back(token.written),
+  )
   decided = Piece.decide(token, readings, @max_alternatives)
   proof label.deciding_is_faithful(
     decided,
@@ -136,6 +143,19 @@ fn Labeler.piece(
     @context.glossary.meanings(token.written),
   )
   decided
+}
+
+fn Labeler.readings(self, token: Token, backed: [Candidate], beside: [Senses]) -> List<Reading> {
+  proved require @options.has(token.written)
+  proved require every one in backed { @options[token.written].held_back.has(one) }
+  claim are_drawn_from(result, @context.readings(token.written), @context.held_back(token.written))
+  claim reading.are_for(
+    result,
+    letters.fold(token.written),
+    @context.glossary.meanings(token.written),
+  )
+
+  @weigh(@options[token.written].candidates, beside) + @weigh(backed, beside)
 }
 
 // The nearest piece on each side that says something about the subject.
@@ -187,12 +207,23 @@ pub spec fn is_fairly_chosen(piece: Piece, context: Context, max_alternatives: S
   if context.readings(piece.written) returns found
       and context.held_back(piece.written) returns held_back {
     any weighed: List<Reading> {
-      weighed.size >= found.size
-        and reading.all_build_on(weighed[..found.size], found)
-        and (every one in weighed[found.size..] {
-          any held in held_back { reading.builds_on(one, held) }
-        })
+      are_drawn_from(weighed, found, held_back)
         and label.is_decided_from(piece, weighed, max_alternatives)
     }
   }
+}
+
+spec fn are_drawn_from(weighed: [Reading], found: [Reading], held_back: [Reading]) -> Bool {
+  weighed.size >= found.size and every at, one in weighed {
+    if at < found.size {
+      reading.builds_on(one, found[at])
+    } else {
+      any held in held_back { reading.builds_on(one, held) }
+    }
+  }
+}
+
+proof fn building_on(later: [Reading], earlier: [Reading], found: [Reading], held_back: [Reading]) {
+  require reading.all_build_on(later, earlier), are_drawn_from(earlier, found, held_back)
+  claim are_drawn_from(later, found, held_back)
 }
