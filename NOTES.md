@@ -1,35 +1,20 @@
 # Notes
 
 ## Open questions about the spec
-- **What if a glossary entry drops or changes a number, as `q1` = "first quarter" does?** The spec
-  wants both the entry to win and the digits kept. The label has both: "first quarter (q1)". The
-  same goes for a point or a sign that's dropped or added, so `pm25` = "PM2.5" gives "PM2.5
-  (pm25)". An entry for an abbreviation with no digits may add some, as `sqm` = "m2" does.
-- **What if the glossary gives one abbreviation two meanings?** The context chooses between them. If
-  it can't, the piece stays as written, and no guess takes their place.
 - **What if a hyphen that stays would change a number?** With `t` = "tier 2" or "time (s)",
   `price_t-1` would read as the number 2-1 or -1. Rule 3 outranks keeping the hyphen against the
   number, so after a meaning that doesn't end in a letter, it's "price tier 2- 1".
-- **Should a word that only a name has be offered?** It is, unless it looks like pieces run
-  together. That keeps `custname` out, but also `transaction` if some name has `trans`, and it lets
-  `vehicleid` in if "vehicle" is nowhere else. The alternative is to offer only words known
-  elsewhere.
 - **Where does a neighbor have to back two initials?** Right beside their words, in a name that
   spells them out. So `po_no` is "purchase order no" beside `purchase_order_no`, but not beside
   `purchase_order_id` and `order_no`. The alternative is to accept a neighbor that's beside either
   word anywhere, but then `status_date` brings back "status created date" for `status_cd`.
-- **What if the prose uses an abbreviation like a word?** `descr` in "descr: the description" counts
-  as whole, and so do the parts of `cust-addr`, and `len` if there's a "lens". Such a piece isn't
-  spelled out, and its label is called complete. Telling them apart would take a dictionary.
 - **How far do the usual definitions "come first"?** If the prose has one for an abbreviation
   anywhere, those that only its capitals would make, as in "database (DB)", are ignored. The
   alternative is to prefer it just at the same parentheses, and let the two compete on points.
-- **Should the glossary decide where a name is cut?** It only joins pieces. `SKUIsActive` is cut
-  like `APIsUsed`, and `addr1St` has the number `1St`, so entries for `sku` and `st` aren't used
-  there.
 
 ## Rules that always hold
-1. My glossary is never overruled by a guess.
+1. My glossary is never overruled by a guess, and an entry that's written exactly like my piece
+   always counts.
 2. A guess has all the letters of my abbreviation, in their order.
 3. Every number in a name is in its label, digit for digit, with its point and its sign, and in
    order. A meaning may put one hyphen or one point where the name has only separators between two
@@ -52,6 +37,8 @@
 - A point or a minus sign before a digit is part of the number, unless it follows a letter. So is
   the sign of `-.5`, and the ending of `1st` or `22nd`. Any other sign, such as `+` or `−` (U+2212),
   is a symbol.
+- A meaning that drops or adds a number's point or sign is followed by the piece, as one that drops
+  digits is. An entry for an abbreviation with no digits may add some, as `sqm` = "m2" does.
 - A meaning may give a number an ending, as `q1` = "1st quarter" does. If it drops one, the piece is
   shown in parentheses too.
 - A symbol such as `%` stays in the label, against whatever it touched, unless the glossary has it.

@@ -92,6 +92,16 @@ two-letter pieces, took about 35 seconds and 600 MB. Evidence cites a name of mo
 characters by its first 199 and "…", so memory grows in step with a name's length: one of 81 KB
 takes about 13 MB.
 
+## Limits
+| Limit | What you can do |
+|-|-|
+| An entry that drops or changes a number is followed by the piece, so `q1` = "first quarter" gives "first quarter (q1)". | Keep the digits in the meaning, as in "1st quarter". It may put a hyphen or a point where the name separates two numbers, as `age_18_24` = "age 18-24" does. |
+| If an abbreviation has two meanings, the context chooses. If it can't, the piece stays as written, and no guess takes their place. | Use the phrase in the prose, or add a longer entry such as `order_st`. |
+| A word that only a name has is offered unless it looks like pieces run together. So `veh_no` beside `vehicleid` is "vehicleid no", and `transaction` isn't offered if some name has `trans`. | Use the real word in the prose, or give the abbreviation an entry. |
+| An abbreviation that the prose uses like a word counts as whole, as in "descr: the description". So do the parts of "cust-addr", and `len` if there's a "lens". It isn't spelled out, and its label is called complete. | Put it in backticks in the prose, or give it an entry. |
+| The glossary joins pieces, but doesn't decide where a name is cut. `SKUIsActive` is cut like `APIsUsed`, and `addr1St` has the number `1St`, so entries for `sku` and `st` aren't used there. | Pass the name with an underscore at the cut, as in `SKU_IsActive` or `addr1_St`, or add an entry for the piece as it's cut, such as `SKUIs`. |
+| An entry covers letters that only capitals divide, so `inc` covers the end of `tempInC`. | Add an entry that's divided as the name is, such as `in_c`. |
+
 ## What's proved
 These are proved of what `expand` returns, for any input. That it returns, and never panics, is only
 tested. The claims are in spellout.stet and proved.stet.

@@ -1,0 +1,43 @@
+// The limits that README.md gives, each with what it says a caller can do.
+import ./helpers { first_label, spelled }
+
+test "an entry that drops digits is followed by the piece" {
+  expect spelled("q1", "", [("q1", "first quarter")]) == "first quarter (q1)"
+  expect spelled("q1", "", [("q1", "1st quarter")]) == "1st quarter"
+}
+
+test "two meanings need something to choose between them" {
+  entries: List<(Text, Text)> = [("st", "street"), ("st", "status")]
+  expect spelled("order_st", "", entries) == "order st"
+  expect spelled("order_st", "The order status.", entries) == "order status"
+  expect spelled("order_st", "", entries + [("order_st", "order status")]) == "order status"
+}
+
+test "a word that only a name has is judged by its looks" {
+  expect spelled("veh_no vehicleid") == "vehicleid no"
+  expect spelled("veh_no vehicleid", "A vehicle.") == "vehicle no"
+  expect spelled("trans transaction") == "trans"
+  expect spelled("trans transaction", "A transaction.") == "transaction"
+}
+
+test "an abbreviation that the prose uses like a word counts as whole" {
+  label = first_label("descr", "descr: the description")
+  expect label.text == "descr" and label.is_complete()
+  expect spelled("descr", "`descr`: the description") == "description"
+  expect spelled("len", "A lens has a length.") == "len"
+  expect spelled("len", "A lens has a length.", [("len", "length")]) == "length"
+}
+
+test "the glossary doesn't decide where a name is cut" {
+  entries: List<(Text, Text)> = [("sku", "stock unit"), ("st", "street")]
+  expect spelled("SKUIsActive", "", entries) == "SKUIs active"
+  expect spelled("addr1St", "", entries) == "addr 1St"
+  expect spelled("SKU_IsActive", "", entries) == "stock unit is active"
+  expect spelled("addr1_St", "", entries) == "addr 1 street"
+  expect spelled("SKUIsActive", "", [("SKUIs", "stock unit is")]) == "stock unit is active"
+}
+
+test "an entry covers letters that capitals divide, unless a closer one does" {
+  expect spelled("tempInC", "", [("inc", "income")]) == "temp income"
+  expect spelled("tempInC", "", [("inc", "income"), ("in_c", "in Celsius")]) == "temp in Celsius"
+}
