@@ -30,8 +30,8 @@
   `ß`. A name may leave out an entry's separators but not add any: `ord_no` covers `OrdNo`, and
   `mid` doesn't cover `m_id`. It has to have the entry's numbers, so `q1_1` doesn't cover `q11`.
 - An entry's separator never divides a common English word, even in a longer piece, so `is_val_id`
-  doesn't cover `is_valid`. Words such as "us" and "am" are common, but a plural such as "pages" isn't
-  unless it's listed. A separator at an entry's start or end divides nothing.
+  doesn't cover `is_valid`. Words such as "us" and "am" are common, but a plural such as "pages"
+  isn't unless it's listed. A separator at an entry's start or end divides nothing.
 - Where entries overlap in a name, the one that starts first is taken, and then the longest.
 - A single letter is never guessed.
 - A point or a minus sign before a digit is part of the number, unless it follows a letter. So is
@@ -42,8 +42,8 @@
 - A meaning may give a number an ending, as `q1` = "1st quarter" does. If it drops one, the piece is
   shown in parentheses too.
 - A symbol such as `%` stays in the label, against whatever it touched, unless the glossary has it.
-- An entry that ends in a letter and a hyphen, as `AA-` does, only covers a name in which that hyphen
-  is a symbol too. A hyphen alone is still a blank abbreviation.
+- An entry that ends in a letter and a hyphen, as `AA-` does, only covers a name in which that
+  hyphen is a symbol too. A hyphen alone is still a blank abbreviation.
 - `heading()` adds no capital if the first word of the first piece has one, as "pH" does.
 - A name that has only separators is its own label.
 - In the prose, these aren't taken for words: anything in backticks or a fenced block, a word with

@@ -49,10 +49,10 @@ a number, it stays if the name has an underscore or a space, unless an entry spa
 is "price t-1", but `line-5` is "line 5".
 
 An entry covers a piece whatever its case, and `ord_no` covers `ORDNO` too. But an entry with a
-separator doesn't cover letters that make a common English word, so `val_id` leaves `is_valid` alone.
-If some of the entries that cover a piece are divided just where it is, by separators, capitals or
-digits, only those count. So with entries for `mid` and `m_id`, `MID` gets the first and `mId` the
-second.
+separator doesn't cover letters that make a common English word, so `val_id` leaves `is_valid`
+alone. If some of the entries that cover a piece are divided just where it is, by separators,
+capitals or digits, only those count. So with entries for `mid` and `m_id`, `MID` gets the first and
+`mId` the second.
 
 A piece's readings fall into four ranks, and no score lifts one over a higher rank:
 1. Its meanings in the glossary.
@@ -64,9 +64,9 @@ A piece's readings fall into four ranks, and no score lifts one over a higher ra
 4. Other guesses.
 
 Within a rank, a clear winner is at least 2 points ahead of every rival. A guess also needs 4 points
-in all. Guesses only use words from the prose, the glossary's meanings and the names. Two initials that
-only the names spell out are offered just where a neighboring piece is beside them in such a name
-too. So `po_no` can draw on `purchase_order_no`, but `status_cd` can't on `created_date`.
+in all. Guesses only use words from the prose, the glossary's meanings and the names. Two initials
+that only the names spell out are offered just where a neighboring piece is beside them in such a
+name too. So `po_no` can draw on `purchase_order_no`, but `status_cd` can't on `created_date`.
 
 | Form of a guess | Points, for 3 letters or more | For 2 letters |
 |-|-|-|
@@ -90,7 +90,9 @@ any alphabet are matched, but the common words and the plurals that it knows are
 10,000 names with 1 MB of prose take about 2 seconds. Time grows with both: 100,000 names, many with
 two-letter pieces, took about 35 seconds and 600 MB. Evidence cites a name of more than 200
 characters by its first 199 and "…", so memory grows in step with a name's length: one of 81 KB
-takes about 13 MB.
+takes about 13 MB. The words that a piece could mean are never shortened, so a stranger's name can
+still get a huge label by abbreviating one huge word many times. 22,500 definitions of one
+abbreviation take about a quarter of a second.
 
 ## Limits
 | Limit | What you can do |
@@ -113,9 +115,9 @@ tested. The claims are in spellout.stet and proved.stet.
 | A label's pieces are all of its name, in order, apart from separators. Its text is the pieces' texts, in order, with at most a hyphen and a space between two. A name with no pieces is its own label. | Where a name is cut, where the spaces go, and which hyphens stay are only tested. |
 | A piece's text is its chosen words, perhaps followed by the piece in parentheses. With nothing chosen, it's exactly as written. | That the parentheses only appear when they're needed is only tested. |
 | A label has every digit, point and sign of its name's numbers, in order. Each number is there unchanged, except that a meaning from the glossary may put one hyphen or one point where the name has only separators between two. It has no other number, unless a chosen meaning from the glossary has one. | Keeping the ending of `1st` in a meaning is only tested. That a guess has no digit is checked as each is made. |
-| If one of your pairs covers a piece, no guess is chosen for it. A chosen meaning is from a pair that counts for it and has the same numbers, and if those pairs all agree, their meaning is chosen. A pair always counts for a piece that's written just like its abbreviation. | Which other spellings a pair covers, such as another case, is only tested, as are finding a common word and where an entry is divided. So are tidying a meaning's spaces, and making one piece of an entry that spans several, such as `ord_no` or `q1`. |
+| If one of your pairs covers a piece, no guess is chosen for it. A chosen meaning is from a pair that counts for it, as described above, and has the same numbers, and if those pairs all agree, their meaning is chosen. A pair always counts for a piece that's written just like its abbreviation. | Which other spellings a pair covers, such as another case, is only tested, as are finding a common word and where an entry is divided. So are tidying a meaning's spaces, and making one piece of an entry that spans several, such as `ord_no` or `q1`. |
 | A chosen guess has the piece's letters in order, ignoring case. | This is checked as each guess is made. It's proved that the check passes no bad guess, and that no guess skips it. |
-| A reading is chosen exactly when it's the clear winner among all that were found for its piece, whether or not they're listed. The alternatives are the best of the rest, from the best down. | Finding the words that fit, and scoring them, are only tested. So it isn't proved that the evidence is true, or that the winner is the right word. |
+| A reading is chosen exactly when it's the clear winner among all that were found for its piece, whether or not they're listed. The alternatives are the best of the rest, from the best down. | Finding the words that fit, which includes whether a neighbor backs two initials, and scoring them, are only tested. So it isn't proved that the evidence is true, or that the winner is the right word. |
 
 It's also proved that `Glossary.of` keeps every pair, and only fails on a blank abbreviation or
 meaning. The proofs rely on how the package tells a digit, a letter or a space, and on its
@@ -124,4 +126,6 @@ way of ignoring case. Those, `heading()`, `is_complete()` and `explain()` are on
 Most of what's only tested has generated tests as well as examples. tests/rules.tests tries the
 rules on whole labels, tests/lookup.tests sets the glossary against a plain search of its pairs, and
 tests/rivals.tests works out winners from the tables above. tests/meanings.tests sets a meaning's
-evidence against a plain count of the prose.
+evidence against a plain count of the prose. tests/initials.tests sets two initials against a plain
+search of the names, and tests/hyphens.tests and tests/numbers.tests try every short case.
+test/definitions.stet checks how time grows. Memory was only measured by hand.
