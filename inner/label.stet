@@ -137,7 +137,6 @@ fn joined(pieces: [Piece]) -> Text {
       proof parts.adding_separators(chars_of(text), shown, chars_of(gap))
       spec before = chars_of(text)
       text.add(gap)
-      prove chars_of(text) == before + chars_of(gap)
       proof joint_keeps_numbers(before, pieces[at - 1], piece)
     }
 

@@ -206,6 +206,7 @@ pub proof fn joining_loses_nothing(written: Str, shown: Str) {
   require are_at_most_joined(written, shown)
   claim is_scattered_in(run_together(numbers_in(written)), run_together(numbers_in(shown)))
 
+  // Each outline is its text's numbers and some dividers, and only a divider can have changed.
   outline_has_the_numbers(chars_of(written))
   outline_has_the_numbers(chars_of(shown))
   becoming_loses_nothing(outline_of(chars_of(written)), outline_of(chars_of(shown)))
