@@ -1,16 +1,13 @@
 # Notes
 
 ## Open questions about the spec
-- **What if a hyphen that stays would change a number?** With `t` = "tier 2" or "time (s)",
-  `price_t-1` would read as the number 2-1 or -1. Rule 3 outranks keeping the hyphen against the
-  number, so after a meaning that doesn't end in a letter, it's "price tier 2- 1".
-- **Where does a neighbor have to back two initials?** Right beside their words, in a name that
-  spells them out. So `po_no` is "purchase order no" beside `purchase_order_no`, but not beside
-  `purchase_order_id` and `order_no`. The alternative is to accept a neighbor that's beside either
-  word anywhere, but then `status_date` brings back "status created date" for `status_cd`.
-- **How far do the usual definitions "come first"?** If the prose has one for an abbreviation
-  anywhere, those that only its capitals would make, as in "database (DB)", are ignored. The
-  alternative is to prefer it just at the same parentheses, and let the two compete on points.
+- **May an entry take a part and half of a piece that another entry covers?** With entries for
+  `date_key` and `key_id`, `ShipDate_KEY_ID` uses the first. Cutting `SHIPDATE_KEY_ID` in the same
+  way would let a guess break up `KEY_ID`, so rules 1 and 8 outrank "as if capitals had divided
+  them", and `KEY_ID` stays one piece. An entry may still take a part and all of such a piece.
+- **Should the plural of a word with an ending be spared too?** The ticket spares `membership`, but
+  its list of endings has no plurals, so `memberships` is "member ships" unless something supplies
+  the word. Sparing it would also spare names such as `TRACKSHIPS`.
 
 ## Rules that always hold
 1. My glossary is never overruled by a guess, and an entry that's written exactly like my piece
@@ -22,6 +19,9 @@
 4. A piece with no clear winner is left exactly as I wrote it.
 5. I get the same labels whatever order I list the names in.
 6. I get one label for each name, and no part of a name goes missing from it.
+7. A cut only adds breaks: its parts are my letters, exactly and in order.
+8. A whole word, or a piece that my glossary covers, is never cut.
+9. Unless I ask for cuts, none is made or listed, and no label depends on one.
 
 ## Other rules that a user would notice
 - A chosen whole word or guess is in lower case, and a meaning keeps the glossary's capitals. A
@@ -64,3 +64,22 @@
   letters, has a vowel, abbreviates no other word, and isn't known words or pieces run together.
 - Neighbors count in either order, and across numbers and words such as "of".
 - What a two-letter piece means in one name doesn't carry over to another.
+- A hyphen that stays never changes a number. After a meaning that doesn't end in a letter, it's
+  followed by a space, so with `t` = "tier 2", `price_t-1` is "price tier 2- 1".
+- A neighbor only backs two initials if it's right beside their words, in a name that spells them
+  out. So `po_no` is "purchase order no" beside `purchase_order_no`, but not beside
+  `purchase_order_id` and `order_no`.
+- If the prose has a usual definition of an abbreviation anywhere, those that only its capitals
+  would make, as in "database (DB)", are ignored.
+- In cutting, a letter and its accents count as one letter, and are never parted.
+- What an entry joins is one piece before any cutting. So with an entry for `vehicle_no`, that name
+  doesn't make `vehicle` a likely part. An entry that loses to an overlapping one spares nothing.
+- A part is only sure by an entry that covers it alone, so `ln1` doesn't make the `LN` of `ADDRLN1`
+  sure.
+- A piece is spared if it abbreviates any whole word or its plural. A part is only likely by a word
+  that a guess could use, so not by "from", or by a plural that nothing has.
+- The words that a part could be are those that it would show to a neighbor: itself, and the first
+  and last words of its readings of the highest rank. Only the prose backs a way, and not a meaning
+  or a name.
+- A part may become the ending of the number before it, so with an entry for `st`, `1STNAME` is
+  "1ST name", as `1StName` is "1St name".
