@@ -133,12 +133,19 @@ internal fn Glossary.all_meanings(self) -> List<Text> {
   sorted_once(meanings)
 }
 
-// Splits a name, and rejoins the tokens that one entry covers. The entry that starts first is
-// taken, and then the longest.
+// Splits a name into its pieces, before any cutting.
 internal fn Glossary.split(self, name: Str) -> List<Token> {
   claim split.is_split_into(name, result)
 
-  tokens = split.tokens(name)
+  @rejoin(split.tokens(name))
+}
+
+// Rejoins the tokens that one entry covers. The entry that starts first is taken, and then the
+// longest.
+internal fn Glossary.rejoin(self, tokens: [Token]) -> List<Token> {
+  proved require split.cuts_no_number(tokens)
+  claim split.spelled(result) == split.spelled(tokens) and split.cuts_no_number(result)
+
   var pieces = List<Token>(), at = 0
   while at < tokens.size {
     invariant split.spelled(pieces) == split.spelled(tokens[..at]) and split.cuts_no_number(pieces)
@@ -164,7 +171,7 @@ fn Glossary.longest_entry(self, tokens: [Token]) -> Int {
 
   var key = "", longest = 1
   for at, token in tokens {
-    key.add(key_part(token))
+    key.add(key_of_piece(token))
     if key.size > @longest_key { break }
     if at > 0 and @entries.has(key) and @has(split.rejoin(tokens[..at + 1]).written) {
       longest = at + 1
@@ -175,6 +182,12 @@ fn Glossary.longest_entry(self, tokens: [Token]) -> Int {
 }
 
 fn key_of(tokens: [Token]) -> Text { tokens.map(key_part).join("") }
+
+// A piece that has been rejoined may have separators, which a key leaves out.
+fn key_of_piece(piece: Token) -> Text {
+  is_mixed = piece.kind is :letters and not piece.written.chars.all(c => letters.is_letter(c))
+  if is_mixed { key_of(split.tokens(piece.written)) } else { key_part(piece) }
+}
 
 // Lower case isn't enough for a key, since Σ becomes ς at the end of a token and σ elsewhere.
 fn key_part(token: Token) -> Text {

@@ -14,6 +14,8 @@ pub type Token {
   // Whether the gap is a hyphen that the label should show, as in price_t-1. It's still a gap, so
   // that an entry for icd10 covers the start of icd-10_code.
   pub readonly is_after_minus: Bool,
+  // The letters that ran together, for each cut that gave this token some of its own.
+  pub readonly cut_from: List<Text> = [],
 }
   claim parts.are_separators(chars_of(@gap)) and not @written.is_empty()
   claim if @kind is :symbol { is_symbol(@written) }
@@ -115,8 +117,51 @@ fn starts_word(chars: [Char], at: Size) -> Bool {
 
 fn is_lower_at(chars: [Char], at: Int) -> Bool { chars.get(at) is some(c) and unicode.is_lower(c) }
 
+// Divides each token's letters at the offsets that are given for it.
+pub fn divide(whole: [Token], breaks: [List<Size>]) -> List<Token> {
+  require breaks.size == whole.size
+  proved require cuts_no_number(whole)
+  claim spelled(result) == spelled(whole) and cuts_no_number(result)
+
+  var found = List<Token>()
+  for at, token in whole {
+    invariant spelled(found) == spelled(whole[..at]) and cuts_no_number(found)
+
+    if breaks[at].is_empty() {
+      spec before = found
+      found.push(token)
+      proof pushing(before, found)
+    } else {
+      push_parts(edit found, token, breaks[at])
+    }
+  }
+
+  found
+}
+
+fn push_parts(edit found: List<Token>, token: Token, breaks: [Size]) {
+  require token.kind is :letters
+  proved require cuts_no_number(found) and token.can_follow(spelled(found))
+  claim spelled(found) == spelled(old found) + spelled([token]) and cuts_no_number(found)
+
+  chars = token.written.char_list()
+  cut_from: List<Text> = [token.written]
+  var offset = 0
+  for at, c in chars {
+    if at == 0 {
+      found.push(Token { ..token, written: "{c}", cut_from })
+    } else if breaks.has(offset) and letters.is_letter(c) {
+      found.push(Token { gap: "", written: "{c}", kind: :letters, is_after_minus: false, cut_from })
+    } else {
+      found[found.size - 1].written.push_char(c)
+    }
+
+    offset += c.utf8_size()
+  }
+}
+
 // Makes one number of 1st, so that its ending isn't taken for "street".
-fn join_ordinals(take found: List<Token>) -> List<Token> {
+pub fn join_ordinals(take found: List<Token>) -> List<Token> {
   proved require cuts_no_number(found)
   claim spelled(result) == spelled(old found) and cuts_no_number(result)
 
@@ -127,6 +172,7 @@ fn join_ordinals(take found: List<Token>) -> List<Token> {
     spec before = joined
     if joined.last() is some(last) and is_ordinal(last, token) {
       joined[joined.size - 1].written.add(token.written)
+      joined[joined.size - 1].cut_from.extend(token.cut_from)
       proof lengthening(before, joined, chars_of((old found)[at].written))
     } else {
       joined.push(token)
@@ -181,6 +227,7 @@ pub fn rejoin(run: [Token]) -> Token {
     whole.written.add(run[at].gap)
     whole.written.add(run[at].written)
     whole.kind = :letters
+    for source in run[at].cut_from { whole.cut_from.push_unique(source) }
   }
 
   whole

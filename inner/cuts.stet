@@ -1,0 +1,26 @@
+// Where letters that run together are cut, and the pieces that a name has as a result.
+import ./glossary { Glossary }
+import ./split { Token }
+
+// A way to cut a piece: the offsets in its bytes at which the parts after the first begin.
+pub type Way = List<Size>
+
+// The ways that were left for each piece, by how it's written. It's cut if there's just one.
+pub data Cuts { ways: Map<Text, List<Way>> }
+
+pub fn Cuts.empty() -> Cuts { Cuts { ways: Map() } }
+
+fn Cuts.breaks(self, written: Str) -> Way {
+  if @ways.get(written) is some([only]) { only } else { [] }
+}
+
+// Splits a name into its pieces. What an entry covers is joined before any cut, so that no other
+// entry can take some of it for the sake of a part.
+pub fn Cuts.split(self, name: Str, glossary: Glossary) -> List<Token> {
+  claim split.is_split_into(name, result)
+
+  whole = glossary.split(name)
+  if whole.all(piece => @breaks(piece.written).is_empty()) { return whole }
+  parts = split.divide(whole, whole.map(piece => @breaks(piece.written)))
+  glossary.rejoin(split.join_ordinals(parts))
+}
