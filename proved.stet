@@ -14,14 +14,15 @@ pub proof fn order_is_ignored(
   glossary: Glossary,
   prose: Str,
   max_alternatives: Size,
+  cut_apart: Bool,
   i: Size,
   j: Size,
 ) {
   require every name in a { b.has(name) }, every name in b { a.has(name) }
   require i < a.size, j < b.size, a[i] == b[j]
 
-  claim if spellout.expand(a, glossary, prose, max_alternatives) returns first {
-    if spellout.expand(b, glossary, prose, max_alternatives) returns second {
+  claim if spellout.expand(a, glossary, prose, max_alternatives, cut_apart) returns first {
+    if spellout.expand(b, glossary, prose, max_alternatives, cut_apart) returns second {
       identical(first[i], second[j])
     }
   }
@@ -35,9 +36,10 @@ pub proof fn glossary_is_followed(
   names: [Text],
   prose: Str,
   max_alternatives: Size,
+  cut_apart: Bool,
 ) {
   claim if Glossary.of(pairs) returns glossary
-      and spellout.expand(names, glossary, prose, max_alternatives) returns labels {
+      and spellout.expand(names, glossary, prose, max_alternatives, cut_apart) returns labels {
     every found in labels {
       every piece in found.pieces {
         if letters.fold(piece.written) returns _ and glossary.meanings(piece.written) returns _ {
@@ -92,8 +94,9 @@ pub proof fn numbers_are_kept(
   glossary: Glossary,
   prose: Str,
   max_alternatives: Size,
+  cut_apart: Bool,
 ) {
-  claim if spellout.expand(names, glossary, prose, max_alternatives) returns labels {
+  claim if spellout.expand(names, glossary, prose, max_alternatives, cut_apart) returns labels {
     every found in labels { has_its_numbers(found) }
   }
 }

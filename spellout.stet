@@ -3,6 +3,7 @@
 pub module
 
 import ./inner/context { Context }
+import ./inner/cutting
 import ./inner/forms
 import ./inner/glossary as glossaries
 import ./inner/label
@@ -22,12 +23,16 @@ pub type CitedName = reading.CitedName
 
 // Returns a label for each name, in the same order. The prose is any writing about the subject.
 // Each piece of a label lists up to max_alternatives of the readings that weren't chosen.
+// With cut_apart, letters that run together, as in SHIPDATE, may be cut into several pieces.
 pub fn expand(
   names: [Text],
   glossary: Glossary,
   prose: Str = "",
   max_alternatives: Size = 5,
+  cut_apart: Bool = false,
 ) -> List<Label> {
+  spec made = cutting.find_if(cut_apart, labeling.in_order(names), glossary, prose)
+
   claim result.size == names.size and every at, name in names { result[at].name == name }
 
   // The pieces make up the name, and their texts make up the label.
@@ -45,7 +50,7 @@ pub fn expand(
     every piece in found.pieces {
       labeling.is_fairly_chosen(
         piece,
-        Context(labeling.in_order(names), glossary, prose),
+        Context(labeling.in_order(names), glossary, prose, made),
         max_alternatives,
       )
     }
@@ -54,10 +59,12 @@ pub fn expand(
   claim every at, name in names {
     identical(
       result[at],
-      labeling.label_all(labeling.in_order(names), glossary, prose, max_alternatives)[name],
+      labeling.label_all(labeling.in_order(names), glossary, prose, made, max_alternatives)[name],
     )
   }
 
-  labels = labeling.label_all(labeling.in_order(names), glossary, prose, max_alternatives)
+  sorted = labeling.in_order(names)
+  cuts = cutting.find_if(cut_apart, sorted, glossary, prose)
+  labels = labeling.label_all(sorted, glossary, prose, cuts, max_alternatives)
   names.map(name => labels[name])
 }

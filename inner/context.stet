@@ -1,5 +1,6 @@
 // All that's known about the names of one call, and what it says a piece could mean.
 import ./choice
+import ./cuts { Cuts }
 import ./definitions { Definition }
 import ./glossary { Glossary }
 import ./letters
@@ -9,19 +10,32 @@ import ./pairs { Pairs, shared_keys }
 import ./passages { Passage }
 import ./prose
 import ./reading { Reading }
-import ./siblings
+import ./siblings { Trust }
 
 pub type Context {
   pub readonly glossary: Glossary,
   pub readonly pairs: Pairs,
   // Each abbreviation's definitions, by their singulars. Of those that share them, it has the
   // first.
-  defined: Map<List<Char>, Map<List<Text>, Definition>>,
-  lexicon: Lexicon,
+  pub readonly defined: Map<List<Char>, Map<List<Text>, Definition>>,
+  pub readonly lexicon: Lexicon,
   mentions: Mentions,
 }
 
-pub fn Context.new(names: [Text], glossary: Glossary, text: Str) -> Context {
+pub fn Context.new(names: [Text], glossary: Glossary, text: Str, cuts: Cuts) -> Context {
+  claim identical(result.glossary, glossary)
+
+  Context.of(siblings.pieces_of(names, glossary, cuts), glossary, text, :new_words)
+}
+
+// What cuts are decided by. It only has whole words, since any other piece may yet be cut.
+pub fn Context.before_cutting(names: [Text], glossary: Glossary, text: Str) -> Context {
+  claim identical(result.glossary, glossary)
+
+  Context.of(siblings.pieces_of(names, glossary, Cuts.empty()), glossary, text, :known_words)
+}
+
+fn Context.of(pieces: [Passage], glossary: Glossary, text: Str, trust: Trust) -> Context {
   claim identical(result.glossary, glossary)
 
   var wording = prose.cased_wording(text)
@@ -29,8 +43,7 @@ pub fn Context.new(names: [Text], glossary: Glossary, text: Str) -> Context {
   defined = definitions.find(wording, runs)
   for edit one in wording { one = letters.fold(one) }
   written = passages.from_glossary(glossary) + passages.from_prose(runs, glossary, defined)
-  pieces = siblings.pieces_of(names, glossary)
-  lexicon = Lexicon.of(written + siblings.words_in(pieces, glossary, defined, written))
+  lexicon = Lexicon.of(written + siblings.words_in(pieces, glossary, defined, written, trust))
   mentions = Mentions.of([Passage { origin: :prose, words: wording }] + pieces, lexicon)
   Context {
     glossary,

@@ -13,6 +13,14 @@ const function_words = word_set("""
   within without would yet you your
   """)
 
+// Words and abbreviations that often end a field's name.
+const field_words = word_set("""
+  addr address amount amt cd code date desc dt flag id key name nm no num number qty status time type
+  """)
+
+// Endings that make one word of another.
+const endings = word_set("able age ed er est ing ment or ship")
+
 // Without these, `count` would be taken for "country" whenever the prose didn't use it.
 const common_words = word_set(common_words_file)
 const common_words_file: Str = embed "common_words.txt"
@@ -26,6 +34,8 @@ fn word_set(words: Str) -> Set<Text> {
 pub fn is_linking(word: Str) -> Bool { linking_words.has(word) }
 
 pub fn is_function_word(word: Str) -> Bool { function_words.has(word) }
+
+pub fn is_field_word(word: Str) -> Bool { field_words.has(word) }
 
 pub fn is_common(word: Str) -> Bool {
   common_words.has(word) or is_linking(word) or is_function_word(word)
@@ -48,4 +58,19 @@ fn takes_es(stem: Str) -> Bool {
   if common_words.has(stem) and stem.ends_with("s") { return true }
   ["ss", "us", "x", "zz", "ch", "sh"].any(end => stem.ends_with(end))
     and not common_words.has("{stem}e")
+}
+
+// The words that this one could be with an ending added, as "storage" is "store" and "shipper" is
+// "ship". The caller has to find out which are real.
+pub fn possible_stems(word: Str) -> List<Text> {
+  var stems = List<Text>()
+  for ending in endings {
+    stem = word.strip_suffix(ending) else continue
+    stems += [stem, "{stem}e"]
+    if stem.char_list().last_items(2) is [a, b] and a == b {
+      stems.push(stem[..stem.size - b.utf8_size()])
+    }
+  }
+
+  stems
 }

@@ -25,6 +25,9 @@ pub type Piece {
   pub readonly outcome: Outcome,
   // The readings that weren't chosen, from the best down.
   pub readonly alternatives: List<Reading>,
+  // If it came from a cut, which is a guess, the letters that ran together. There may be more than
+  // one run of them if an entry spans several.
+  pub readonly cut_from: List<Text>,
   is_after_gap: Bool,
   is_after_minus: Bool,
   is_bare_symbol: Bool,
@@ -75,6 +78,7 @@ internal fn Piece.decide(
       token.written
     },
     alternatives: choice.best(others, max_alternatives),
+    cut_from: token.cut_from,
     is_after_gap: not token.gap.is_empty(),
     is_after_minus: token.is_after_minus,
     is_bare_symbol: token.kind is :symbol and outcome is not :chosen(_),
@@ -193,6 +197,10 @@ pub fn Label.is_complete(self) -> Bool {
 pub fn Label.explain(self) -> Text {
   var lines: List<Text> = ["{@name}: {@text}"]
   for piece in @pieces {
+    if not piece.cut_from.is_empty() {
+      lines.push("  {piece.written} was cut from {piece.cut_from.join(" and ")}")
+    }
+
     match piece.outcome {
       :chosen(winner) => lines.push("  {piece.written} = {winner}")
       :verbatim => continue

@@ -1,6 +1,7 @@
 // Labels a list of names, weighing each piece's readings against the pieces beside it.
 import ./choice
 import ./context { Candidate, Context, Options }
+import ./cuts { Cuts }
 import ./english
 import ./glossary { Glossary }
 import ./label { Label, Piece }
@@ -12,6 +13,7 @@ import ./split { Token }
 
 type Labeler {
   context: Context,
+  cuts: Cuts,
   // The options of every piece of every name, by how the piece is written.
   options: Map<Text, Options>,
   max_alternatives: Size,
@@ -46,6 +48,7 @@ pub fn label_all(
   names: [Text],
   glossary: Glossary,
   prose: Str,
+  cuts: Cuts,
   max_alternatives: Size,
 ) -> Map<Text, Label> {
   claim every name, found in result {
@@ -58,19 +61,19 @@ pub fn label_all(
 
   claim every _, found in result {
     every piece in found.pieces {
-      is_fairly_chosen(piece, Context(names, glossary, prose), max_alternatives)
+      is_fairly_chosen(piece, Context(names, glossary, prose, cuts), max_alternatives)
     }
   }
 
-  context = Context(names, glossary, prose)
+  context = Context(names, glossary, prose, cuts)
   var options = Map<Text, Options>()
   for name in names {
-    for token in glossary.split(name) {
+    for token in cuts.split(name, glossary) {
       if not options.has(token.written) { options[token.written] = context.options(token.written) }
     }
   }
 
-  labeler = Labeler { context, options, max_alternatives }
+  labeler = Labeler { context, cuts, options, max_alternatives }
   drafts = names.map(name => labeler.label(name, Precedents.empty()))
 
   // Only the drafts set precedents, so no name's label depends on when its turn comes.
@@ -90,7 +93,7 @@ fn Labeler.label(self, name: Str, precedents: Precedents) -> Label {
   claim every piece in result.pieces { label.is_faithful(piece, @context.glossary) }
   claim every piece in result.pieces { is_fairly_chosen(piece, @context, @max_alternatives) }
 
-  tokens = @context.glossary.split(name)
+  tokens = @cuts.split(name, @context.glossary)
   var pieces = List<Piece>()
   for at, token in tokens {
     backed = @options[token.written].backed_by(@options_beside(tokens, at))

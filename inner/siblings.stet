@@ -1,4 +1,5 @@
 // The words that the names themselves spell out.
+import ./cuts { Cuts }
 import ./definitions { Definitions }
 import ./english
 import ./forms
@@ -14,11 +15,15 @@ const shortest_new_word = 5
 // The longest word that's looked for inside a piece, which keeps a huge piece from being slow.
 const longest_part = 24
 
+// Which of the names' pieces count as words: just those that are known from elsewhere, or also
+// those that look like words.
+pub type Trust = known_words | new_words
+
 // Each name's pieces, words or not, apart from its numbers and symbols.
-pub fn pieces_of(names: [Text], glossary: Glossary) -> List<Passage> {
+pub fn pieces_of(names: [Text], glossary: Glossary, cuts: Cuts) -> List<Passage> {
   names.map(name => Passage {
     origin: :name(reading.cited(name)),
-    words: glossary.split(name)
+    words: cuts.split(name, glossary)
       .filter(token => token.kind is :letters)
       .map(token => letters.fold(token.written)),
   })
@@ -31,12 +36,17 @@ pub fn words_in(
   glossary: Glossary,
   defined: Definitions,
   others: [Passage],
+  trust: Trust,
 ) -> List<Passage> {
   plausible = passages.without(
     all,
     word => not could_be_word(word) or passages.is_abbreviation(word, glossary, defined),
   )
   draft = Lexicon.of(others + plausible)
+  if trust is :known_words {
+    return passages.without(plausible, word => not draft.is_whole_word(word))
+  }
+
   pieces = Set.of(all.flat_map(passage => passage.words))
   var verdicts = Map<Text, Bool>()
   passages.without(

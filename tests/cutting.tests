@@ -1,0 +1,101 @@
+// Cutting apart the letters that run together.
+import spellout { Glossary, Label }
+import ./helpers
+
+// Labels some names, which are separated by spaces, with the option on.
+fn labels(names: Str, prose: Str = "", entries: [(Text, Text)] = []) -> List<Label> {
+  spellout.expand(
+    names.split(' ').map(name => copy name),
+    Glossary.of(entries),
+    prose,
+    cut_apart: true,
+  )
+}
+
+fn headings(names: Str, prose: Str = "", entries: [(Text, Text)] = []) -> List<Text> {
+  labels(names, prose, entries).map(label => label.heading())
+}
+
+// The pieces of the first name, as they're written.
+fn pieces(names: Str, prose: Str = "", entries: [(Text, Text)] = []) -> Text {
+  labels(names, prose, entries)[0].pieces.map(piece => piece.written).join("|")
+}
+
+test "words that run together are cut apart, if the caller asks" {
+  expect headings("SHIPDATE l_linenumber dateofbirth isactive ORDERLINE2")
+    == ["Ship date", "L line number", "Date of birth", "Is active", "Order line 2"]
+  expect helpers.headings("SHIPDATE") == ["SHIPDATE"]
+}
+
+test "a whole word isn't cut, and nor is a short piece or one with an unknown part" {
+  names = "password mileage membership ordered invalid IDNO EXTENDEDPRICE"
+  expect labels(names, "Each order is kept.").all(label => label.pieces.size == 1)
+  expect headings("passport") == ["Pass port"]
+  expect headings("passport", "Bring a passport.") == ["Passport"]
+  expect pieces("passports", "", [("pp", "passport")]) == "passports"
+}
+
+test "nor is a whole word with an ending" {
+  ending = each("able", "age", "ed", "er", "est", "ing", "ment", "or", "ship")
+  entries: List<(Text, Text)> = [(ending, "x"), ("zon", "x"), ("stopp", "x"), ("stopz", "x")]
+  name = each("zone", "zon", "stop", "stopp") + ending
+  expect pieces(name, "", entries) == name
+  expect pieces("stopz{ending}", "", entries) == "stopz|{ending}"
+}
+
+test "entries spare a piece, cover its parts and span them" {
+  entries: List<(Text, Text)> = [
+    ("shipdate", "day sent"),
+    ("ord_no", "order number"),
+    ("val_id", "value ID"),
+    ("line1", "first line"),
+  ]
+
+  expect headings("SHIPDATE LASTORDNO VALIDFROM ADDRESSLINE1", "", entries)
+    == ["Day sent", "Last order number", "Valid from", "Address first line (LINE1)"]
+  expect pieces("l_shipdate", "", [("l_shipdate", "day sent")]) == "l_shipdate"
+}
+
+test "a definition spares a piece, and makes a part sure" {
+  expect pieces("CARDID", "A cab and rail day in dock (CARDID).") == "CARDID"
+  expect headings("POTOTAL", "A purchase order (PO).") == ["Purchase order total"]
+}
+
+test "a field word is sure, but gets no meaning" {
+  expect headings("SHIPQTY SHIPNM TODATE") == ["Ship QTY", "Ship NM", "To date"]
+  expect not labels("SHIPQTY")[0].is_complete()
+}
+
+test "the way with the fewest parts is taken" { expect pieces("PASSWORDHASH") == "PASSWORD|HASH" }
+
+test "a piece of up to 64 letters is cut" {
+  expect labels("date".repeat(16))[0].pieces.size == 16
+  expect labels("date".repeat(17))[0].pieces.size == 1
+  expect labels("date".repeat(15) + "count")[0].pieces.size == 1
+  expect pieces("TAXID") == "TAX|ID"
+}
+
+test "an accent stays with its letter" {
+  expect pieces("cafe\u{301}name", "A café.") == "cafe\u{301}|name"
+  expect pieces("date\u{301}name", "", [("\u{301}name", "x")]) == "date\u{301}name"
+  expect pieces("ΟΔΟΣΠΟΛΗΣ", "Η οδος της πολης.") == "ΟΔΟΣ|ΠΟΛΗΣ"
+}
+
+test "the parts are evidence for other names, and the uncut letters aren't" {
+  expect headings("po_no PURCHASEORDERNO")[0] == "Purchase order no"
+  expect helpers.headings("isa isactive")[0] == "Isactive"
+  expect headings("isa isactive")[0] == "Isa"
+}
+
+test "a part says which letters it was cut from" {
+  label = labels("l_SHIPNM")[0]
+  expect label.pieces.map(piece => piece.cut_from) == [[], ["SHIPNM"], ["SHIPNM"]]
+  expect label.explain() == """
+    l_SHIPNM: l ship NM
+      l fits nothing
+      SHIP was cut from SHIPNM
+      SHIP = ship (0 points: a whole word)
+      NM was cut from SHIPNM
+      NM fits nothing
+    """
+}
