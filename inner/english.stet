@@ -41,6 +41,16 @@ pub fn is_common(word: Str) -> Bool {
   common_words.has(word) or is_linking(word) or is_function_word(word)
 }
 
+pub fn all_common() -> List<Text> {
+  common_words.keys() + linking_words.keys() + function_words.keys()
+}
+
+// The words that would be taken for this one's plural.
+pub fn plurals(word: Str) -> List<Text> {
+  spellings: List<Text> = ["{word}s", "{word}es", "{word.trim_suffix("y")}ies"]
+  spellings.filter(plural => possible_singulars(plural).has(word))
+}
+
 // The words that this one could be the plural of. The caller has to find out which are real.
 pub fn possible_singulars(word: Str) -> List<Text> {
   var singulars = List<Text>()

@@ -102,6 +102,12 @@ pub fn Lexicon.is_whole_word(self, piece: Str) -> Bool {
   @is_listed(piece) or english.possible_singulars(piece).any(stem => @is_listed(stem))
 }
 
+// Every piece that's a word as it stands.
+pub fn Lexicon.all_whole_words(self) -> List<Text> {
+  listed = @whole_words.keys() + english.all_common()
+  listed + listed.flat_map(word => english.plurals(word))
+}
+
 fn Lexicon.is_listed(self, word: Str) -> Bool { @whole_words.has(word) or english.is_common(word) }
 
 // The single words that a piece abbreviates. A plural is only offered if its singular doesn't fit.

@@ -2,7 +2,9 @@
 import unicode
 import ./context { Context }
 import ./english
+import ./forms { Spelling }
 import ./letters
+import ./spellings { Spellings }
 
 // How many letters a piece needs in order to be cut, and how many it may have.
 const fewest_letters = 5
@@ -11,9 +13,11 @@ const most_letters = 64
 // The size is in bytes.
 pub data Part { size: Size }
 
-pub type Vocabulary { context: read Context }
+pub type Vocabulary { context: read Context, whole_words: Spellings }
 
-pub fn Vocabulary.new(context: read Context) -> Vocabulary { Vocabulary { context } }
+pub fn Vocabulary.new(context: read Context) -> Vocabulary {
+  Vocabulary { context, whole_words: Spellings.of(context.lexicon.all_whole_words()) }
+}
 
 pub fn Vocabulary.may_cut(self, written: Str) -> Bool {
   key = letters.fold(written)
@@ -21,6 +25,7 @@ pub fn Vocabulary.may_cut(self, written: Str) -> Bool {
     and not @is_given(written, key)
     and not @context.lexicon.is_whole_word(key)
     and not english.possible_stems(key).any(stem => @context.lexicon.is_whole_word(stem))
+    and not @whole_words.have_longer(Spelling.of(key))
 }
 
 // Whether an entry covers some letters, or the prose defines them.

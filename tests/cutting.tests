@@ -43,6 +43,18 @@ test "nor is a whole word with an ending" {
   expect pieces("stopz{ending}", "", entries) == "stopz|{ending}"
 }
 
+test "nor is a piece that abbreviates a whole word, or its plural" {
+  expect pieces("PASSPORT", "The passportation.") == "PASSPORT"
+  expect pieces("PASSPORT", "", [("x", "passportal")]) == "PASSPORT"
+  expect pieces("PASSPORT passportal") == "PASS|PORT"
+
+  // These abbreviate the common word "password", and the last one only its plural.
+  entries: List<(Text, Text)> = [("wo", "x"), ("wd", "x"), ("pss", "x"), ("ws", "x")]
+  name = each("PASSWO", "PASSWD", "PSSWD", "PASSWS")
+  expect pieces(name, "", entries) == name
+  expect pieces("PSSWO", "", entries) == "PSS|WO"
+}
+
 test "entries spare a piece, cover its parts and span them" {
   entries: List<(Text, Text)> = [
     ("shipdate", "day sent"),
