@@ -1,4 +1,5 @@
 // Decides where to cut the letters that run together, as in SHIPDATE.
+import ./backing { Backing }
 import ./context { Context }
 import ./cuts { Cuts }
 import ./glossary { Glossary }
@@ -12,10 +13,10 @@ pub fn find_if(is_wanted: Bool, names: [Text], glossary: Glossary, prose: Str) -
 fn find(names: [Text], glossary: Glossary, prose: Str) -> Cuts {
   context = Context.before_cutting(names, glossary, prose)
   vocabulary = Vocabulary(context)
-  var found = Cuts.empty()
+  var found = Cuts.empty(), backing = Backing(context)
   for written in pieces_of(names, glossary) {
     if vocabulary.may_cut(written) {
-      found.ways[written] = Ways.best(written, vocabulary).first(2)
+      found.ways[written] = Ways.best(written, vocabulary).left(edit backing, 2)
     }
   }
 

@@ -22,6 +22,14 @@ pub fn Pairs.of(passages: [Passage], lexicon: Lexicon) -> Pairs {
   Pairs { partners }
 }
 
+// Whether the prose has any of some words beside any of the others.
+pub fn Pairs.meet_in_prose(self, words: Set<Text>, others: Set<Text>) -> Bool {
+  words.any(word => {
+    partners = @partners.get(word) else return false
+    shared_keys(partners, others).any(other => partners[other].times_in_prose > 0)
+  })
+}
+
 // The words that a piece could be in any name, and those that it could only be where it is.
 pub data Senses { anywhere: read Set<Text>, here: Set<Text> }
 

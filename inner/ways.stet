@@ -1,5 +1,8 @@
-// Finds the ways to cut a piece that have the fewest parts.
+// Finds the ways to cut a piece that have the fewest parts, and chooses among them.
+import ./backing { Backing }
 import ./cuts { Way }
+import ./english
+import ./letters
 import ./vocabulary { Part, Vocabulary }
 
 // The best ways to cut a piece from some offset on: how many parts they have, and their first ones.
@@ -32,23 +35,52 @@ fn Ways.search(edit self, start: Size, vocabulary: Vocabulary) -> Int? {
   least
 }
 
-// Up to `most` of the ways, in alphabetical order.
-pub fn Ways.first(self, most: Size) -> List<Way> {
-  var found = List<Way>()
-  @collect(0, [], most, edit found)
-  found
+// Up to `most` of the ways that are left, in alphabetical order. If any is backed, the rest are
+// dropped.
+pub fn Ways.left(self, edit backing: Backing, most: Size) -> List<Way> {
+  all = @first(edit backing, most, needs_backing: false)
+  if all.size <= 1 { return all }
+  backed = @first(edit backing, most, needs_backing: true)
+  if backed.is_empty() { all } else { backed }
 }
 
-// Adds the ways that have these breaks before an offset.
-fn Ways.collect(self, start: Size, breaks: Way, most: Size, edit found: List<Way>) {
-  rest = @rests[start] else return
-  for part in rest.firsts {
-    if found.size == most { return }
-    end = start + part.size
-    if end == @written.size {
-      found.push(breaks)
-    } else {
-      @collect(end, breaks + [end], most, edit found)
+// How far a way has come. The neighbor is its latest part that isn't a word such as "of".
+data Progress { start: Size = 0, neighbor: Text? = none, needs_backing: Bool }
+
+// The dead ends are remembered so that the time doesn't grow with the ways that aren't backed.
+data Listing { most: Size, found: List<Way> = [], dead_ends: Set<Progress> = Set() }
+
+fn Ways.first(self, edit backing: Backing, most: Size, needs_backing: Bool) -> List<Way> {
+  var listing = Listing { most }
+  @list([], Progress { needs_backing }, edit backing, edit listing)
+  listing.found
+}
+
+// Lists the ways that go on from these breaks.
+fn Ways.list(self, breaks: Way, so_far: Progress, edit backing: Backing, edit listing: Listing) {
+  if listing.dead_ends.has(so_far) { return }
+  rest = @rests[so_far.start] else return
+  count = listing.found.size
+  for first in rest.firsts {
+    if listing.found.size == listing.most { return }
+    part = @written[so_far.start..][..first.size]
+    next = so_far.after(part, edit backing)
+    if next.start < @written.size {
+      @list(breaks + [next.start], next, edit backing, edit listing)
+    } else if not next.needs_backing or backing.is_for_last(part) {
+      listing.found.push(breaks)
     }
   }
+
+  if listing.found.size == count { listing.dead_ends.add(so_far) }
+}
+
+fn Progress.after(self, part: Str, edit backing: Backing) -> Progress {
+  start = @start + part.size
+  if not @needs_backing or english.is_linking(letters.fold(part)) {
+    return Progress { ..self, start }
+  }
+
+  is_backed = @neighbor is some(neighbor) and backing.is_for_neighbors(neighbor, part)
+  Progress { start, neighbor: part, needs_backing: not is_backed }
 }

@@ -80,6 +80,35 @@ test "a field word is sure, but gets no meaning" {
 
 test "the way with the fewest parts is taken" { expect pieces("PASSWORDHASH") == "PASSWORD|HASH" }
 
+test "if two ways are as good, the prose has to back one" {
+  expect headings("TEAMSCORE") == ["TEAMSCORE"] and not labels("TEAMSCORE")[0].is_complete()
+  label = labels("TEAMSCORE", "The team score is kept.")[0]
+  expect label.heading() == "Team score"
+  expect label.pieces.map(piece => piece.cut_from) == [["TEAMSCORE"], ["TEAMSCORE"]]
+  expect pieces("TEAMSCORE", "The team score is kept by the core team.") == "TEAMSCORE"
+}
+
+test "neighbors count in either order, as plurals and across words such as of" {
+  expect pieces("TEAMSCORE", "The scores of the teams.") == "TEAM|SCORE"
+  expect pieces("TEAMSCORE", "The core team.") == "TEAMS|CORE"
+  expect pieces("WIDGETSCORE", "The widgets score.") == "WIDGET|SCORE"
+  expect pieces("TEAMSCOREOFGAME", "A game score.") == "TEAM|SCORE|OF|GAME"
+  expect pieces("TEAMSCOREISGAME", "A game score.") == "TEAMSCOREISGAME"
+  expect pieces("TEAMSCORE", "The team has a score.") == "TEAMSCORE"
+}
+
+test "a name or a meaning backs nothing, but a meaning's words do in the prose" {
+  expect pieces("TEAMSCORE team_score", "", [("ts", "team score")]) == "TEAMSCORE"
+  expect pieces("TEAMSCORE", "The squad score.", [("team", "youth squad")]) == "TEAM|SCORE"
+}
+
+test "a last part backs its way if it's a field word or has an entry" {
+  expect pieces("TEAMSCORE", "", [("core", "center")]) == "TEAMS|CORE"
+  expect pieces("TEAMSCORE", "", [("team", "squad")]) == "TEAMSCORE"
+  expect pieces("PLANETIME", "A planet. An ime.") == "PLANE|TIME"
+  expect pieces("TEAMSCOREID") == "TEAMSCOREID"
+}
+
 test "a piece of up to 64 letters is cut" {
   expect labels("date".repeat(16))[0].pieces.size == 16
   expect labels("date".repeat(17))[0].pieces.size == 1
