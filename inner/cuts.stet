@@ -10,6 +10,8 @@ pub data Cuts { ways: Map<Text, List<Way>> }
 
 pub fn Cuts.empty() -> Cuts { Cuts { ways: Map() } }
 
+pub fn Cuts.is_cut(self, written: Str) -> Bool { not @breaks(written).is_empty() }
+
 fn Cuts.breaks(self, written: Str) -> Way {
   if @ways.get(written) is some([only]) { only } else { [] }
 }
@@ -20,7 +22,7 @@ pub fn Cuts.split(self, name: Str, glossary: Glossary) -> List<Token> {
   claim split.is_split_into(name, result)
 
   whole = glossary.split(name)
-  if whole.all(piece => @breaks(piece.written).is_empty()) { return whole }
+  if not whole.any(piece => @is_cut(piece.written)) { return whole }
   parts = split.divide(whole, whole.map(piece => @breaks(piece.written)))
   glossary.rejoin(split.join_ordinals(parts))
 }

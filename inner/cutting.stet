@@ -1,4 +1,5 @@
 // Decides where to cut the letters that run together, as in SHIPDATE.
+import unicode
 import ./backing { Backing }
 import ./context { Context }
 import ./cuts { Cuts }
@@ -12,12 +13,15 @@ pub fn find_if(is_wanted: Bool, names: [Text], glossary: Glossary, prose: Str) -
 
 fn find(names: [Text], glossary: Glossary, prose: Str) -> Cuts {
   context = Context.before_cutting(names, glossary, prose)
-  vocabulary = Vocabulary(context)
-  var found = Cuts.empty(), backing = Backing(context)
-  for written in pieces_of(names, glossary) {
+  var found = Cuts.empty(), vocabulary = Vocabulary(context), backing = Backing(context)
+
+  // A piece that isn't cut may be part of a longer one, so the shorter ones are decided first.
+  for written in pieces_of(names, glossary).sorted_by(piece => unicode.grapheme_count(piece)) {
     if vocabulary.may_cut(written) {
       found.ways[written] = Ways.best(written, vocabulary).left(edit backing, 2)
     }
+
+    if not found.is_cut(written) { vocabulary.add_uncut(written) }
   }
 
   found

@@ -110,6 +110,18 @@ pub fn Lexicon.all_whole_words(self) -> List<Text> {
 
 fn Lexicon.is_listed(self, word: Str) -> Bool { @whole_words.has(word) or english.is_common(word) }
 
+// Every word that `longer_words` could offer.
+pub fn Lexicon.all_offered(self) -> List<Text> {
+  var words = List<Text>()
+  for _, families in @families {
+    for singular, family in families {
+      if not english.is_linking(singular) { words += family.spellings.map(((word, _)) => word) }
+    }
+  }
+
+  words
+}
+
 // The single words that a piece abbreviates. A plural is only offered if its singular doesn't fit.
 pub fn Lexicon.longer_words(self, piece: Str) -> List<Fit> {
   spelling = Spelling.of(piece)

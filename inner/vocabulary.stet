@@ -10,14 +10,27 @@ import ./spellings { Spellings }
 const fewest_letters = 5
 const most_letters = 64
 
-// The size is in bytes.
-pub data Part { size: Size }
+// The size is in bytes. A part that isn't likely is sure.
+pub data Part { size: Size, is_likely: Bool }
 
-pub type Vocabulary { context: read Context, whole_words: Spellings }
+pub type Vocabulary {
+  context: read Context,
+  whole_words: Spellings,
+  // The whole words that the prose, a meaning or a name has.
+  used_words: Spellings,
+  // The pieces that have been left whole so far, folded.
+  uncut: Set<Text> = Set(),
+}
 
 pub fn Vocabulary.new(context: read Context) -> Vocabulary {
-  Vocabulary { context, whole_words: Spellings.of(context.lexicon.all_whole_words()) }
+  Vocabulary {
+    context,
+    whole_words: Spellings.of(context.lexicon.all_whole_words()),
+    used_words: Spellings.of(context.lexicon.all_offered()),
+  }
 }
+
+pub fn Vocabulary.add_uncut(edit self, written: Str) { @uncut.add(letters.fold(written)) }
 
 pub fn Vocabulary.may_cut(self, written: Str) -> Bool {
   key = letters.fold(written)
@@ -39,7 +52,11 @@ pub fn Vocabulary.first_parts(self, rest: Str) -> List<Part> {
   for letter in unicode.graphemes(rest) {
     size += letter.size
     count += 1
-    if count >= 2 and @is_sure(rest[..size], count) { found.push(Part { size }) }
+    if count >= 2 and @is_sure(rest[..size], count) {
+      found.push(Part { size, is_likely: false })
+    } else if count >= 3 and @is_likely(letters.fold(rest[..size])) {
+      found.push(Part { size, is_likely: true })
+    }
   }
 
   found
@@ -51,4 +68,8 @@ fn Vocabulary.is_sure(self, written: Str, letter_count: Int) -> Bool {
     or key is "at" | "by" | "is" | "of" | "to"
     or english.is_field_word(key)
     or @is_given(written, key)
+}
+
+fn Vocabulary.is_likely(self, key: Str) -> Bool {
+  @uncut.has(key) or @used_words.have_longer(Spelling.of(key))
 }

@@ -5,28 +5,41 @@ import ./english
 import ./letters
 import ./vocabulary { Part, Vocabulary }
 
-// The best ways to cut a piece from some offset on: how many parts they have, and their first ones.
-data Rest { cost: Int, firsts: List<Part> }
+// Fewer parts are better, and then fewer likely ones.
+data Cost { parts: Int = 0, likely_parts: Int = 0 }
+
+Cost is Ordered
+
+fn Cost.plus(self, part: Part) -> Cost {
+  Cost { parts: @parts + 1, likely_parts: @likely_parts + if part.is_likely { 1 } else { 0 } }
+}
+
+// The best ways to cut a piece from some offset on: what they cost, and their first parts.
+data Rest { cost: Cost, firsts: List<Part> }
 
 // A piece can have millions of ways, so they're kept by where they branch. An offset from which
 // there's no way has none.
 pub type Ways { written: Str, rests: Map<Size, Rest?> }
 
 pub fn Ways.best(written: Str, vocabulary: Vocabulary) -> Ways {
-  var ways = Ways { written, rests: Map.of_pairs([(written.size, Rest { cost: 0, firsts: [] })]) }
+  var ways = Ways {
+    written,
+    rests: Map.of_pairs([(written.size, Rest { cost: Cost {}, firsts: [] })]),
+  }
+
   _ = ways.search(0, vocabulary)
   ways
 }
 
 // Returns the cost of the best ways from an offset on, if there are any.
-fn Ways.search(edit self, start: Size, vocabulary: Vocabulary) -> Int? {
+fn Ways.search(edit self, start: Size, vocabulary: Vocabulary) -> Cost? {
   if @rests.get(start) is some(known) { return known?.cost }
 
-  var found = List<(Int, Part)>()
+  var found = List<(Cost, Part)>()
   for part in vocabulary.first_parts(@written[start..]) {
     if part.size == @written.size { continue }
     later = @search(start + part.size, vocabulary) else continue
-    found.push((later + 1, part))
+    found.push((later.plus(part), part))
   }
 
   least = found.map(((cost, _)) => cost).min()
@@ -36,12 +49,20 @@ fn Ways.search(edit self, start: Size, vocabulary: Vocabulary) -> Int? {
 }
 
 // Up to `most` of the ways that are left, in alphabetical order. If any is backed, the rest are
-// dropped.
+// dropped. If none is, so are those with a likely part.
 pub fn Ways.left(self, edit backing: Backing, most: Size) -> List<Way> {
-  all = @first(edit backing, most, needs_backing: false)
-  if all.size <= 1 { return all }
+  require most >= 2
+
+  best = @rests[0] else return []
+  sure = if best.cost.likely_parts == 0 {
+    @first(edit backing, most, needs_backing: false)
+  } else {
+    []
+  }
+
+  if sure.size == 1 { return sure }
   backed = @first(edit backing, most, needs_backing: true)
-  if backed.is_empty() { all } else { backed }
+  if backed.is_empty() { sure } else { backed }
 }
 
 // How far a way has come. The neighbor is its latest part that isn't a word such as "of".
@@ -59,7 +80,7 @@ fn Ways.first(self, edit backing: Backing, most: Size, needs_backing: Bool) -> L
 // Lists the ways that go on from these breaks.
 fn Ways.list(self, breaks: Way, so_far: Progress, edit backing: Backing, edit listing: Listing) {
   if listing.dead_ends.has(so_far) { return }
-  rest = @rests[so_far.start] else return
+  rest = @rests[so_far.start] else panic("a way only leads where there's a way on")
   count = listing.found.size
   for first in rest.firsts {
     if listing.found.size == listing.most { return }

@@ -109,6 +109,45 @@ test "a last part backs its way if it's a field word or has an entry" {
   expect pieces("TEAMSCOREID") == "TEAMSCOREID"
 }
 
+const no: List<(Text, Text)> = [("no", "number")]
+
+test "a part that abbreviates a word of the prose is likely, and needs backing" {
+  prose = "Each employee has an account balance, a department and a hire date."
+  found = labels("ACCTBAL EMPNO HIREDT DEPTNO EMPBAL", prose, no)
+  expect found.map(label => label.heading())
+    == ["Account balance", "Employee number", "Hire date", "DEPT number", "EMPBAL"]
+  expect found.map(label => label.is_complete()) == [true, true, true, false, false]
+}
+
+test "a piece isn't spared for abbreviating another that runs together" {
+  prose = "Each employee note is kept."
+  expect headings("EMPNO EMPNOTE", prose, no) == ["Employee number", "Employee note"]
+  expect headings("EMPNOTE EMPNO", prose, no) == ["Employee note", "Employee number"]
+  expect helpers.headings("EMPNO EMPNOTE", prose, no)[0] == "Empnote"
+}
+
+test "a part is likely by a whole word that a meaning or a name has, but by no other word" {
+  expect headings("CUSTNO customer_name")[0] == "Customer no"
+  expect headings("CUSTNO", "", [("c", "customer")]) == ["Customer no"]
+  expect pieces("CUSTNO") == "CUSTNO"
+  expect pieces("VEHNO vehicle_id") == "VEHNO"
+  expect pieces("CUSTNO CUSTOMERNAME") == "CUSTNO"
+  expect pieces("CUNAME customer cu_id") == "CUNAME"
+}
+
+test "a part is likely if a name has it as a piece that isn't cut" {
+  expect headings("vehicleid vehicle_no")[0] == "Vehicle id"
+  expect headings("ORDERLINENO ORDERLINE")[0] == "Order line no"
+  expect pieces("TEAMSCOREID teamscore") == "TEAMSCORE|ID"
+  expect pieces("vehicleid vehicle_no", "", [("vehicle_no", "plate")]) == "vehicleid"
+}
+
+test "fewer parts come before fewer likely ones, and both come before backing" {
+  expect pieces("CARDAYNO", "A cardayon.") == "CARDAY|NO"
+  expect pieces("CARDAYFEE", "A cardayon.") == "CARDAYFEE"
+  expect pieces("TEAMSCAR", "The team scarcity.") == "TEAMS|CAR"
+}
+
 test "a piece of up to 64 letters is cut" {
   expect labels("date".repeat(16))[0].pieces.size == 16
   expect labels("date".repeat(17))[0].pieces.size == 1
