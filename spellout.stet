@@ -31,7 +31,8 @@ pub fn expand(
   max_alternatives: Size = 5,
   cut_apart: Bool = false,
 ) -> List<Label> {
-  spec made = cutting.find_if(cut_apart, labeling.in_order(names), glossary, prose)
+  spec made =
+    cutting.find_if(cut_apart, labeling.in_order(names), glossary, prose, max_alternatives)
 
   claim result.size == names.size and every at, name in names { result[at].name == name }
 
@@ -64,7 +65,7 @@ pub fn expand(
   }
 
   sorted = labeling.in_order(names)
-  cuts = cutting.find_if(cut_apart, sorted, glossary, prose)
+  cuts = cutting.find_if(cut_apart, sorted, glossary, prose, max_alternatives)
   labels = labeling.label_all(sorted, glossary, prose, cuts, max_alternatives)
   names.map(name => labels[name])
 }

@@ -10,10 +10,19 @@ pub data Cuts { ways: Map<Text, List<Way>> }
 
 pub fn Cuts.empty() -> Cuts { Cuts { ways: Map() } }
 
-pub fn Cuts.is_cut(self, written: Str) -> Bool { not @breaks(written).is_empty() }
+fn Cuts.is_cut(self, written: Str) -> Bool { not @breaks(written).is_empty() }
 
 fn Cuts.breaks(self, written: Str) -> Way {
   if @ways.get(written) is some([only]) { only } else { [] }
+}
+
+// The parts of each way that was left for a piece.
+pub fn Cuts.parts_of(self, written: Str) -> List<List<Text>> {
+  ways = @ways.get(written) else return []
+  ways.map(way => {
+    ends = [0] + way + [written.size]
+    List.filled_by(way.size + 1, at => copy written[ends[at]..ends[at + 1]])
+  })
 }
 
 // Splits a name into its pieces. What an entry covers is joined before any cut, so that no other

@@ -28,6 +28,9 @@ pub type Piece {
   // If it came from a cut, which is a guess, the letters that ran together. There may be more than
   // one run of them if an entry spans several.
   pub readonly cut_from: List<Text>,
+  // If it stayed whole because several ways to cut it were left, the parts of each, in alphabetical
+  // order.
+  pub readonly ways: List<List<Text>>,
   is_after_gap: Bool,
   is_after_minus: Bool,
   is_bare_symbol: Bool,
@@ -55,6 +58,7 @@ pub Piece is Equal
 internal fn Piece.decide(
   token: Token,
   take readings: List<Reading>,
+  ways: [List<Text>],
   max_alternatives: Size,
 ) -> Piece {
   claim result.written == token.written and is_decided_from(result, old readings, max_alternatives)
@@ -79,6 +83,7 @@ internal fn Piece.decide(
     },
     alternatives: choice.best(others, max_alternatives),
     cut_from: token.cut_from,
+    ways: ways.first_items(max_alternatives),
     is_after_gap: not token.gap.is_empty(),
     is_after_minus: token.is_after_minus,
     is_bare_symbol: token.kind is :symbol and outcome is not :chosen(_),
@@ -209,6 +214,9 @@ pub fn Label.explain(self) -> Text {
     }
 
     for other in piece.alternatives { lines.push("    or {other}") }
+    for way in piece.ways {
+      lines.push("  {piece.written} could be cut as {way.join(" + ")}")
+    }
   }
 
   lines.join("\n")

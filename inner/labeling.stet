@@ -137,7 +137,7 @@ fn Labeler.piece(
     @context.readings(token.written),
     @context.held_back(token.written),
   )
-  decided = Piece.decide(token, readings, @max_alternatives)
+  decided = Piece.decide(token, readings, @cuts.parts_of(token.written), @max_alternatives)
   proof label.deciding_is_faithful(
     decided,
     weighed,

@@ -179,3 +179,33 @@ test "a part says which letters it was cut from" {
       NM fits nothing
     """
 }
+
+test "the ways that were left are listed, in alphabetical order" {
+  label = labels("TEAMSCORE")[0]
+  expect label.pieces[0].ways == [["TEAM", "SCORE"], ["TEAMS", "CORE"]]
+  expect label.explain() == """
+    TEAMSCORE: TEAMSCORE
+      TEAMSCORE fits nothing
+      TEAMSCORE could be cut as TEAM + SCORE
+      TEAMSCORE could be cut as TEAMS + CORE
+    """
+}
+
+test "a way that was dropped or taken isn't listed" {
+  expect labels("TEAMSCORETEAMSCORE", "A team score.")[0].pieces[0].ways.map(way => way.join("|"))
+    == ["TEAM|SCORE|TEAM|SCORE", "TEAM|SCORE|TEAMS|CORE", "TEAMS|CORE|TEAM|SCORE"]
+  found = labels("EMPBAL SHIPDATE", "An employee. A balance.")
+  expect found.all(label => label.pieces.all(piece => piece.ways.is_empty()))
+}
+
+test "a part lists its own ways" {
+  expect labels("TEAMSCOREID teamscore")[0].pieces[0].ways == [["TEAM", "SCORE"], ["TEAMS", "CORE"]]
+}
+
+test "the limit on alternatives shortens the list of ways, and decides nothing" {
+  most = each(0, 1, 2, 5, 128, 1_000)
+  name = "TEAMSCORE".repeat(7)
+  label = spellout.expand([name], Glossary.empty(), "", most, cut_apart: true)[0]
+  expect label.text == name and label.pieces[0].ways.size == min(most, 128)
+  expect label.pieces[0].ways.is_sorted()
+}
