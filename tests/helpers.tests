@@ -16,6 +16,13 @@ pub fn readings(piece: Piece) -> List<Reading> {
   all
 }
 
+// The ranks as README.md numbers them.
+pub fn rank(one: Reading) -> Int {
+  if one.form is :glossary { return 1 }
+  if one.evidence.has(:defined_in_prose) { return 2 }
+  if one.form is :whole_word { 3 } else { 4 }
+}
+
 // The heading of each name, when they're labeled together.
 pub fn headings(names: Str, prose: Str = "", entries: [(Text, Text)] = []) -> List<Text> {
   spellout.expand(names.split(' ').map(name => copy name), Glossary.of(entries), prose)

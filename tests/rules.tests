@@ -2,7 +2,7 @@
 import random
 import spellout { Glossary, Label, Piece, Reading }
 import unicode
-import ./helpers
+import ./helpers { rank }
 
 // These pools are small, so that names, entries and prose often meet.
 const parts: List<Text> = [
@@ -21,7 +21,7 @@ const words: List<Text> = [
 // What a careless meaning might write for a name's point, minus sign or underscore.
 const marks: List<Text> = [".", "-", " ", " to ", " -", ""]
 
-data Sample { names: List<Text>, entries: List<(Text, Text)>, prose: Text }
+data Sample { names: List<Text>, entries: List<(Text, Text)>, prose: Text, cut_apart: Bool = false }
 
 fn pick(edit rng: random.Rng, pool: [Text]) -> Text { pool[rng.below(pool.size)] }
 
@@ -41,7 +41,7 @@ fn phrase_of(edit rng: random.Rng, count: Int) -> Text {
   phrase.join(" ")
 }
 
-fn sample(seed: u32) -> Sample {
+fn sample(seed: u32, cut_apart: Bool = false) -> Sample {
   var rng = random.new(seed), names = List<Text>(), entries = List<(Text, Text)>()
   for _ in 0..1 + rng.below(8) { names.push(name_of(edit rng, 4)) }
   for _ in 0..rng.below(6) {
@@ -51,12 +51,12 @@ fn sample(seed: u32) -> Sample {
   }
 
   count = rng.below(40)
-  Sample { names, entries, prose: phrase_of(edit rng, count) }
+  Sample { names, entries, prose: phrase_of(edit rng, count), cut_apart }
 }
 
 // By default, there's room for every alternative.
 fn Sample.labels(self, max_alternatives: Size = 1_000_000) -> List<Label> {
-  spellout.expand(@names, Glossary.of(@entries), @prose, max_alternatives)
+  spellout.expand(@names, Glossary.of(@entries), @prose, max_alternatives, @cut_apart)
 }
 
 fn plain(text: Str) -> Text { unicode.nfc(unicode.lower(text)) }
@@ -136,13 +136,6 @@ fn without_separators(text: Str) -> List<Char> {
   })
 }
 
-// The ranks as README.md numbers them.
-fn rank(one: Reading) -> Int {
-  if one.form is :glossary { return 1 }
-  if one.evidence.has(:defined_in_prose) { return 2 }
-  if one.form is :whole_word { 3 } else { 4 }
-}
-
 fn expect_only_a_clear_winner(piece: Piece) {
   readings = helpers.readings(piece)
   expect readings.map(one => (rank(one), -one.score)).is_sorted()
@@ -184,7 +177,9 @@ fn expect_rules(given: Sample) {
   }
 }
 
-test "the rules hold on names that look real" (seed: u32) { expect_rules(sample(seed)) }
+test "the rules hold on names that look real" (seed: u32) {
+  expect_rules(sample(seed, each(false, true)))
+}
 
 test "the rules hold on any text" (names: List<Text>, entries: List<(Text, Text)>, prose: Text) {
   accepted = entries.filter(entry => {
@@ -192,11 +187,31 @@ test "the rules hold on any text" (names: List<Text>, entries: List<(Text, Text)
     true
   })
 
-  expect_rules(Sample { names, entries: accepted, prose })
+  expect_rules(Sample { names, entries: accepted, prose, cut_apart: each(false, true) })
+}
+
+// Whether the glossary covers a piece, or it's a whole word.
+fn is_spared(piece: Piece) -> Bool {
+  helpers.readings(piece).any(one => one.form is :glossary | :whole_word)
+}
+
+test "a cut only divides a piece that's neither whole nor covered, and says so" (seed: u32) {
+  before = sample(seed).labels()
+  for at, label in sample(seed, cut_apart: true).labels() {
+    expect before[at].pieces.all(piece => piece.cut_from.is_empty() and piece.ways.is_empty())
+    sources = label.pieces.flat_map(piece => piece.cut_from)
+    for piece in before[at].pieces {
+      if sources.has(piece.written) {
+        expect not is_spared(piece)
+      } else {
+        expect label.pieces.any(after => after.written.contains(piece.written))
+      }
+    }
+  }
 }
 
 test "neither order nor repeats change a label or its evidence" (seed: u32) {
-  given = sample(seed)
+  given = sample(seed, each(false, true))
   labels = Map.of(given.labels(), label => (label.name, label))
 
   var rng = random.new(seed), mixed = copy given
@@ -221,7 +236,7 @@ test "nor does the glossary's order, however its meanings spell a word" (seed: u
 }
 
 test "listing fewer alternatives only shortens their lists" (seed: u32) {
-  given = sample(seed)
+  given = sample(seed, each(false, true))
   count = each(0, 1, 5)
   full = given.labels()
   for at, label in given.labels(count) {
@@ -263,7 +278,7 @@ test "a heading capitalizes a first piece that's all small letters" (seed: u32) 
 }
 
 test "the only entry for a whole name decides its label" (seed: u32) {
-  var given = sample(seed)
+  var given = sample(seed, each(false, true))
   given.entries = [(given.names[0], "Zebra")]
   expected = if numbers(given.names[0]).is_empty() { "Zebra" } else { "Zebra ({given.names[0]})" }
   expect given.labels()[0].text == expected
