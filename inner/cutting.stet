@@ -40,7 +40,7 @@ type Cutter { vocabulary: Vocabulary, backing: Backing, most_ways: Size, cuts: C
 
 fn Cutter.decide(edit self, written: Str) {
   if @cuts.ways.has(written) or not @vocabulary.may_cut(written) { return }
-  @cuts.ways[written] = Ways.best(written, @vocabulary).left(edit @backing, @most_ways)
+  @cuts.ways[written] = Ways.best(written, edit @vocabulary).left(edit @backing, @most_ways)
 }
 
 // Each piece of the names once, apart from their numbers and symbols.

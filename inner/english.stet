@@ -37,6 +37,8 @@ pub fn is_function_word(word: Str) -> Bool { function_words.has(word) }
 
 pub fn is_field_word(word: Str) -> Bool { field_words.has(word) }
 
+pub fn all_field_words() -> List<Text> { field_words.keys() }
+
 pub fn is_common(word: Str) -> Bool {
   common_words.has(word) or is_linking(word) or is_function_word(word)
 }

@@ -123,6 +123,9 @@ fn sorted_once(take texts: List<Text>) -> List<Text> {
 
 pub fn Glossary.has(self, written: Str) -> Bool { not @meanings(written).is_empty() }
 
+// Each abbreviation's folded characters, without any separators.
+internal fn Glossary.keys(self) -> List<Text> { @entries.keys() }
+
 // They're sorted, so that nothing that's worked out from them depends on the order of the pairs.
 internal fn Glossary.all_meanings(self) -> List<Text> {
   var meanings = List<Text>()

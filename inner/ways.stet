@@ -19,26 +19,28 @@ data Rest { cost: Cost, firsts: List<Part> }
 
 // A piece can have millions of ways, so they're kept by where they branch. An offset from which
 // there's no way has none.
-pub type Ways { written: Str, rests: Map<Size, Rest?> }
+pub type Ways { written: Text, rests: Map<Size, Rest?> }
 
-pub fn Ways.best(written: Str, vocabulary: Vocabulary) -> Ways {
+pub fn Ways.best(written: Str, edit vocabulary: Vocabulary) -> Ways {
   var ways = Ways {
     written,
     rests: Map.of_pairs([(written.size, Rest { cost: Cost {}, firsts: [] })]),
   }
 
-  _ = ways.search(0, vocabulary)
+  _ = ways.search(0, edit vocabulary)
   ways
 }
 
 // Returns the cost of the best ways from an offset on, if there are any.
-fn Ways.search(edit self, start: Size, vocabulary: Vocabulary) -> Cost? {
+fn Ways.search(edit self, start: Size, edit vocabulary: Vocabulary) -> Cost? {
   if @rests.get(start) is some(known) { return known?.cost }
 
   var found = List<(Cost, Part)>()
   for part in vocabulary.first_parts(@written[start..]) {
     if part.size == @written.size { continue }
-    later = @search(start + part.size, vocabulary) else continue
+
+    // allow(may-not-terminate): each call is a part further into a piece of 64 letters at most.
+    later = @search(start + part.size, edit vocabulary) else continue
     found.push((later.plus(part), part))
   }
 
@@ -87,7 +89,8 @@ fn Ways.list(self, breaks: Way, so_far: Progress, edit backing: Backing, edit li
     part = @written[so_far.start..][..first.size]
     next = so_far.after(part, edit backing)
     if next.start < @written.size {
-      @list(breaks + [next.start], next, edit backing, edit listing)
+      // allow(may-not-terminate): each call is a part further into a piece of 64 letters at most.
+      @list(copy breaks + [next.start], next, edit backing, edit listing)
     } else if not next.needs_backing or backing.is_for_last(part) {
       listing.found.push(breaks)
     }
