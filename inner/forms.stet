@@ -83,6 +83,18 @@ pub fn initials_spans(piece: [Char], words: [Text]) -> List<Size> {
   spans
 }
 
+// The letters that could come second in the initials of a phrase that starts with the first word.
+pub fn second_initials(words: [Text]) -> List<Char> {
+  var found = List<Char>()
+  if words.size < 2 or english.is_linking(words[0]) { return found }
+  for word in words[1..] {
+    found.push_unique(initial(word))
+    if not english.is_linking(word) { break }
+  }
+
+  found
+}
+
 // Looks no further than the second word that has to give a letter, which rules out most phrases.
 fn could_start(piece: [Char], words: [Text]) -> Bool {
   piece.size >= 2

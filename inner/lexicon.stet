@@ -46,6 +46,8 @@ pub type Lexicon {
   // The families are filed by their first letter, and then by their singular.
   families: Map<Char, Map<Text, Family>>,
   whole_words: Set<Text>,
+  // Where a phrase could start, by its first two initials, and in the order of the families.
+  starts: Map<(Char, Char), List<Place>>,
 }
 
 pub fn Lexicon.of(take passages: List<Passage>) -> Lexicon {
@@ -84,7 +86,26 @@ pub fn Lexicon.of(take passages: List<Passage>) -> Lexicon {
     }
   }
 
-  Lexicon { passages, singulars, families, whole_words }
+  starts = by_initials(families, passages)
+  Lexicon { passages, singulars, families, whole_words, starts }
+}
+
+fn by_initials(
+  families: Map<Char, Map<Text, Family>>,
+  passages: [Passage],
+) -> Map<(Char, Char), List<Place>> {
+  var starts = Map<(Char, Char), List<Place>>()
+  for first, alike in families {
+    for _, family in alike {
+      for place in family.places {
+        for second in forms.second_initials(passages[place.passage].words[place.word..]) {
+          starts.get_or_insert((first, second), []).push(place)
+        }
+      }
+    }
+  }
+
+  starts
 }
 
 fn Family.new(singular: Str) -> Family {
@@ -143,21 +164,20 @@ pub fn Lexicon.longer_words(self, piece: Str) -> List<Fit> {
 pub fn Lexicon.phrases(self, piece: Str) -> List<Fit> {
   wanted = letters.to_match(piece)
   var fits = Map<List<Text>, Fit>()
-  for _, family in @families.get(initial(piece)) else return [] {
-    for place in family.places {
-      passage = @passages[place.passage]
-      rest = passage.words[place.word..]
-      for span in forms.initials_spans(wanted, rest) {
-        phrase = rest[..span]
-        edit fit = fits.get_or_insert(@singulars_of(phrase), Fit {
-          words: phrase,
-          form: :initials,
-          sightings: Sightings {},
-        })
+  [first, second, ..] = wanted else return []
+  for place in @starts.get((first, second)) else return [] {
+    passage = @passages[place.passage]
+    rest = passage.words[place.word..]
+    for span in forms.initials_spans(wanted, rest) {
+      phrase = rest[..span]
+      edit fit = fits.get_or_insert(@singulars_of(phrase), Fit {
+        words: phrase,
+        form: :initials,
+        sightings: Sightings {},
+      })
 
-        if brevity(phrase) < brevity(fit.words) { fit.words = phrase }
-        fit.sightings.add(passage.origin)
-      }
+      if brevity(phrase) < brevity(fit.words) { fit.words = phrase }
+      fit.sightings.add(passage.origin)
     }
   }
 
