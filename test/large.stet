@@ -49,13 +49,35 @@ fn label_a_large_schema() {
 }
 
 fn check(name: Str, prose: Str, expected: Str) {
-  if spellout.expand([name], Glossary.empty(), prose)[0].text != expected {
-    panic("the label of {name.first_bytes(20)}… is wrong")
+  for cut_apart in [false, true] {
+    if spellout.expand([name], Glossary.empty(), prose, cut_apart: cut_apart)[0].text != expected {
+      panic("the label of {name.first_bytes(20)}… is wrong")
+    }
+  }
+}
+
+// Eight blocks can each be cut in four ways, and nothing backs any of the 65,536 ways in all.
+fn cut_pieces_with_many_ways() {
+  var rng = random.new(1), blocks = List<Text>(), entries = List<(Text, Text)>()
+  for letter in "bcdfghjk".chars {
+    block = "{letter}l{letter}m{letter}n{letter}"
+    blocks.push(block)
+    for at in 2..=5 { entries += [(block[..at], "start"), (block[at..], "end")] }
+  }
+
+  names = List.filled_by(name_count, _ => {
+    rng.shuffle(edit blocks)
+    blocks.join("") + "car"
+  })
+
+  for label in spellout.expand(names, Glossary.of(entries), cut_apart: true) {
+    if label.pieces[0].ways.size != 5 { panic("expected five ways, but got {label.explain()}") }
   }
 }
 
 fn main() {
   label_a_large_schema()
+  cut_pieces_with_many_ways()
   check("cust_".repeat(100_000), "A customer.", "customer ".repeat(100_000).trim())
   check(
     "cust_customer_addr_address_".repeat(3_000),
