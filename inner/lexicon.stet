@@ -148,9 +148,9 @@ pub fn Lexicon.longer_words(self, piece: Str) -> List<Fit> {
   spelling = Spelling.of(piece)
   var fits = List<Fit>()
   for singular, family in @families.get(initial(piece)) else return [] {
-    if singular == piece or english.is_linking(singular) { continue }
     for (word, longer) in family.spellings {
       form = forms.shortening(spelling, longer) else continue
+      if singular == piece or english.is_linking(singular) { break }
       if english.possible_singulars(word).has(piece) { break }
       fits.push(Fit { words: [word], form, sightings: family.sightings })
       break
