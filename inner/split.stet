@@ -148,12 +148,25 @@ fn push_parts(edit found: List<Token>, token: Token, breaks: [Size]) {
   cut_from: List<Text> = [token.written]
   var offset = 0
   for at, c in chars {
+    invariant cuts_no_number(found)
+    invariant if at == 0 {
+      identical(found, old found)
+    } else {
+      spelled(found) == spelled(old found) + chars_of(token.gap) + chars[..at]
+        and found.last() is some(last)
+        and last.kind is :letters
+    }
+
+    spec before = found
     if at == 0 {
       found.push(Token { ..token, written: "{c}", cut_from })
-    } else if breaks.has(offset) and letters.is_letter(c) {
+      proof pushing(before, found)
+    } else if breaks.has(offset) and kind_at(chars, at) == :letters {
       found.push(Token { gap: "", written: "{c}", kind: :letters, is_after_minus: false, cut_from })
+      proof pushing(before, found)
     } else {
       found[found.size - 1].written.push_char(c)
+      proof lengthening(before, found, [c])
     }
 
     offset += c.utf8_size()
