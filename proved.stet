@@ -1,4 +1,6 @@
 // Laws that take more than one call to state. This file is only here for its proofs.
+import ./inner/context { Context }
+import ./inner/cutting
 import ./inner/forms { is_scattered_in }
 import ./inner/glossary as glossaries { counts, covers, tidied }
 import ./inner/label
@@ -84,6 +86,20 @@ proof fn piece_follows(piece: Piece, glossary: Glossary, pairs: [(Text, Text)]) 
   // A piece that has meanings but no winner has two that differ.
   prove if piece.outcome is not :chosen(_) and not meanings.is_empty() {
     meanings.size >= 2 and meanings[0] != meanings[1]
+  }
+}
+
+// Nothing is cut unless the caller asks, and never a whole word or a piece that an entry covers.
+pub proof fn spared_pieces_are_not_cut(
+  names: [Text],
+  glossary: Glossary,
+  prose: Str,
+  max_alternatives: Size,
+  cut_apart: Bool,
+) {
+  claim if spellout.expand(names, glossary, prose, max_alternatives, cut_apart) returns labels
+      and Context.before_cutting(labeling.in_order(names), glossary, prose) returns context {
+    every found in labels { cutting.only_cuts_open_pieces(found, context, cut_apart) }
   }
 }
 

@@ -57,6 +57,10 @@ pub fn expand(
     }
   }
 
+  claim every found in result {
+    labeling.are_those_of(found.pieces, made.split(found.name, glossary))
+  }
+
   claim every at, name in names {
     identical(
       result[at],

@@ -29,6 +29,13 @@ pub fn Cuts.parts_of(self, written: Str) -> List<List<Text>> {
 // entry can take some of it for the sake of a part.
 pub fn Cuts.split(self, name: Str, glossary: Glossary) -> List<Token> {
   claim split.is_split_into(name, result)
+  claim every piece in result {
+    every source in piece.cut_from { @ways.has(source) }
+  }
+
+  claim if every piece in glossary.split(name) { not @ways.has(piece.written) } {
+    identical(result, glossary.split(name))
+  }
 
   whole = glossary.split(name)
   if not whole.any(piece => @is_cut(piece.written)) { return whole }

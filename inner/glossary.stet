@@ -138,7 +138,7 @@ internal fn Glossary.all_meanings(self) -> List<Text> {
 
 // Splits a name into its pieces, before any cutting.
 internal fn Glossary.split(self, name: Str) -> List<Token> {
-  claim split.is_split_into(name, result)
+  claim split.is_split_into(name, result) and every piece in result { piece.cut_from.is_empty() }
 
   @rejoin(split.tokens(name))
 }
@@ -148,10 +148,12 @@ internal fn Glossary.split(self, name: Str) -> List<Token> {
 internal fn Glossary.rejoin(self, tokens: [Token]) -> List<Token> {
   proved require split.cuts_no_number(tokens)
   claim split.spelled(result) == split.spelled(tokens) and split.cuts_no_number(result)
+  claim split.adds_no_source(result, tokens)
 
   var pieces = List<Token>(), at = 0
   while at < tokens.size {
     invariant split.spelled(pieces) == split.spelled(tokens[..at]) and split.cuts_no_number(pieces)
+    invariant split.adds_no_source(pieces, tokens)
     decreases tokens.size - at
 
     spec before = pieces

@@ -62,6 +62,7 @@ internal fn Piece.decide(
   max_alternatives: Size,
 ) -> Piece {
   claim result.written == token.written and is_decided_from(result, old readings, max_alternatives)
+  claim result.cut_from == token.cut_from
 
   var others = readings
   outcome: Outcome = if choice.winner(others) is some(at) {

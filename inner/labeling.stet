@@ -65,6 +65,8 @@ pub fn label_all(
     }
   }
 
+  claim every name, found in result { are_those_of(found.pieces, cuts.split(name, glossary)) }
+
   context = Context(names, glossary, prose, cuts)
   var options = Map<Text, Options>()
   for name in names {
@@ -92,6 +94,7 @@ fn Labeler.label(self, name: Str, precedents: Precedents) -> Label {
   claim result.name == name and label.has_whole_name(result) and label.shows_every_piece(result)
   claim every piece in result.pieces { label.is_faithful(piece, @context.glossary) }
   claim every piece in result.pieces { is_fairly_chosen(piece, @context, @max_alternatives) }
+  claim are_those_of(result.pieces, @cuts.split(name, @context.glossary))
 
   tokens = @cuts.split(name, @context.glossary)
   var pieces = List<Piece>()
@@ -126,6 +129,7 @@ fn Labeler.piece(
   proved require every one in backed { @options[token.written].held_back.has(one) }
   claim result.written == token.written and label.is_faithful(result, @context.glossary)
   claim is_fairly_chosen(result, @context, @max_alternatives)
+  claim result.cut_from == token.cut_from
 
   var readings = @readings(token, backed, beside)
   spec found = readings
@@ -200,6 +204,13 @@ fn follow(precedents: Precedents, edit readings: List<Reading>) {
 
   for edit one in readings {
     if precedents.evidence(one) is some(evidence) { one.support(evidence) }
+  }
+}
+
+// Whether there's a piece for each token, with the same letters and cut from the same ones.
+pub spec fn are_those_of(pieces: [Piece], tokens: [Token]) -> Bool {
+  pieces.size == tokens.size and every at, piece in pieces {
+    piece.written == tokens[at].written and piece.cut_from == tokens[at].cut_from
   }
 }
 

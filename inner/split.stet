@@ -23,7 +23,7 @@ pub type Token {
 pub fn Token.is_hyphen(self) -> Bool { @kind is :symbol and @written == "-" }
 
 pub fn tokens(name: Str) -> List<Token> {
-  claim is_split_into(name, result)
+  claim is_split_into(name, result) and every token in result { token.cut_from.is_empty() }
 
   chars = name.char_list()
   has_other_separator = chars.any(is_plain_separator)
@@ -31,6 +31,8 @@ pub fn tokens(name: Str) -> List<Token> {
   for at, c in chars {
     // Nothing has been lost so far.
     invariant spelled(found) + chars_of(gap) == chars[..at] and parts.are_separators(chars_of(gap))
+
+    invariant every token in found { token.cut_from.is_empty() }
 
     // No number has been cut, and one that has been started is still open.
     invariant cuts_no_number(found)
@@ -122,6 +124,12 @@ pub fn divide(whole: [Token], breaks: [List<Size>]) -> List<Token> {
   require breaks.size == whole.size
   proved require cuts_no_number(whole)
   claim spelled(result) == spelled(whole) and cuts_no_number(result)
+  claim every source: Text {
+    if has_source(result, source) {
+      has_source(whole, source)
+        or any at, token in whole { token.written == source and not breaks[at].is_empty() }
+    }
+  }
 
   var found = List<Token>()
   for at, token in whole {
@@ -143,6 +151,9 @@ fn push_parts(edit found: List<Token>, token: Token, breaks: [Size]) {
   require token.kind is :letters
   proved require cuts_no_number(found) and token.can_follow(spelled(found))
   claim spelled(found) == spelled(old found) + spelled([token]) and cuts_no_number(found)
+  claim every source: Text {
+    if has_source(found, source) { has_source(old found, source) or source == token.written }
+  }
 
   chars = token.written.char_list()
   cut_from: List<Text> = [token.written]
@@ -177,10 +188,12 @@ fn push_parts(edit found: List<Token>, token: Token, breaks: [Size]) {
 pub fn join_ordinals(take found: List<Token>) -> List<Token> {
   proved require cuts_no_number(found)
   claim spelled(result) == spelled(old found) and cuts_no_number(result)
+  claim adds_no_source(result, old found)
 
   var joined = List<Token>()
   for at, token in take found {
     invariant spelled(joined) == spelled((old found)[..at]) and cuts_no_number(joined)
+    invariant adds_no_source(joined, old found)
 
     spec before = joined
     if joined.last() is some(last) and is_ordinal(last, token) {
@@ -230,12 +243,12 @@ pub fn rejoin(run: [Token]) -> Token {
   require not run.is_empty()
   claim result.gap == run[0].gap and result.first() == run[0].first()
   claim if run.size == 1 { identical(result, run[0]) }
-  claim spelled([result]) == spelled(run)
+  claim spelled([result]) == spelled(run) and adds_no_source([result], run)
 
   var whole = copy run[0]
   for at in 1..run.size {
     invariant whole.gap == run[0].gap and whole.first() == run[0].first()
-    invariant spelled([whole]) == spelled(run[..at])
+    invariant spelled([whole]) == spelled(run[..at]) and adds_no_source([whole], run)
 
     whole.written.add(run[at].gap)
     whole.written.add(run[at].written)
@@ -257,6 +270,17 @@ pub spec fn is_split_into(name: Str, found: [Token]) -> Bool {
 // The tokens' characters, with their gaps.
 pub spec fn spelled(found: [Token]) -> [Char] {
   found.flat_map(token => chars_of(token.gap) + chars_of(token.written))
+}
+
+// Whether some token says that it was cut from these letters.
+pub spec fn has_source(found: [Token], source: Text) -> Bool {
+  any token in found { token.cut_from.has(source) }
+}
+
+pub spec fn adds_no_source(after: [Token], before: [Token]) -> Bool {
+  every token in after {
+    every source in token.cut_from { has_source(before, source) }
+  }
 }
 
 pub spec fn cuts_no_number(found: [Token]) -> Bool {

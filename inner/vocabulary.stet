@@ -16,7 +16,7 @@ const short_words: List<Text> = ["at", "by", "is", "of", "to"]
 pub data Part { size: Size, is_likely: Bool }
 
 pub type Vocabulary {
-  context: read Context,
+  pub readonly context: read Context,
   whole_words: Spellings,
   // The whole words that the prose, a meaning or a name has.
   used_words: Spellings,
@@ -52,6 +52,8 @@ pub fn Vocabulary.add_uncut(edit self, written: Str) {
 }
 
 pub fn Vocabulary.may_cut(edit self, written: Str) -> Bool {
+  claim identical(@context, old @context) and if result { is_open(written, @context) }
+
   key = letters.fold(written)
   fewest_letters <= unicode.grapheme_count(written) <= most_letters
     and not @is_given(written, key)
@@ -106,4 +108,13 @@ fn Vocabulary.add_beginnings(edit self, known: Str) {
 // The glossary and the definitions ignore a little more than folding does, such as σ against ς.
 fn loosened(key: Str) -> Text {
   if key.bytes.is_ascii() { key } else { unicode.fold_simple(key) }
+}
+
+// Whether a piece is neither covered by an entry nor a whole word.
+pub spec fn is_open(written: Str, context: Context) -> Bool {
+  context.glossary.has(written) returns _
+    and letters.fold(written) returns _
+    and context.lexicon.is_whole_word(letters.fold(written)) returns _
+    and not context.glossary.has(written)
+    and not context.lexicon.is_whole_word(letters.fold(written))
 }
