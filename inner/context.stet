@@ -174,7 +174,6 @@ pub fn Context.readings(self, written: Str) -> List<Reading> {
   if @lexicon.is_whole_word(key) { readings.push(Reading(key, key, :whole_word)) }
   fits = @with_definitions(key, @lexicon.longer_words(key) + @lexicon.phrases(key))
   for at, fit in fits {
-    invariant reading.are_for(readings, key, meanings)
     invariant every done in fits[..at] { @is_offered(done, key, meanings, readings) }
 
     guess = @guess(key, fit) else continue

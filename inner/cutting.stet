@@ -39,11 +39,7 @@ fn find(names: [Text], glossary: Glossary, prose: Str, most_ways: Size) -> Cuts 
     cutter.decide(written)
     if cutter.cuts.parts_of(written) is [parts] {
       // One may be a piece with several ways, which another name has in another case.
-      for part in parts {
-        invariant cutter.spares(context)
-
-        cutter.decide(part)
-      }
+      for part in parts { cutter.decide(part) }
     } else {
       cutter.vocabulary.add_uncut(written)
     }

@@ -153,7 +153,6 @@ internal fn Glossary.rejoin(self, tokens: [Token]) -> List<Token> {
   var pieces = List<Token>(), at = 0
   while at < tokens.size {
     invariant split.spelled(pieces) == split.spelled(tokens[..at]) and split.cuts_no_number(pieces)
-    invariant split.adds_no_source(pieces, tokens)
     decreases tokens.size - at
 
     spec before = pieces

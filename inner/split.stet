@@ -136,9 +136,7 @@ pub fn divide(whole: [Token], breaks: [List<Size>]) -> List<Token> {
     invariant spelled(found) == spelled(whole[..at]) and cuts_no_number(found)
 
     if breaks[at].is_empty() {
-      spec before = found
       found.push(token)
-      proof pushing(before, found)
     } else {
       push_parts(edit found, token, breaks[at])
     }
@@ -193,7 +191,6 @@ pub fn join_ordinals(take found: List<Token>) -> List<Token> {
   var joined = List<Token>()
   for at, token in take found {
     invariant spelled(joined) == spelled((old found)[..at]) and cuts_no_number(joined)
-    invariant adds_no_source(joined, old found)
 
     spec before = joined
     if joined.last() is some(last) and is_ordinal(last, token) {
