@@ -31,17 +31,20 @@ demo/main.stet labels a whole table.
 | Call | What it gives |
 |-|-|
 | `Glossary.of(pairs)`, `Glossary.empty()` | A glossary of (abbreviation, meaning) pairs. It fails on a blank abbreviation or meaning. |
-| `expand(names, glossary, prose = "", max_alternatives = 5)` | A label for each name, in the same order. Pass a table's names together, since they help each other. |
+| `expand(names, glossary, prose = "", max_alternatives = 5, cut_apart = false)` | A label for each name, in the same order. Pass a table's names together, since they help each other. With `cut_apart: true`, `SHIPDATE` is "ship date". |
 | `label.text`, `label.heading()` | The label, and the same with a capital at the start. |
 | `label.is_complete()` | False if some letters were left as written for want of a winner. |
 | `label.explain()` | The choices and their evidence, as above. |
 | `label.pieces` | For each piece: `written`, `text`, `outcome`, and `alternatives` from the best down. |
 | `piece.outcome` | `:chosen(reading)`, `:verbatim` for a number or a symbol, `:unclear` if no reading clearly wins, or `:unknown` if nothing fits. |
+| `piece.cut_from` | The letters that it was cut from, as in `["SHIPDATE"]`. It's empty if there was no cut, and has several if an entry spans parts of several pieces. |
+| `piece.ways` | If it stayed whole because several ways to cut it were left, the parts of each. They're in alphabetical order, and there are at most `max_alternatives`. |
 | A reading | Its `words`, `form`, `score` and `evidence`. |
 
 ## How it chooses
 A name is split at underscores, hyphens, dots, spaces, capitals and digits. Letters that run
-together, as in `custaddr`, are one piece, so give those an entry in the glossary.
+together, as in `custaddr`, are one piece, so give those an entry in the glossary, or ask for them
+to be cut, as described below.
 
 A hyphen right after a letter stays in the label in two places. At the name's end, or before an
 underscore or a space, it's a symbol like `+`, in an entry too: `rating_AA-` is "rating AA-". Before
@@ -87,12 +90,55 @@ name too. So `po_no` can draw on `purchase_order_no`, but `status_cd` can't on `
 A guess can still be wrong, most of all when the right word is nowhere in what you passed. Words in
 any alphabet are matched, but the common words and the plurals that it knows are English.
 
-10,000 names with 1 MB of prose take about 2 seconds. Time grows with both: 100,000 names, many with
+10,000 names with 1 MB of prose take about a second. Time grows with both: 100,000 names, many with
 two-letter pieces, took about 35 seconds and 600 MB. Evidence cites a name of more than 200
 characters by its first 199 and "…", so memory grows in step with a name's length: one of 81 KB
 takes about 13 MB. The words that a piece could mean are never shortened, so a stranger's name can
 still get a huge label by abbreviating one huge word many times. 22,500 definitions of one
 abbreviation take about a quarter of a second.
+
+## Cutting letters that run together
+With `cut_apart: true`, a piece of 5 to 64 letters may be cut, unless:
+- an entry covers it, alone or with the pieces beside it, or the prose defines it;
+- it's a whole word, or abbreviates one. Those are the words of the prose and the meanings, and the
+  common ones, with their plurals;
+- it's a whole word plus -able, -age, -ed, -er, -est, -ing, -ment, -or or -ship, perhaps with the
+  word's last e dropped or its last letter doubled.
+
+A way to cut it uses all its letters, in parts of at least two. Each part has to be sure or likely.
+
+| A part is | If |
+|-|-|
+| Sure | An entry covers it, the prose defines it, it's a whole word of three letters or more, it's at, by, is, of or to, or it's a field word. |
+| Likely | It has three letters or more, and some name has it as a piece that isn't cut, or it abbreviates a whole word that the prose or a meaning has, or that's a piece of a name before any cutting. |
+
+The field words are addr, address, amount, amt, cd, code, date, desc, dt, flag, id, key, name, nm,
+no, num, number, qty, status, time and type. Being one gives a part no meaning.
+
+A way is backed if its last part is a field word or has an entry, or if the prose has two of its
+neighboring parts, or words that they could be, beside each other. To choose:
+1. Take the ways with the fewest parts, and of those, the ones with the fewest likely parts.
+2. If any is backed, drop the rest. If none is, drop those with a likely part.
+3. If just one is left, cut there. Otherwise the piece stays whole.
+
+The parts are then pieces like any others, as if capitals had divided them. A cut is a guess, so
+`explain()` shows it, as well as any ways that were left:
+```text
+SHIPNM: ship NM
+  SHIP was cut from SHIPNM
+  SHIP = ship (0 points: a whole word)
+  NM was cut from SHIPNM
+  NM fits nothing
+TEAMSCORE: TEAMSCORE
+  TEAMSCORE fits nothing
+  TEAMSCORE could be cut as TEAM + SCORE
+  TEAMSCORE could be cut as TEAMS + CORE
+```
+
+For 10,000 names and 1 MB of prose, names that get cut took 1.2 to 2.8 times as long as the same
+names with underscores. Pieces that stay whole cost more, since each is compared with the others as
+a possible word. With hardly any cut, it was about 3 times, and 10,000 pieces of 59 letters, built
+to have 65,536 ways each, took about 8 seconds.
 
 ## Limits
 | Limit | What you can do |
@@ -101,18 +147,20 @@ abbreviation take about a quarter of a second.
 | If an abbreviation has two meanings, the context chooses. If it can't, the piece stays as written, and no guess takes their place. | Use the phrase in the prose, or add a longer entry such as `order_st`. |
 | A word that only a name has is offered unless it looks like pieces run together. So `veh_no` beside `vehicleid` is "vehicleid no", and `transaction` isn't offered if some name has `trans`. | Use the real word in the prose, or give the abbreviation an entry. |
 | An abbreviation that the prose uses like a word counts as whole, as in "descr: the description". So do the parts of "cust-addr", and `len` if there's a "lens". It isn't spelled out, and its label is called complete. | Put it in backticks in the prose, or give it an entry. |
-| The glossary joins pieces, but doesn't decide where a name is cut. `SKUIsActive` is cut like `APIsUsed`, and `addr1St` has the number `1St`, so entries for `sku` and `st` aren't used there. | Pass the name with an underscore at the cut, as in `SKU_IsActive` or `addr1_St`, or add an entry for the piece as it's cut, such as `SKUIs`. |
+| With `cut_apart`, a real word that nothing supplies can be cut wrongly, as `passport` is into "pass port", or `memberships` into "member ships". Its label may still be called complete. | Use the word in the prose, or give it an entry. `piece.cut_from` tells you which labels to check. |
+| The glossary joins pieces, but doesn't decide where capitals and digits divide a name. `SKUIsActive` is divided like `APIsUsed`, and `addr1St` has the number `1St`, so entries for `sku` and `st` aren't used there. | Pass the name with an underscore there, as in `SKU_IsActive` or `addr1_St`, or add an entry for the piece as it's divided, such as `SKUIs`. |
 | An entry covers letters that only capitals divide, so `inc` covers the end of `tempInC`. | Add an entry that's divided as the name is, such as `in_c`. |
 
 ## What's proved
-These are proved of what `expand` returns, for any input. That it returns, and never panics, is only
-tested. The claims are in spellout.stet and proved.stet.
+These are proved of what `expand` returns, for any input, with or without `cut_apart`. That it
+returns, and never panics, is only tested. The claims are in spellout.stet and proved.stet.
 
 | What's proved | Where the proof stops |
 |-|-|
 | There's one label for each name, in the names' order. | |
 | A name's label and evidence are the same however the names are ordered or repeated. | That the order of the glossary's pairs doesn't matter is only tested. |
-| A label's pieces are all of its name, in order, apart from separators. Its text is the pieces' texts, in order, with at most a hyphen and a space between two. A name with no pieces is its own label. | Where a name is cut, where the spaces go, and which hyphens stay are only tested. |
+| A label's pieces are all of its name, in order, apart from separators, so no cut changes a letter. Its text is the pieces' texts, in order, with at most a hyphen and a space between two. A name with no pieces is its own label. | Where a name is cut, where the spaces go, and which hyphens stay are only tested. |
+| A piece's `cut_from` never has a whole word, or letters that an entry covers, and is empty without `cut_apart`. Without it, or if a name has only such pieces, the label has just the pieces that the name has before any cutting. | Finding whole words is only tested. So are the other reasons to spare a piece, which way is chosen, `piece.ways`, and that in a name with a cut, each part says so and no other piece is divided. |
 | A piece's text is its chosen words, perhaps followed by the piece in parentheses. With nothing chosen, it's exactly as written. | That the parentheses only appear when they're needed is only tested. |
 | A label has every digit, point and sign of its name's numbers, in order. Each number is there unchanged, except that a meaning from the glossary may put one hyphen or one point where the name has only separators between two. It has no other number, unless a chosen meaning from the glossary has one. | Keeping the ending of `1st` in a meaning is only tested. That a guess has no digit is checked as each is made. |
 | If one of your pairs covers a piece, no guess is chosen for it. A chosen meaning is from a pair that counts for it, as described above, and has the same numbers, and if those pairs all agree, their meaning is chosen. A pair always counts for a piece that's written just like its abbreviation. | Which other spellings a pair covers, such as another case, is only tested, as are finding a common word and where an entry is divided. So are tidying a meaning's spaces, and making one piece of an entry that spans several, such as `ord_no` or `q1`. |
@@ -128,4 +176,5 @@ rules on whole labels, tests/lookup.tests sets the glossary against a plain sear
 tests/rivals.tests works out winners from the tables above. tests/meanings.tests sets a meaning's
 evidence against a plain count of the prose. tests/initials.tests sets two initials against a plain
 search of the names, and tests/hyphens.tests and tests/numbers.tests try every short case.
-test/definitions.stet checks how time grows. Memory was only measured by hand.
+tests/ways.tests sets cutting against a model that tries every way. test/definitions.stet checks how
+time grows, and test/cutting.stet what cutting adds to it. Memory was only measured by hand.

@@ -1,4 +1,5 @@
 // The limits that README.md gives, each with what it says a caller can do.
+import spellout { Glossary }
 import ./helpers { first_label, spelled }
 
 test "an entry that drops digits is followed by the piece" {
@@ -26,6 +27,14 @@ test "an abbreviation that the prose uses like a word counts as whole" {
   expect spelled("descr", "`descr`: the description") == "description"
   expect spelled("len", "A lens has a length.") == "len"
   expect spelled("len", "A lens has a length.", [("len", "length")]) == "length"
+}
+
+test "a real word that nothing supplies can be cut wrongly" {
+  (word, wrong) = each(("passport", "pass port"), ("memberships", "member ships"))
+  cut = spellout.expand([word], Glossary.empty(), cut_apart: true)[0]
+  expect cut.text == wrong and cut.is_complete() and cut.pieces[0].cut_from == [word]
+  expect spellout.expand([word], Glossary.empty(), "The {word}.", cut_apart: true)[0].text == word
+  expect spellout.expand([word], Glossary.of([(word, word)]), cut_apart: true)[0].text == word
 }
 
 test "the glossary doesn't decide where a name is cut" {
