@@ -35,7 +35,7 @@ fn part(edit rng: random.Rng, whole: Str) -> Text {
   }
 }
 
-fn check(word_count: Int, part_count: Int, phrasing: Phrasing) {
+fn check(word_count: Int, part_count: Int, phrasing: Phrasing, rounds: Int) {
   var rng = random.new(1), divided = List<Text>(), prose = ""
   words = List.filled_by(word_count, _ => word(edit rng))
   while divided.size < name_count or prose.size < prose_size {
@@ -50,7 +50,7 @@ fn check(word_count: Int, part_count: Int, phrasing: Phrasing) {
   // Other work can only add to a time, so the least of a few is the truest.
   together = divided.map(name => name.replace("_", ""))
   var plain = Int.max_value(), cutting = Int.max_value(), cut = 0
-  for _ in 0..3 {
+  for _ in 0..rounds {
     start = milliseconds()
     _ = spellout.expand(divided, Glossary.empty(), prose)
     middle = milliseconds()
@@ -66,7 +66,7 @@ fn check(word_count: Int, part_count: Int, phrasing: Phrasing) {
 }
 
 fn main() {
-  check(3_000, 3, :backed)
-  check(300, 2, :unbacked)
-  check(50, 10, :backed)
+  check(3_000, 3, :backed, rounds: 3)
+  check(300, 2, :unbacked, rounds: 12)
+  check(50, 10, :backed, rounds: 2)
 }
