@@ -1,13 +1,11 @@
 # Notes
 
 ## Open questions about the spec
-- **May an entry take a part and half of a piece that another entry covers?** With entries for
-  `date_key` and `key_id`, `ShipDate_KEY_ID` uses the first. Cutting `SHIPDATE_KEY_ID` in the same
-  way would let a guess break up `KEY_ID`, so rules 1 and 8 outrank "as if capitals had divided
-  them", and `KEY_ID` stays one piece. An entry may still take a part and all of such a piece.
-- **Should the plural of a word with an ending be spared too?** The ticket spares `membership`, but
-  its list of endings has no plurals, so `memberships` is "member ships" unless something supplies
-  the word. Sparing it would also spare names such as `TRACKSHIPS`.
+- **Which of the names that share a heading is "the first"?** If it were the first in your list,
+  reordering the names would change their labels, against SPEC.md and rule 5. So they're numbered in
+  sorted order, by code point: `cust_no` keeps "Customer number" even if it's listed after
+  `customer_number`. All the ticket's cases fit both readings. The price is that "(2)" can stand to
+  the left of the plain heading, and that a name that's added can take the plain one.
 
 ## Rules that always hold
 1. My glossary is never overruled by a guess, and an entry that's written exactly like my piece
@@ -22,6 +20,10 @@
 7. A cut only adds breaks: its parts are my letters, exactly and in order.
 8. A whole word, or a piece that my glossary covers, is never cut.
 9. Unless I ask for cuts, none is made or listed, and no label depends on one.
+10. If I ask for numbering, no two different names get the same heading, ignoring case.
+11. Numbering only adds a number at the end, and only to a heading that was shared. The pieces,
+    their alternatives and whether the label is complete stay as they were.
+12. Unless I ask for numbering, no label is numbered.
 
 ## Other rules that a user would notice
 - A chosen whole word or guess is in lower case, and a meaning keeps the glossary's capitals. A
@@ -83,3 +85,15 @@
   or a name.
 - A part may become the ending of the number before it, so with an entry for `st`, `1STNAME` is
   "1ST name", as `1StName` is "1St name".
+- A piece that an entry covers stays whole beside a cut. With entries for `date_key` and `key_id`,
+  `ShipDate_KEY_ID` uses the first, but `SHIPDATE_KEY_ID` keeps `KEY_ID`. An entry may still take a
+  part and all of such a piece.
+- A piece that's spared for its ending is also spared with an s after it, as `payables` is. So is
+  `TRACKSHIPS`.
+- Names share a heading if `heading()` gives the same for them, ignoring case and how an accent was
+  typed, as the glossary does. Spaces and symbols count.
+- After the first, the names that share a heading get " (2)", " (3)" and so on. A number is skipped
+  if it would give a heading that some name has before any numbering. A name that's listed more than
+  once is one name.
+- A numbered label's explanation cites the name that kept the plain heading, and shortens one of
+  more than 200 characters as evidence does.
