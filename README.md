@@ -103,7 +103,7 @@ With `cut_apart: true`, a piece of 5 to 64 letters may be cut, unless:
 - it's a whole word, or abbreviates one. Those are the words of the prose and the meanings, and the
   common ones, with their plurals;
 - it's a whole word plus -able, -age, -ed, -er, -est, -ing, -ment, -or or -ship, perhaps with the
-  word's last e dropped or its last letter doubled.
+  word's last e dropped or its last letter doubled, and perhaps with an s after the ending.
 
 A way to cut it uses all its letters, in parts of at least two. Each part has to be sure or likely.
 
@@ -147,7 +147,7 @@ to have 65,536 ways each, took about 8 seconds.
 | If an abbreviation has two meanings, the context chooses. If it can't, the piece stays as written, and no guess takes their place. | Use the phrase in the prose, or add a longer entry such as `order_st`. |
 | A word that only a name has is offered unless it looks like pieces run together. So `veh_no` beside `vehicleid` is "vehicleid no", and `transaction` isn't offered if some name has `trans`. | Use the real word in the prose, or give the abbreviation an entry. |
 | An abbreviation that the prose uses like a word counts as whole, as in "descr: the description". So do the parts of "cust-addr", and `len` if there's a "lens". It isn't spelled out, and its label is called complete. | Put it in backticks in the prose, or give it an entry. |
-| With `cut_apart`, a real word that nothing supplies can be cut wrongly, as `passport` is into "pass port", or `memberships` into "member ships". Its label may still be called complete. | Use the word in the prose, or give it an entry. `piece.cut_from` tells you which labels to check. |
+| With `cut_apart`, a real word that nothing supplies can be cut wrongly, as `passport` is into "pass port". Its label may still be called complete. | Use the word in the prose, or give it an entry. `piece.cut_from` tells you which labels to check. |
 | The glossary joins pieces, but doesn't decide where capitals and digits divide a name. `SKUIsActive` is divided like `APIsUsed`, and `addr1St` has the number `1St`, so entries for `sku` and `st` aren't used there. | Pass the name with an underscore there, as in `SKU_IsActive` or `addr1_St`, or add an entry for the piece as it's divided, such as `SKUIs`. |
 | An entry covers letters that only capitals divide, so `inc` covers the end of `tempInC`. | Add an entry that's divided as the name is, such as `in_c`. |
 

@@ -72,12 +72,12 @@ fn takes_es(stem: Str) -> Bool {
     and not common_words.has("{stem}e")
 }
 
-// The words that this one could be with an ending added, as "storage" is "store" and "shipper" is
-// "ship". The caller has to find out which are real.
+// The words that this one could be with an ending added, and perhaps an s, as "storage" is "store"
+// and "shippers" is "ship". The caller has to find out which are real.
 pub fn possible_stems(word: Str) -> List<Text> {
   var stems = List<Text>()
   for ending in endings {
-    stem = word.strip_suffix(ending) else continue
+    stem = word.trim_suffix("s").strip_suffix(ending) else continue
     stems += [stem, "{stem}e"]
     if stem.char_list().last_items(2) is [a, b] and a == b {
       stems.push(stem[..stem.size - b.utf8_size()])

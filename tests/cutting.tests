@@ -35,8 +35,8 @@ test "a whole word isn't cut, and nor is a short piece or one with an unknown pa
   expect pieces("passports", "", [("pp", "passport")]) == "passports"
 }
 
-test "nor is a whole word with an ending" {
-  ending = each("able", "age", "ed", "er", "est", "ing", "ment", "or", "ship")
+test "nor is a whole word with an ending, or with an s after that" {
+  ending = each("able", "age", "ed", "er", "est", "ing", "ment", "or", "ship") + each("", "s")
   entries: List<(Text, Text)> = [(ending, "x"), ("zon", "x"), ("stopp", "x"), ("stopz", "x")]
   name = each("zone", "zon", "stop", "stopp") + ending
   expect pieces(name, "", entries) == name
@@ -53,6 +53,14 @@ test "nor is a piece that abbreviates a whole word, or its plural" {
   name = each("PASSWO", "PASSWD", "PSSWD", "PASSWS")
   expect pieces(name, "", entries) == name
   expect pieces("PSSWO", "", entries) == "PSS|WO"
+}
+
+test "a plural is spared if its singular is spared for its ending" {
+  found = labels("payables percentages memberships TOTALORDERS HOMEPAGES")
+  expect found.map(label => label.heading())
+    == ["Payables", "Percentages", "Memberships", "Total orders", "Home pages"]
+  expect found[..3].all(label => label.pieces.size == 1 and not label.is_complete())
+  expect pieces("payabless", "", [("abless", "x")]) == "pay|abless"
 }
 
 test "entries spare a piece, cover its parts and span them" {

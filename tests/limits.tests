@@ -30,7 +30,7 @@ test "an abbreviation that the prose uses like a word counts as whole" {
 }
 
 test "a real word that nothing supplies can be cut wrongly" {
-  (word, wrong) = each(("passport", "pass port"), ("memberships", "member ships"))
+  (word, wrong) = each(("passport", "pass port"), ("passports", "pass ports"))
   cut = spellout.expand([word], Glossary.empty(), cut_apart: true)[0]
   expect cut.text == wrong and cut.is_complete() and cut.pieces[0].cut_from == [word]
   expect spellout.expand([word], Glossary.empty(), "The {word}.", cut_apart: true)[0].text == word

@@ -14,7 +14,7 @@ const nouns: List<Text> = [
 
 const fragments: List<Text> = [
   "teams", "cars", "emp", "bal", "cust", "wdgt", "ord", "xq", "xqz", "no", "dt", "date", "of", "is",
-  "in", "and", "ed", "cb",
+  "in", "and", "ed", "cb", "ships", "ages",
 ]
 
 const abbreviations: List<Text> = ["xq", "no", "core", "cust", "ord_no", "teamcard", "ed"]
@@ -97,7 +97,7 @@ fn abbreviates(letters: Str, words: [Text]) -> Bool {
 fn Sample.may_cut(self, piece: Str) -> Bool {
   if piece.size < 5 or piece.size > 64 or @has_entry(piece) or @is_whole(piece) { return false }
   for ending in "able age ed er est ing ment or ship".words() {
-    stem = piece.strip_suffix(ending) else continue
+    stem = (piece.strip_suffix(ending) else piece.strip_suffix("{ending}s")) else continue
     is_doubled = stem.size >= 2 and stem[stem.size - 1] == stem[stem.size - 2]
     if @is_whole(stem) or @is_whole("{stem}e") { return false }
     if is_doubled and @is_whole(stem[..stem.size - 1]) { return false }
