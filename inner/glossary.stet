@@ -193,11 +193,7 @@ fn key_of_piece(piece: Token) -> Text {
   if is_mixed { key_of(split.tokens(piece.written)) } else { key_part(piece) }
 }
 
-// Lower case isn't enough for a key, since Σ becomes ς at the end of a token and σ elsewhere.
-fn key_part(token: Token) -> Text {
-  folded = letters.fold(token.written)
-  if folded.bytes.is_ascii() { folded } else { unicode.fold_simple(folded) }
-}
+fn key_part(token: Token) -> Text { letters.caseless(token.written) }
 
 fn offsets(tokens: [Token]) -> List<Int> {
   claim result.size == tokens.size

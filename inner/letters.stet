@@ -6,6 +6,13 @@ pub fn fold(text: Str) -> Text {
   if text.bytes.is_ascii() { text.lower_ascii() } else { unicode.nfc(unicode.lower(text)) }
 }
 
+// The spelling by which the glossary ignores case. Folding isn't enough for that, since Σ becomes ς
+// at the end of a word and σ elsewhere.
+pub fn caseless(text: Str) -> Text {
+  folded = fold(text)
+  if folded.bytes.is_ascii() { folded } else { unicode.fold_simple(folded) }
+}
+
 // The letters of a folded text, to match an abbreviation by. Σ is folded to ς at the end of a piece
 // and to σ inside a word, so those count as one.
 pub fn to_match(folded: Str) -> List<Char> {

@@ -15,3 +15,9 @@ test "no letter is a digit, or folds to one" {
     if is_letter(c) { expect not "{c}{fold("{c}")}".char_list().any(is_digit) }
   }
 }
+
+test "case is ignored letter for letter, and so is how an accent was typed" {
+  expect caseless("ΟΔΟΣ") == caseless("οδοσ") and caseless("οδος") == caseless("οδοσ")
+  expect caseless("CAFÉ") == caseless("cafe\u{301}")
+  expect caseless("STRASSE") != caseless("straße")
+}
