@@ -8,11 +8,13 @@ import ./inner/forms
 import ./inner/glossary as glossaries
 import ./inner/label
 import ./inner/labeling
+import ./inner/numbering
 import ./inner/reading
 
 pub type Glossary = glossaries.Glossary
 pub type EntryError = glossaries.EntryError
 pub type Label = label.Label
+pub type Numbering = label.Numbering
 pub type Piece = label.Piece
 pub type Outcome = label.Outcome
 pub type Reading = reading.Reading
@@ -24,12 +26,15 @@ pub type CitedName = reading.CitedName
 // Returns a label for each name, in the same order. The prose is any writing about the subject.
 // Each piece of a label lists up to max_alternatives of the readings that weren't chosen.
 // With cut_apart, letters that run together, as in SHIPDATE, may be cut into several pieces.
+// With number_shared, different names that would share a heading get "(2)", "(3)" and so on after
+// it, apart from the one that sorts first.
 pub fn expand(
   names: [Text],
   glossary: Glossary,
   prose: Str = "",
   max_alternatives: Size = 5,
   cut_apart: Bool = false,
+  number_shared: Bool = false,
 ) -> List<Label> {
   spec made =
     cutting.find_if(cut_apart, labeling.in_order(names), glossary, prose, max_alternatives)
@@ -70,6 +75,7 @@ pub fn expand(
 
   sorted = labeling.in_order(names)
   cuts = cutting.find_if(cut_apart, sorted, glossary, prose, max_alternatives)
-  labels = labeling.label_all(sorted, glossary, prose, cuts, max_alternatives)
+  var labels = labeling.label_all(sorted, glossary, prose, cuts, max_alternatives)
+  if number_shared { numbering.number_shared(sorted, edit labels) }
   names.map(name => labels[name])
 }

@@ -6,7 +6,7 @@ import ./glossary { Glossary }
 import ./letters { chars_of }
 import ./numbers { numbers_in }
 import ./parts
-import ./reading { Reading }
+import ./reading { CitedName, Reading }
 import ./split { Token }
 
 pub type Outcome =
@@ -120,7 +120,10 @@ fn with_original(words: Str, written: Str) -> Text {
   "{words} ({written})"
 }
 
-pub data Label { name: Text, text: Text, pieces: List<Piece> }
+// The number at the end of a label whose heading was shared, and the name that kept that heading.
+pub data Numbering { number: Int, first_name: CitedName }
+
+pub data Label { name: Text, text: Text, pieces: List<Piece>, numbering: Numbering? = none }
 
 internal fn Label.of(name: Str, take pieces: List<Piece>) -> Label {
   claim result.name == name and identical(result.pieces, old pieces)
@@ -202,6 +205,10 @@ pub fn Label.is_complete(self) -> Bool {
 // The label and the evidence for it, on several lines, for a person to read.
 pub fn Label.explain(self) -> Text {
   var lines: List<Text> = ["{@name}: {@text}"]
+  if @numbering is some(added) {
+    lines.push("  ({added.number}) was added, since {added.first_name} kept the plain heading")
+  }
+
   for piece in @pieces {
     if not piece.cut_from.is_empty() {
       lines.push("  {piece.written} was cut from {piece.cut_from.join(" and ")}")
