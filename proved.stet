@@ -6,6 +6,7 @@ import ./inner/glossary as glossaries { counts, covers, tidied }
 import ./inner/label
 import ./inner/labeling
 import ./inner/letters
+import ./inner/numbering { have_same_heading }
 import ./inner/numbers { numbers_in, run_together }
 import ./spellout { Glossary, Label, Piece }
 
@@ -17,14 +18,19 @@ pub proof fn order_is_ignored(
   prose: Str,
   max_alternatives: Size,
   cut_apart: Bool,
+  number_shared: Bool,
   i: Size,
   j: Size,
 ) {
   require every name in a { b.has(name) }, every name in b { a.has(name) }
   require i < a.size, j < b.size, a[i] == b[j]
 
-  claim if spellout.expand(a, glossary, prose, max_alternatives, cut_apart) returns first {
-    if spellout.expand(b, glossary, prose, max_alternatives, cut_apart) returns second {
+  claim if spellout.expand(
+    a, glossary, prose, max_alternatives, cut_apart, number_shared,
+  ) returns first {
+    if spellout.expand(
+      b, glossary, prose, max_alternatives, cut_apart, number_shared,
+    ) returns second {
       identical(first[i], second[j])
     }
   }
@@ -39,9 +45,12 @@ pub proof fn glossary_is_followed(
   prose: Str,
   max_alternatives: Size,
   cut_apart: Bool,
+  number_shared: Bool,
 ) {
   claim if Glossary.of(pairs) returns glossary
-      and spellout.expand(names, glossary, prose, max_alternatives, cut_apart) returns labels {
+      and spellout.expand(
+        names, glossary, prose, max_alternatives, cut_apart, number_shared,
+      ) returns labels {
     every found in labels {
       every piece in found.pieces {
         if letters.fold(piece.written) returns _ and glossary.meanings(piece.written) returns _ {
@@ -96,24 +105,94 @@ pub proof fn spared_pieces_are_not_cut(
   prose: Str,
   max_alternatives: Size,
   cut_apart: Bool,
+  number_shared: Bool,
 ) {
-  claim if spellout.expand(names, glossary, prose, max_alternatives, cut_apart) returns labels
+  claim if spellout.expand(
+    names, glossary, prose, max_alternatives, cut_apart, number_shared,
+  ) returns labels
       and Context.before_cutting(labeling.in_order(names), glossary, prose) returns context {
     every found in labels { cutting.only_cuts_open_pieces(found, context, cut_apart) }
   }
 }
 
+// With numbering, no two different names get the same heading, ignoring case.
+pub proof fn headings_are_different(
+  names: [Text],
+  glossary: Glossary,
+  prose: Str,
+  max_alternatives: Size,
+  cut_apart: Bool,
+  i: Size,
+  j: Size,
+) {
+  require i < names.size, j < names.size, names[i] != names[j]
+
+  claim if spellout.expand(
+    names, glossary, prose, max_alternatives, cut_apart, true,
+  ) returns labels {
+    not have_same_heading(labels[i], labels[j])
+  }
+}
+
+// Asking for numbering changes nothing in a label, apart from a number at its end.
+pub proof fn numbering_only_adds_a_number(
+  names: [Text],
+  glossary: Glossary,
+  prose: Str,
+  max_alternatives: Size,
+  cut_apart: Bool,
+  at: Size,
+) {
+  require at < names.size
+
+  claim if spellout.expand(names, glossary, prose, max_alternatives, cut_apart, false) returns plain
+      and spellout.expand(
+        names, glossary, prose, max_alternatives, cut_apart, true,
+      ) returns labels {
+    numbering.is_at_most_numbered(labels[at], plain[at])
+  }
+}
+
+// A label is numbered exactly when a name that sorts before it has the same plain heading. The
+// plain labels are those that `expand` claims to return without numbering.
+pub proof fn only_shared_headings_are_numbered(
+  names: [Text],
+  glossary: Glossary,
+  prose: Str,
+  max_alternatives: Size,
+  cut_apart: Bool,
+  at: Size,
+) {
+  spec sorted = labeling.in_order(names)
+  spec cuts = cutting.find_if(cut_apart, sorted, glossary, prose, max_alternatives)
+  spec plain = labeling.label_all(sorted, glossary, prose, cuts, max_alternatives)
+
+  require at < names.size
+
+  claim if spellout.expand(
+    names, glossary, prose, max_alternatives, cut_apart, true,
+  ) returns labels {
+    (labels[at].numbering is not none) == numbering.repeats_a_heading(names[at], sorted, plain)
+  }
+}
+
 // A label has every number of its name, in order, though a meaning from the glossary may join two.
 // It has no others, unless such a meaning has one. No digit, point or sign is ever lost.
+// By numbering_only_adds_a_number, a numbered label has the plain one's numbers, and then its own.
 pub proof fn numbers_are_kept(
   names: [Text],
   glossary: Glossary,
   prose: Str,
   max_alternatives: Size,
   cut_apart: Bool,
+  number_shared: Bool,
 ) {
-  claim if spellout.expand(names, glossary, prose, max_alternatives, cut_apart) returns labels {
-    every found in labels { has_its_numbers(found) }
+  claim if spellout.expand(
+    names, glossary, prose, max_alternatives, cut_apart, number_shared,
+  ) returns labels {
+    every found in labels {
+      if found.numbering is none { has_its_numbers(found) }
+    }
   }
 }
 

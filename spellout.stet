@@ -38,13 +38,18 @@ pub fn expand(
 ) -> List<Label> {
   spec made =
     cutting.find_if(cut_apart, labeling.in_order(names), glossary, prose, max_alternatives)
+  spec plain = labeling.label_all(labeling.in_order(names), glossary, prose, made, max_alternatives)
 
   claim result.size == names.size and every at, name in names { result[at].name == name }
 
-  // The pieces make up the name, and their texts make up the label.
+  // The pieces make up the name, and their texts make up the label, apart from any number.
   claim every found in result {
-    label.has_whole_name(found) and label.shows_every_piece(found)
+    label.has_whole_name(found)
+      and label.shows_every_piece(plain[found.name])
+      and numbering.is_at_most_numbered(found, plain[found.name])
   }
+
+  claim number_shared or every found in result { found.numbering is none }
 
   // The glossary beats a guess, and a guess has its piece's letters in order.
   claim every found in result {
@@ -67,15 +72,18 @@ pub fn expand(
   }
 
   claim every at, name in names {
-    identical(
-      result[at],
-      labeling.label_all(labeling.in_order(names), glossary, prose, made, max_alternatives)[name],
-    )
+    identical(result[at], numbering.add_if(number_shared, labeling.in_order(names), plain)[name])
   }
 
   sorted = labeling.in_order(names)
   cuts = cutting.find_if(cut_apart, sorted, glossary, prose, max_alternatives)
-  var labels = labeling.label_all(sorted, glossary, prose, cuts, max_alternatives)
-  if number_shared { numbering.number_shared(sorted, edit labels) }
+  unnumbered = labeling.label_all(sorted, glossary, prose, cuts, max_alternatives)
+  labels = numbering.add_if(number_shared, sorted, unnumbered)
+  prove every _, found in labels {
+    every piece in found.pieces {
+      labeling.is_fairly_chosen(piece, Context(sorted, glossary, prose, cuts), max_alternatives)
+    }
+  }
+
   names.map(name => labels[name])
 }

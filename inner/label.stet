@@ -103,7 +103,7 @@ fn keeping_numbers(written: Str, words: Str) -> Text {
       or (numbers.are_kept(written, words) and keeps_endings(written, words)) {
     words
   } else {
-    with_original(words, written)
+    with_aside(words, written)
   }
 }
 
@@ -113,11 +113,11 @@ fn keeps_endings(written: Str, words: Str) -> Bool {
   split.ordinals(written).all(ordinal => kept.has(ordinal))
 }
 
-fn with_original(words: Str, written: Str) -> Text {
-  claim numbers_in(result) == numbers_in(words) + numbers_in(written)
+internal fn with_aside(text: Str, aside: Str) -> Text {
+  claim numbers_in(result) == numbers_in(text) + numbers_in(aside)
 
-  proof numbers.joining_keeps_numbers(chars_of(words) + [' ', '('], chars_of(written))
-  "{words} ({written})"
+  proof numbers.joining_keeps_numbers(chars_of(text) + [' ', '('], chars_of(aside))
+  "{text} ({aside})"
 }
 
 // The number at the end of a label whose heading was shared, and the name that kept that heading.
@@ -237,6 +237,7 @@ pub spec fn has_whole_name(found: Label) -> Bool {
 
 // Whether the label's text is its pieces' texts, and has just their numbers.
 pub spec fn shows_every_piece(found: Label) -> Bool {
+  if found.numbering is not none { return false }
   if found.pieces.is_empty() { return found.text == found.name }
   found.text == spaced(found.pieces)
     and parts.is_made_of(found.text, found.pieces.map(piece => piece.text))
