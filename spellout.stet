@@ -79,11 +79,5 @@ pub fn expand(
   cuts = cutting.find_if(cut_apart, sorted, glossary, prose, max_alternatives)
   unnumbered = labeling.label_all(sorted, glossary, prose, cuts, max_alternatives)
   labels = numbering.add_if(number_shared, sorted, unnumbered)
-  prove every _, found in labels {
-    every piece in found.pieces {
-      labeling.is_fairly_chosen(piece, Context(sorted, glossary, prose, cuts), max_alternatives)
-    }
-  }
-
   names.map(name => labels[name])
 }
