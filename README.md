@@ -31,10 +31,11 @@ demo/main.stet labels a whole table.
 | Call | What it gives |
 |-|-|
 | `Glossary.of(pairs)`, `Glossary.empty()` | A glossary of (abbreviation, meaning) pairs. It fails on a blank abbreviation or meaning. |
-| `expand(names, glossary, prose = "", max_alternatives = 5, cut_apart = false)` | A label for each name, in the same order. Pass a table's names together, since they help each other. With `cut_apart: true`, `SHIPDATE` is "ship date". |
+| `expand(names, glossary, prose = "", max_alternatives = 5, cut_apart = false, number_shared = false)` | A label for each name, in the same order. Pass a table's names together, since they help each other. With `cut_apart: true`, `SHIPDATE` is "ship date". With `number_shared: true`, no two different names get the same heading. |
 | `label.text`, `label.heading()` | The label, and the same with a capital at the start. |
 | `label.is_complete()` | False if some letters were left as written for want of a winner. |
 | `label.explain()` | The choices and their evidence, as above. |
+| `label.numbering` | If it was numbered, its `number`, and the `first_name` that kept the plain heading. |
 | `label.pieces` | For each piece: `written`, `text`, `outcome`, and `alternatives` from the best down. |
 | `piece.outcome` | `:chosen(reading)`, `:verbatim` for a number or a symbol, `:unclear` if no reading clearly wins, or `:unknown` if nothing fits. |
 | `piece.cut_from` | The letters that it was cut from, as in `["SHIPDATE"]`. It's empty if there was no cut, and has several if an entry spans parts of several pieces. |
@@ -140,6 +141,32 @@ names with underscores. Pieces that stay whole cost more, since each is compared
 a possible word. With hardly any cut, it was about 3 times, and 10,000 pieces of 59 letters, built
 to have 65,536 ways each, took about 8 seconds.
 
+## Numbering headings that come out the same
+With `number_shared: true`, different names get different headings, with or without cutting:
+```stet
+glossary = Glossary.of([("cust", "customer"), ("no", "number")])
+labels = spellout.expand(["cust_no", "customer_number"], glossary, number_shared: true)
+
+for label in labels { Console.print(label.heading()) }
+Console.print(labels[1].explain())
+```
+```text
+Customer number
+Customer number (2)
+customer_number: customer number (2)
+  (2) was added, since cust_no kept the plain heading
+  customer = customer (0 points: a whole word)
+  number = number (0 points: a whole word)
+```
+Headings are compared ignoring case, as in the glossary. Of the names that share one, the first
+keeps its label, and the rest get "(2)", "(3)" and so on. They go in sorted order, by code point,
+and not as you list them, so that your order never changes a label. A name that's listed twice is
+one name.
+
+A number is skipped if another name has that heading already, so `TOTAL`, `total` and `total (2)`
+are "Total", "Total (3)" and "Total (2)". For 20,000 names with one heading, numbering added about
+10 ms to 60.
+
 ## Limits
 | Limit | What you can do |
 |-|-|
@@ -152,8 +179,9 @@ to have 65,536 ways each, took about 8 seconds.
 | An entry covers letters that only capitals divide, so `inc` covers the end of `tempInC`. | Add an entry that's divided as the name is, such as `in_c`. |
 
 ## What's proved
-These are proved of what `expand` returns, for any input, with or without `cut_apart`. That it
-returns, and never panics, is only tested. The claims are in spellout.stet and proved.stet.
+These are proved of what `expand` returns, for any input, with or without `cut_apart` and
+`number_shared`. That it returns, and never panics, is only tested. The claims are in spellout.stet
+and proved.stet. The rows on a label's text and its numbers leave out any "(2)" that was added.
 
 | What's proved | Where the proof stops |
 |-|-|
@@ -161,6 +189,8 @@ returns, and never panics, is only tested. The claims are in spellout.stet and p
 | A name's label and evidence are the same however the names are ordered or repeated. | That the order of the glossary's pairs doesn't matter is only tested. |
 | A label's pieces are all of its name, in order, apart from separators, so no cut changes a letter. Its text is the pieces' texts, in order, with at most a hyphen and a space between two. A name with no pieces is its own label. | Where a name is cut, where the spaces go, and which hyphens stay are only tested. |
 | A piece's `cut_from` never has a whole word, or letters that an entry covers, and is empty without `cut_apart`. Without it, or if a name has only such pieces, the label has just the pieces that the name has before any cutting. | Finding whole words is only tested. So are the other reasons to spare a piece, which way is chosen, `piece.ways`, and that in a name with a cut, each part says so and no other piece is divided. |
+| With `number_shared`, no two different names get the same heading, ignoring case. | |
+| A label is numbered exactly when you ask for it and a name that sorts before it has the same heading without numbering. It then has a space and a number from 2 up, in parentheses, after the text that it would have had. Its pieces and their alternatives stay as they were. | Which number it gets, and which name it cites, are only tested. |
 | A piece's text is its chosen words, perhaps followed by the piece in parentheses. With nothing chosen, it's exactly as written. | That the parentheses only appear when they're needed is only tested. |
 | A label has every digit, point and sign of its name's numbers, in order. Each number is there unchanged, except that a meaning from the glossary may put one hyphen or one point where the name has only separators between two. It has no other number, unless a chosen meaning from the glossary has one. | Keeping the ending of `1st` in a meaning is only tested. That a guess has no digit is checked as each is made. |
 | If one of your pairs covers a piece, no guess is chosen for it. A chosen meaning is from a pair that counts for it, as described above, and has the same numbers, and if those pairs all agree, their meaning is chosen. A pair always counts for a piece that's written just like its abbreviation. | Which other spellings a pair covers, such as another case, is only tested, as are finding a common word and where an entry is divided. So are tidying a meaning's spaces, and making one piece of an entry that spans several, such as `ord_no` or `q1`. |
@@ -176,5 +206,7 @@ rules on whole labels, tests/lookup.tests sets the glossary against a plain sear
 tests/rivals.tests works out winners from the tables above. tests/meanings.tests sets a meaning's
 evidence against a plain count of the prose. tests/initials.tests sets two initials against a plain
 search of the names, and tests/hyphens.tests and tests/numbers.tests try every short case.
-tests/ways.tests sets cutting against a model that tries every way. test/definitions.stet checks how
-time grows, and test/cutting.stet what cutting adds to it. Memory was only measured by hand.
+tests/ways.tests sets cutting against a model that tries every way, and tests/headings.tests sets
+numbering against one that compares every two headings. test/definitions.stet checks how time grows,
+and test/cutting.stet and test/numbering.stet what the options add to it. Memory was only measured
+by hand.
