@@ -188,14 +188,15 @@ and proved.stet. The rows on a label's text and its numbers leave out any "(2)" 
 | There's one label for each name, in the names' order. | |
 | A name's label and evidence are the same however the names are ordered or repeated. | That the order of the glossary's pairs doesn't matter is only tested. |
 | A label's pieces are all of its name, in order, apart from separators, so no cut changes a letter. Its text is the pieces' texts, in order, with at most a hyphen and a space between two. A name with no pieces is its own label. | Where a name is cut, where the spaces go, and which hyphens stay are only tested. |
-| A piece's `cut_from` never has a whole word, or letters that an entry covers, and is empty without `cut_apart`. Without it, or if a name has only such pieces, the label has just the pieces that the name has before any cutting. | Finding whole words is only tested. So are the other reasons to spare a piece, which way is chosen, `piece.ways`, and that in a name with a cut, each part says so and no other piece is divided. |
+| Nothing is cut without `cut_apart`. | |
+| A whole word, or a piece that an entry covers, is never cut. | This is proved of a name that has only such pieces. In any other, it's only proved that `cut_from` never lists one, and it's tested that `cut_from` shows every cut. Finding whole words, the other reasons to spare a piece, which way is chosen, and `piece.ways` are only tested. |
 | With `number_shared`, no two different names get the same heading, ignoring case. | |
 | A label is numbered exactly when you ask for it and a name that sorts before it has the same heading without numbering. It then has a space and a number from 2 up, in parentheses, after the text that it would have had. Its pieces and their alternatives stay as they were. | Which number it gets, and which name it cites, are only tested. |
 | A piece's text is its chosen words, perhaps followed by the piece in parentheses. With nothing chosen, it's exactly as written. | That the parentheses only appear when they're needed is only tested. |
-| A label has every digit, point and sign of its name's numbers, in order. Each number is there unchanged, except that a meaning from the glossary may put one hyphen or one point where the name has only separators between two. It has no other number, unless a chosen meaning from the glossary has one. | Keeping the ending of `1st` in a meaning is only tested. That a guess has no digit is checked as each is made. |
-| If one of your pairs covers a piece, no guess is chosen for it. A chosen meaning is from a pair that counts for it, as described above, and has the same numbers, and if those pairs all agree, their meaning is chosen. A pair always counts for a piece that's written just like its abbreviation. | Which other spellings a pair covers, such as another case, is only tested, as are finding a common word and where an entry is divided. So are tidying a meaning's spaces, and making one piece of an entry that spans several, such as `ord_no` or `q1`. |
+| A label has every digit, point and sign of its name's numbers, in order. Each number is there unchanged, except that a meaning from the glossary may put one hyphen or one point where the name has only separators between two. It has no other number, unless a chosen meaning from the glossary has one. | A point or a hyphen right after a letter isn't part of a number, so `p.05` is "p 05". Keeping the ending of `1st` in a meaning is only tested. That a guess has no digit is checked as each is made. |
+| If an entry covers a piece, no guess is chosen for it. A chosen meaning comes from an entry that counts for the piece, as described above, and whose abbreviation has the piece's numbers. If the entries that count all agree, their meaning is chosen. An entry that's written just like the piece always counts. | That an entry such as `ord_no` or `q1` is found in a name, and joins its pieces into one, is only tested. So are which other spellings an entry covers, such as another case, and tidying a meaning's spaces. |
 | A chosen guess has the piece's letters in order, ignoring case. | This is checked as each guess is made. It's proved that the check passes no bad guess, and that no guess skips it. |
-| A reading is chosen exactly when it's the clear winner among all that were found for its piece, whether or not they're listed. The alternatives are the best of the rest, from the best down. | Finding the words that fit, which includes whether a neighbor backs two initials, and scoring them, are only tested. So it isn't proved that the evidence is true, or that the winner is the right word. |
+| A reading is chosen exactly when it's the clear winner among all that were found for its piece, whether or not they're listed. The alternatives are in order from the best down, and no better one is left out. | Finding and scoring the readings is only tested. That includes finding the prose's words and definitions, and whether a neighbor backs two initials. So it isn't proved that the evidence is true, or that the winner is the right word. That no alternative is listed twice is only tested too. |
 
 It's also proved that `Glossary.of` keeps every pair, and only fails on a blank abbreviation or
 meaning. The proofs rely on how the package tells a digit, a letter or a space, and on its
