@@ -1,11 +1,7 @@
 # Notes
 
 ## Open questions about the spec
-- **Which of the names that share a heading is "the first"?** If it were the first in your list,
-  reordering the names would change their labels, against SPEC.md and rule 5. So they're numbered in
-  sorted order, by code point: `cust_no` keeps "Customer number" even if it's listed after
-  `customer_number`. All the ticket's cases fit both readings. The price is that "(2)" can stand to
-  the left of the plain heading, and that a name that's added can take the plain one.
+None.
 
 ## Rules that always hold
 1. My glossary is never overruled by a guess, and an entry that's written exactly like my piece
@@ -24,6 +20,7 @@
 11. Numbering only adds a number at the end, and only to a heading that was shared. The pieces,
     their alternatives and whether the label is complete stay as they were.
 12. Unless I ask for numbering, no label is numbered.
+13. Of the names that share a heading, the first in sorted order, by code point, keeps it.
 
 ## Other rules that a user would notice
 - A chosen whole word or guess is in lower case, and a meaning keeps the glossary's capitals. A
