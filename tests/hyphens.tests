@@ -14,6 +14,17 @@ test "an entry can have such a hyphen" {
     == ["Rating lower high grade", "Rating AA"]
 }
 
+test "so does one that ends a number, or comes before a closing bracket" {
+  expect headings("CD4-_count CD4_count rating(AA-) score[2-] age_18-24 line-5")
+    == ["CD 4- count", "CD 4 count", "Rating(AA-)", "Score[2-]", "Age 18-24", "Line 5"]
+}
+
+test "an entry that ends in a number and a minus only covers a name that has the minus" {
+  entries: List<(Text, Text)> = [("HER2-", "HER2 negative"), ("HER2+", "HER2 positive")]
+  expect headings("HER2_status HER2-_status HER2+_status", "", entries)
+    == ["HER 2 status", "HER2 negative status", "HER2 positive status"]
+}
+
 test "an entry for what follows such a hyphen doesn't take it along" {
   expect spelled("x-_5", entries: [("5", "grade 5"), ("-5", "minus 5")]) == "x- grade 5"
 }
