@@ -49,11 +49,17 @@ fn starts_with_number(text: Str) -> Bool {
   ["1", "-1", ".1", "-.1"].any(one => text.starts_with(one))
 }
 
+// Whether there's a minus here that ends a word or a number.
+fn is_minus(name: Str, at: Int) -> Bool {
+  name[at] == '-'
+    and name.get(at - 1) is some('x' | '1')
+    and name.get(at + 1) is none | some('_' | ' ' | ')' | ']')
+}
+
 fn is_kept(name: Str, at: Int) -> Bool {
-  rest = name[at + 1..]
+  if is_minus(name, at) { return true }
   if name.get(at - 1) != 'x' { return starts_with_number(name[at..]) }
-  if rest.is_empty() or rest[0] is '_' | ' ' { return true }
-  starts_with_number(rest) and (name.has('_') or name.has(' '))
+  starts_with_number(name[at + 1..]) and (name.has('_') or name.has(' '))
 }
 
 // A name or a label without its separators, but with a space wherever a hyphen has one beside it.
@@ -63,14 +69,21 @@ fn outline(text: Str, is_shown: fn(Int) -> Bool) -> Text {
     kept.push_char(if is_shown(at) { Char(byte) } else { ' ' })
   }
 
-  kept.words().list().join(" ").replace("x- ", "x-|").replace("x -", "x|-").replace(" ", "")
+  var marked = kept.words().list().join(" ")
+  for end in "x1".chars {
+    marked = marked.replace("{end}- ", "{end}-|").replace("{end} -", "{end}|-")
+  }
+
+  marked.replace(" ", "")
 }
 
 test "every short name keeps just the hyphens that it should, against what they touched" {
+  alphabet = "x1-_ .{each("+", ")", "]")}".char_list()
   var names: List<Text> = [""]
   for _ in 0..6 {
-    names = names.flat_map(name => "x1-_ .+".char_list().map(next => "{name}{next}"))
-    for label in spellout.expand(names.filter(name => name.contains("x-")), Glossary.empty()) {
+    names = names.flat_map(name => alphabet.map(next => "{name}{next}"))
+    tried = names.filter(name => name.contains("x-") or name.contains("1-"))
+    for label in spellout.expand(tried, Glossary.empty()) {
       name = label.name
       expected = outline(name, at => match name[at] {
         '-' => is_kept(name, at)
@@ -79,6 +92,23 @@ test "every short name keeps just the hyphens that it should, against what they 
       })
 
       expect (name, outline(label.text, _ => true)) == (name, expected)
+    }
+  }
+}
+
+fn minuses(text: Str) -> Int {
+  List.filled_by(text.size, at => at).count(at => is_minus(text, at))
+}
+
+test "a minus is either shown or covered, and an entry covers just as many as it has" {
+  (first, second) = (each("x", "1"), each("x", "1", ")", "]"))
+  joints: List<Text> = ["", "_", "-", "-_", "- ", "_-"]
+  spellings = joints.flat_map(middle => joints.map(end => "{first}{middle}{second}{end}"))
+  for entry in spellings {
+    for label in spellout.expand(spellings, Glossary.of([(entry, "zebra")])) {
+      shown = label.pieces.count(piece => piece.text == "-")
+      covered = label.pieces.count(piece => piece.text.starts_with("zebra")) * minuses(entry)
+      expect (entry, label.name, shown + covered) == (entry, label.name, minuses(label.name))
     }
   }
 }

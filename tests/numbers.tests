@@ -16,6 +16,7 @@ const choices: List<Between> = [
   Between { text: "x", marks: "" },
   Between { text: "_x-", marks: "" },
   Between { text: "+", marks: "" },
+  Between { text: "-_", marks: "" },
   Between { text: "+-", marks: "-" },
 ]
 
@@ -23,7 +24,8 @@ fn Between.ends_number(self) -> Bool { @text != @marks }
 
 fn may_become(written: Between, shown: Between) -> Bool {
   if written.ends_number() == shown.ends_number() { return written.marks == shown.marks }
-  is_separator = written.ends_number() and not written.text.has('x') and not written.text.has('+')
+  has_symbol = written.text.has('+') or written.text == "-_"
+  is_separator = written.ends_number() and not written.text.has('x') and not has_symbol
   is_separator and (shown.text == "-{written.marks}" or shown.text == ".{written.marks}")
 }
 
