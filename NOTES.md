@@ -21,6 +21,9 @@ None.
     their alternatives and whether the label is complete stay as they were.
 12. Unless I ask for numbering, no label is numbered.
 13. Of the names that share a heading, the first in sorted order, by code point, keeps it.
+14. A minus that ends a word or a number, at the name's end or before an underscore, a space, `)` or
+    `]`, is never dropped, unless an entry that has it covers it. Such an entry never covers a name
+    without it.
 
 ## Other rules that a user would notice
 - A chosen whole word or guess is in lower case, and a meaning keeps the glossary's capitals. A
@@ -41,8 +44,10 @@ None.
 - A meaning may give a number an ending, as `q1` = "1st quarter" does. If it drops one, the piece is
   shown in parentheses too.
 - A symbol such as `%` stays in the label, against whatever it touched, unless the glossary has it.
-- An entry that ends in a letter and a hyphen, as `AA-` does, only covers a name in which that
-  hyphen is a symbol too. A hyphen alone is still a blank abbreviation.
+- An entry that ends in a minus, as `AA-` and `HER2-` do, only covers a name in which that hyphen is
+  a symbol too, so not `HER2-status`. A hyphen alone is still a blank abbreviation.
+- A minus that's a symbol isn't a separator between two numbers, so `t1-_5` = "from 1-5" is followed
+  by the piece, as it would be with a `+`.
 - `heading()` adds no capital if the first word of the first piece has one, as "pH" does.
 - A name that has only separators is its own label.
 - In the prose, these aren't taken for words: anything in backticks or a fenced block, a word with

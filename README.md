@@ -47,10 +47,11 @@ A name is split at underscores, hyphens, dots, spaces, capitals and digits. Lett
 together, as in `custaddr`, are one piece, so give those an entry in the glossary, or ask for them
 to be cut, as described below.
 
-A hyphen right after a letter stays in the label in two places. At the name's end, or before an
-underscore or a space, it's a symbol like `+`, in an entry too: `rating_AA-` is "rating AA-". Before
-a number, it stays if the name has an underscore or a space, unless an entry spans it: `price_t-1`
-is "price t-1", but `line-5` is "line 5".
+A hyphen right after a letter or a digit is a symbol like `+` at the name's end, or before an
+underscore, a space, `)` or `]`. That goes for an entry too. So `rating_AA-` is "rating AA-",
+`CD4-_count` is "CD 4- count", and an entry for `HER2-` doesn't cover `HER2_status`. Between a
+letter and a number, a hyphen stays if the name has an underscore or a space, unless an entry spans
+it: `price_t-1` is "price t-1", but `line-5` is "line 5".
 
 An entry covers a piece whatever its case, and `ord_no` covers `ORDNO` too. But an entry with a
 separator doesn't cover letters that make a common English word, so `val_id` leaves `is_valid`

@@ -170,7 +170,7 @@ fn Glossary.longest_entry(self, tokens: [Token]) -> Int {
   require not tokens.is_empty()
   claim 1 <= result <= tokens.size and (result == 1 or not tokens[0].is_hyphen())
 
-  // No entry starts with such a hyphen. Without its letter, it would be read as a separator.
+  // No entry starts with such a hyphen. Without what it ends, it would be read as a separator.
   if tokens[0].is_hyphen() { return 1 }
 
   var key = "", longest = 1

@@ -161,7 +161,7 @@ fn joined(pieces: [Piece]) -> Text {
 }
 
 // What goes between two pieces. A symbol stays against whatever it touched in the name, as in
-// "amount(usd)". A hyphen that's a symbol only ever touches the piece before it.
+// "amount(usd)". A hyphen that's a symbol only touches the piece before it, and a closing bracket.
 fn joint(previous: Piece, piece: Piece) -> Str {
   if piece.is_after_minus {
     return if would_join_number(previous, piece) { "- " } else { "-" }

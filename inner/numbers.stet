@@ -2,6 +2,7 @@
 import ./forms { is_scattered_in }
 import ./letters { chars_of }
 import ./parts
+import ./split
 
 pub fn find(text: Str) -> List<List<Char>> {
   claim result == numbers_in(text)
@@ -60,7 +61,7 @@ fn outline(text: Str) -> List<Char> {
   var found = List<Char>(), is_only_separated = false
   for at, c in chars {
     invariant found == outline_of(chars[..at])
-    invariant is_only_separated == ends_in_digit(parts.without_separators(chars[..at]))
+    invariant is_only_separated == ends_in_separated_digit(chars[..at])
 
     if letters.is_digit(c) {
       start = start_of_marks(chars, at)
@@ -70,7 +71,9 @@ fn outline(text: Str) -> List<Char> {
 
       found.extend(chars[start..at + 1])
       is_only_separated = true
-    } else if letters.is_letter(c) or not (c is '_' | '-' | '.' or letters.is_space(c)) {
+    } else if letters.is_letter(c)
+        or not (c is '_' | '-' | '.' or letters.is_space(c))
+        or split.is_closing_hyphen(chars, at - 1) {
       is_only_separated = false
     }
   }
@@ -118,7 +121,7 @@ pub spec fn outline_of(chars: [Char]) -> [Char] {
 
   start = before.size - marks_at_end(before)
   if earlier.is_empty() or ends_in_digit(chars[..start]) { return earlier + chars[start..] }
-  divider = if ends_in_digit(parts.without_separators(before)) { '_' } else { ' ' }
+  divider = if ends_in_separated_digit(before) { '_' } else { ' ' }
   earlier + [divider] + chars[start..]
 }
 
@@ -156,6 +159,17 @@ spec fn marks_at_end(chars: [Char]) -> Int {
 }
 
 spec fn ends_in_digit(chars: [Char]) -> Bool { chars.last() is some(c) and letters.is_digit(c) }
+
+// Whether there's a digit with only separators after it. The minus of 4-_ is a symbol.
+spec fn ends_in_separated_digit(chars: [Char]) -> Bool {
+  last = chars.last() else return false
+  before = chars[..chars.size - 1]
+  is_after_minus = before.last() == '-'
+    and ends_in_digit(before[..before.size - 1])
+    and (last == '_' or letters.is_space(last))
+  letters.is_digit(last)
+    or (parts.is_separator(last) and not is_after_minus and ends_in_separated_digit(before))
+}
 
 spec fn ends_in_letter(chars: [Char]) -> Bool { chars.last() is some(c) and letters.is_letter(c) }
 

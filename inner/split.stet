@@ -88,9 +88,12 @@ fn kind_at(chars: [Char], at: Size) -> Kind? {
 // Unlike a hyphen or a point, these never mean anything.
 fn is_plain_separator(c: Char) -> Bool { c == '_' or letters.is_space(c) }
 
-// Whether there's a hyphen here that separates nothing, as in rating_AA- and blood_O-_count.
-fn is_closing_hyphen(chars: [Char], at: Size) -> Bool {
-  is_hyphen_after_letter(chars, at) and (chars.get(at + 1).map(is_plain_separator) else true)
+// Whether there's a hyphen here that separates nothing, as in rating_AA-, CD4-_count and (AA-).
+pub fn is_closing_hyphen(chars: [Char], at: Int) -> Bool {
+  chars.get(at) == '-'
+    and chars.get(at - 1) is some(previous)
+    and (letters.is_letter(previous) or letters.is_digit(previous))
+    and (chars.get(at + 1).map(next => next is ')' | ']' or is_plain_separator(next)) else true)
 }
 
 fn is_hyphen_after_letter(chars: [Char], at: Int) -> Bool {

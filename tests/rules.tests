@@ -8,7 +8,7 @@ import ./helpers { rank }
 const parts: List<Text> = [
   "cust", "CUST", "Customer", "custom", "st", "street", "state", "ord", "order", "orders", "ln",
   "ordrs", "line", "os", "sol", "prod", "product", "of", "q", "1", "01", "2nd", "2.5", "²", "#",
-  "É", "xq", "cstm", "-1", ".5", "q-",
+  "É", "xq", "cstm", "-1", ".5", "q-", "1-", ")",
 ]
 
 const joints: List<Text> = ["_", "_", "_", "", "-", " ", "."]
@@ -99,7 +99,9 @@ fn numbers_to_keep(name: Str) -> List<Number> {
   chars = name.char_list()
   var blanked = "", found = List<Number>()
   for at, c in chars {
-    is_separator = without_separators("{c}").is_empty()
+    is_minus =
+      c == '-' and is_in_category(chars, at - 1, "N") and chars.get(at + 1) is some('_' | ' ')
+    is_separator = without_separators("{c}").is_empty() and not is_minus
     blanked.push_char(if is_in_number(chars, at) { c } else if is_separator { ' ' } else { '|' })
   }
 
