@@ -27,6 +27,8 @@ test "words that run together are cut apart, if the caller asks" {
   expect helpers.headings("SHIPDATE") == ["SHIPDATE"]
 }
 
+test "ids is a sure part" { expect headings("ORDERIDS") == ["Order ids"] }
+
 test "a whole word isn't cut, and nor is a short piece or one with an unknown part" {
   names = "password mileage membership ordered invalid IDNO EXTENDEDPRICE"
   expect labels(names, "Each order is kept.").all(label => label.pieces.size == 1)

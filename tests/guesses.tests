@@ -79,6 +79,12 @@ test "a whole word isn't lengthened" {
   expect spelled("vitamin_d", "The vitamin dose. ".repeat(20)) == "vitamin d"
 }
 
+test "ids is the plural of id, and so a whole word" {
+  prose = "Each order includes a date."
+  expect headings("order_ids ORDER_IDS", prose) == ["Order ids", "Order ids"]
+  expect first_label(each("order_ids", "ORDER_IDS", "orderIDs"), prose).is_complete()
+}
+
 test "an abbreviation isn't made a whole word by what only looks like a plural" {
   expect spelled("pers_id", "A person.") == "person id"
   expect spelled("los", "Nobody loses. " + "The length of stay. ".repeat(8)) == "length of stay"
