@@ -19,6 +19,21 @@ test "a plural in the prose makes its singular a whole word, and nothing shorter
   }
 }
 
+test "a common word's plural is a whole word, and counts toward it" {
+  silent = Lexicon.of([])
+  listed = Set.of(silent.all_whole_words())
+
+  // These aren't nouns, and nos and ups are more often abbreviations.
+  for word in common_words.difference(Set.of(["no", "up"])) {
+    if is_function_word(word) { continue }
+    plural = plural_of(word)
+    expect Lexicon.of([Passage { origin: :prose, words: [plural] }]).singular(plural) == word
+    expect silent.is_whole_word(plural) and listed.has(plural)
+  }
+
+  expect not silent.is_whole_word("nos") and not silent.is_whole_word("ups")
+}
+
 test "a word such as of or not has no plural" {
   silent = Lexicon.of([])
   for word in linking_words.keys() + function_words.keys() {
