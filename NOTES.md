@@ -60,6 +60,7 @@ None.
   doesn't either. No word is defined by itself or by its singular.
 - One of several meanings is only counted where the prose or a name has all of it.
 - A plural counts toward its singular, and the singular is offered if it's a known word that fits.
+  The only word of two letters that has a plural is `id`, so `ups` and `nos` aren't whole words.
 - Initials may count or skip a word such as "of", and both ways are offered. Two initials that only
   fit one place in the prose aren't offered, unless the prose defines them.
 - Where two initials aren't offered, their words are no evidence for the piece beside them. Two such

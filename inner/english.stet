@@ -60,8 +60,10 @@ pub fn possible_singulars(word: Str) -> List<Text> {
   if word.strip_suffix("ies") is some(stem) { singulars.push("{stem}y") }
   if word.strip_suffix("es") is some(stem) and takes_es(stem) { singulars.push(stem) }
 
-  // "Gas" and "bus" aren't plurals, and nor is pers.
-  singulars.filter(one => one.size >= 3 and not is_linking(one) and not is_function_word(one))
+  // "Gas" and "bus" aren't plurals, and nor is pers. The only noun of two letters is id.
+  singulars.filter(one => {
+    (one.size >= 3 or one == "id") and not is_linking(one) and not is_function_word(one)
+  })
 }
 
 // Whether this is likely to be a word whose plural adds "es". One that ends in a single s or z is
