@@ -1,4 +1,6 @@
 // The pieces that stand for "after", "before", "from" or "other".
+import random
+import spellout { Glossary }
 import ./helpers { first_label, headings, spelled }
 
 // The words of each reading of a name's first piece, from the best down.
@@ -21,4 +23,69 @@ test "but not in the other order" {
 test "or where a name has it there, or the prose defines it" {
   expect headings("oth_inc other_income") == ["Other income", "Other income"]
   expect headings("oth_inc", "Other (oth) income is kept.") == ["Other income"]
+}
+
+// A piece, the word that it abbreviates, and the points for its form.
+const clippings: List<(Text, Text, Int)> = [
+  ("aft", "after", 4),
+  ("bfr", "before", 4),
+  ("frm", "from", 4),
+  ("oth", "other", 4),
+  ("ot", "other", 0),
+  ("abt", "about", 3),
+  ("wth", "with", 4),
+]
+
+// A neighboring piece, and the first and last words of what it means.
+const neighbors: List<(Text, Text, Text)> = [
+  ("date", "date", "date"),
+  ("TAXES", "tax", "tax"),
+  ("xq", "purchase", "order"),
+]
+
+const fillers: List<Text> = ["date", "tax", "purchase", "order", "the", "of"]
+
+fn prose_points(times: Int) -> Int { [1, 2, 4, 8, 16, 32].count(step => times >= step) }
+
+fn times(wanted: [Text], phrases: [List<Text>]) -> Int {
+  phrases.sum(words => {
+    List.filled_by(words.size, at => at).count(at => words[at..].first_items(wanted.size) == wanted)
+  })
+}
+
+test "one is offered just where a plain search finds it, with the usual points" (seed: u32) {
+  var rng = random.new(seed), phrases = List<List<Text>>()
+  (piece, word, form_points) = clippings[rng.below(clippings.size)]
+  (left, _, last) = neighbors[rng.below(neighbors.size)]
+  (right, first, _) = neighbors[rng.below(neighbors.size)]
+  for _ in 0..1 + rng.below(8) {
+    phrases.push(List.filled_by(1 + rng.below(4), _ => {
+      if rng.below(3) == 0 { word } else { fillers[rng.below(fillers.size)] }
+    }))
+  }
+
+  others = phrases.split_off(rng.below(phrases.size + 1))
+  beside = [[last, word], [word, first]].map(pair => {
+    points = max(prose_points(times(pair, phrases)), if times(pair, others) > 0 { 3 } else { 0 })
+    if points > 0 { 2 + points } else { 0 }
+  })
+
+  used = prose_points(times([word], phrases)) + if times([word], others) > 0 { 3 } else { 0 }
+  is_offered = beside.sum() > 0 and word != "about" and word != "with"
+
+  labels = spellout.expand(
+    ["{left}_{piece}_{right}"] + others.map(words => words.join("_")),
+    Glossary.of([("xq", "purchase order")]),
+    "Taxes. " + phrases.map(words => words.join(" ")).join(", "),
+    max_alternatives: 99,
+  )
+  expect helpers.readings(labels[0].pieces[1])
+      .filter(one => one.words == word)
+      .map(one => one.score)
+    == if is_offered { [form_points + used + beside.sum()] } else { [] }
+}
+
+test "each is defined by a usual form in small letters, as about isn't" {
+  (piece, word, _) = each(clippings[..6])
+  expect spelled(piece, "Paid {word} ({piece}).") == if word == "about" { piece } else { word }
 }
