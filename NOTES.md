@@ -68,6 +68,10 @@ None.
 - A name's piece is only offered as a word if it's known from elsewhere, or else has at least five
   letters, has a vowel, abbreviates no other word, and isn't known words or pieces run together.
 - Neighbors count in either order, and across numbers and words such as "of".
+- To offer "after", "before", "from" or "other", nothing may come between it and the neighbor's
+  nearest word, so "from the date" doesn't count. In a name, a number or a symbol may. A meaning
+  adds points, but offers nothing. Only such pairs give points for a neighbor, and they give them to
+  both pieces. Such a word doesn't back two initials that only the names spell out.
 - What a two-letter piece means in one name doesn't carry over to another.
 - A hyphen that stays never changes a number. After a meaning that doesn't end in a letter, it's
   followed by a space, so with `t` = "tier 2", `price_t-1` is "price tier 2- 1".

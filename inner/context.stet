@@ -2,6 +2,7 @@
 import ./choice
 import ./cuts { Cuts }
 import ./definitions { Definition }
+import ./english
 import ./glossary { Glossary }
 import ./letters
 import ./lexicon { Fit, Lexicon }
@@ -9,12 +10,14 @@ import ./mentions { Mentions }
 import ./pairs { Pairs, shared_keys }
 import ./passages { Passage }
 import ./prose
+import ./qualifiers { Qualifiers, Side }
 import ./reading { Reading }
 import ./siblings { Trust }
 
 pub type Context {
   pub readonly glossary: Glossary,
   pub readonly pairs: Pairs,
+  pub readonly qualifiers: Qualifiers,
   // Each abbreviation's definitions, by their singulars. Of those that share them, it has the
   // first.
   pub readonly defined: Map<List<Char>, Map<List<Text>, Definition>>,
@@ -41,13 +44,15 @@ fn Context.of(pieces: [Passage], glossary: Glossary, text: Str, trust: Trust) ->
   var wording = prose.cased_wording(text)
   runs = prose.runs(text)
   defined = definitions.find(wording, runs)
-  for edit one in wording { one = letters.fold(one) }
   written = passages.from_glossary(glossary) + passages.from_prose(runs, glossary, defined)
   lexicon = Lexicon.of(written + siblings.words_in(pieces, glossary, defined, written, trust))
+  seen = Qualifiers.of(wording, glossary, pieces, lexicon)
+  for edit one in wording { one = letters.fold(one) }
   mentions = Mentions.of([Passage { origin: :prose, words: wording }] + pieces, lexicon)
   Context {
     glossary,
     pairs: Pairs.of(written + pieces, lexicon),
+    qualifiers: seen,
     defined: Map.of_pairs(defined.map((key, all) => (key, by_singulars(all, lexicon)))),
     lexicon,
     mentions,
@@ -72,13 +77,16 @@ pub data Options {
   candidates: List<Candidate>,
   // These are only offered where a neighbor backs them.
   held_back: List<Candidate>,
-  // For each sense that a neighbor could have, which of those it backs.
+  // For each sense that a neighbor could have, which initials among those it backs.
   backers: Map<Text, List<Size>>,
   // Whether those that are held back would be of the highest rank.
   is_open: Bool,
-  // The words that the piece shows to its neighbors. What's held back only shows its two words as
-  // one sense, so all that it backs is other initials that a name spells out right beside it.
+  // The words that the piece shows to its neighbors. Initials that are held back only show their
+  // two words as one sense, so all that they back is others that a name spells out right beside
+  // them.
   senses: Set<Text>,
+  // Whether any of the guesses, held back or not, is a word such as "from".
+  has_qualifier: Bool,
 }
 
 pub fn Context.options(self, written: Str) -> Options {
@@ -98,7 +106,10 @@ pub fn Context.options(self, written: Str) -> Options {
   var senses = Set.of(choice.contenders(readings).flat_map(one => @ends(one)))
   senses.add(own)
 
-  phrases = held_back.map(one => one.words.split(' ').map(word => @lexicon.singular(word)))
+  // The initials come first, so these have the same positions.
+  phrases = held_back
+    .filter(one => one.form is :initials)
+    .map(one => one.words.split(' ').map(word => @lexicon.singular(word)))
   is_open = choice.are_open_to_a_guess(readings)
   if is_open {
     senses.extend(phrases.map(phrase => "{phrase[0]} {phrase[phrase.size - 1]}"))
@@ -110,6 +121,8 @@ pub fn Context.options(self, written: Str) -> Options {
     backers: @backers(phrases),
     is_open,
     senses,
+    has_qualifier: readings.any(qualifiers.is_guess_of_one)
+      or held_back.any(qualifiers.is_guess_of_one),
   }
 }
 
@@ -132,7 +145,7 @@ fn Context.backers(self, phrases: [List<Text>]) -> Map<Text, List<Size>> {
   backers
 }
 
-// The candidates that were held back, and that one of these neighbors backs.
+// The initials that were held back, and that one of these neighbors backs.
 pub fn Options.backed_by(self, neighbors: [read Options]) -> List<Candidate> {
   claim every one in result { @held_back.has(one) }
 
@@ -147,6 +160,28 @@ pub fn Options.backed_by(self, neighbors: [read Options]) -> List<Candidate> {
 // The words that a piece also shows where those candidates are offered.
 pub fn Options.senses_among(self, neighbors: [read Options]) -> Set<Text> {
   if @is_open { Set.of(@backed_by(neighbors).flat_map(one => one.ends)) } else { Set() }
+}
+
+// The qualifiers that were held back.
+pub fn Options.held_qualifiers(self) -> List<Candidate> {
+  claim every one in result { @held_back.has(one) }
+
+  if @has_qualifier {
+    @held_back.filter(one => qualifiers.is_guess_of_one(one.reading))
+  } else {
+    []
+  }
+}
+
+// The readings of the highest rank, where some that were held back are offered too.
+pub fn Options.contenders_with(self, offered: [Candidate]) -> List<Reading> {
+  choice.contenders(@candidates.map(one => one.reading) + offered.map(one => one.reading))
+}
+
+// The singular of the word that some words have on one side.
+pub fn Context.edge(self, words: Str, side: Side) -> Text? {
+  phrase = prose.phrase_of(words)
+  @lexicon.singular(try if side is :left { phrase.first() } else { phrase.last() })
 }
 
 fn Context.ends(self, one: Reading) -> List<Text> {
@@ -172,7 +207,10 @@ pub fn Context.readings(self, written: Str) -> List<Reading> {
   meanings = @glossary.meanings(written)
   var readings = meanings.map(meaning => @glossary_reading(key, meaning))
   if @lexicon.is_whole_word(key) { readings.push(Reading(key, key, :whole_word)) }
-  fits = @with_definitions(key, @lexicon.longer_words(key) + @lexicon.phrases(key))
+  fits = @with_definitions(
+    key,
+    @lexicon.longer_words(key) + @lexicon.phrases(key) + @qualifiers.fits(key),
+  )
   for at, fit in fits {
     invariant every done in fits[..at] { @is_offered(done, key, meanings, readings) }
 
@@ -188,18 +226,21 @@ pub fn Context.held_back(self, written: Str) -> List<Reading> {
   claim reading.are_for(result, letters.fold(written), [])
 
   key = letters.fold(written)
-  if key.char_count() != 2 { return [] }
+  initials = if key.char_count() == 2 { @lexicon.phrases(key) } else { [] }
+  fits = initials + @qualifiers.fits(key)
+  if fits.is_empty() { return [] }
   meanings = @glossary.meanings(written).map(meaning => letters.fold(meaning))
-  @lexicon.phrases(key)
+  fits
     .filter(fit => @needs_backing(key, fit) and not meanings.has(fit.words.join(" ")))
     .map(fit => sighted(Reading(key, fit.words.join(" "), fit.form), fit))
 }
 
-// Some name in a schema has almost any two initials, as created_date has those of cd.
+// Some name in a schema has almost any two initials, as created_date has those of cd, and almost
+// any prose has "from".
 fn Context.needs_backing(self, key: Str, fit: Fit) -> Bool {
-  is_two_initials(key, fit)
-    and fit.sightings.is_only_in_names()
-    and not @is_defined_as(key, fit.words)
+  is_everywhere = (is_two_initials(key, fit) and fit.sightings.is_only_in_names())
+    or (fit.words is [word] and english.is_qualifier(word))
+  is_everywhere and not @is_defined_as(key, fit.words)
 }
 
 fn is_two_initials(key: Str, fit: Fit) -> Bool { fit.form is :initials and key.char_count() == 2 }

@@ -57,7 +57,8 @@ fn definition(abbreviation: Str, words: [Text], plain_words: Set<Text>) -> Defin
 
   // Neither "widgetId (widget)" nor "widgets (widget)" defines anything.
   last = try words.last()
-  if not plain_words.has(last) or english.possible_singulars(last).has(abbreviation) { return none }
+  if not (plain_words.has(last) or english.is_qualifier(last)) { return none }
+  if english.possible_singulars(last).has(abbreviation) { return none }
   form = try forms.shortening(Spelling.of(abbreviation), Spelling.of(last))
   Definition { words: [last], form }
 }

@@ -3,7 +3,7 @@
 // Words that link the parts of a phrase, as in "date of birth".
 const linking_words = word_set("a an and at by for from in of on or per the to with")
 
-// Words that end a phrase, and that nobody abbreviates in a name.
+// Words that end a phrase, and that are seldom abbreviated in a name.
 const function_words = word_set("""
   about after again also although always am any are as be because been before being between both
   but can cannot could did do does during each either every had has have he her here him his how
@@ -12,6 +12,9 @@ const function_words = word_set("""
   unless until upon us very was we were what when where whether which while who whom whose why will
   within without would yet you your
   """)
+
+// The only linking or function words that a piece is guessed to stand for, as in frm_dt.
+const qualifiers: List<Text> = ["after", "before", "from", "other"]
 
 // Words and abbreviations that often end a field's name.
 const field_words = word_set("""
@@ -34,6 +37,9 @@ fn word_set(words: Str) -> Set<Text> {
 pub fn is_linking(word: Str) -> Bool { linking_words.has(word) }
 
 pub fn is_function_word(word: Str) -> Bool { function_words.has(word) }
+
+// The word needn't be folded.
+pub fn is_qualifier(word: Str) -> Bool { qualifiers.any(one => word.equals_no_case_ascii(one)) }
 
 pub fn is_field_word(word: Str) -> Bool { field_words.has(word) }
 

@@ -8,7 +8,8 @@ import ./label { Label, Piece }
 import ./letters
 import ./pairs { Senses }
 import ./precedents { Precedents }
-import ./reading { Reading }
+import ./qualifiers { Side }
+import ./reading { Evidence, Reading }
 import ./split { Token }
 
 type Labeler {
@@ -32,6 +33,16 @@ type Labeler {
     identical(found.held_back.map(one => one.reading), @context.held_back(written))
       and reading.are_for(found.held_back.map(one => one.reading), letters.fold(written), [])
   }
+
+// What a piece sees of one that's beside it.
+data Neighbor {
+  side: Side,
+  senses: Senses,
+  // The words with which it could touch the piece. Only a piece that has a qualifier needs them.
+  edges: List<Text>,
+  // The qualifiers that it could stand for here.
+  qualifiers: List<Text>,
+}
 
 // Labels are worked out from this list, so that neither order nor repeats can matter.
 pub fn in_order(names: [Text]) -> List<Text> {
@@ -100,7 +111,8 @@ fn Labeler.label(self, name: Str, precedents: Precedents) -> Label {
   var pieces = List<Piece>()
   for at, token in tokens {
     backed = @options[token.written].backed_by(@options_beside(tokens, at))
-    beside = neighbors(tokens, at).map(other => @senses(tokens, other))
+      + @backed_qualifiers(tokens, at)
+    beside = neighbors(tokens, at).map(other => @neighbor(tokens, at, other))
     pieces.push(@piece(token, backed, beside, precedents))
   }
 
@@ -113,16 +125,59 @@ fn Labeler.options_beside(self, tokens: [Token], at: Size) -> List<read Options>
   neighbors(tokens, at).map(other => @options[tokens[other].written])
 }
 
-fn Labeler.senses(self, tokens: [Token], at: Size) -> Senses {
-  options = @options[tokens[at].written]
-  Senses { anywhere: options.senses, here: options.senses_among(@options_beside(tokens, at)) }
+fn Labeler.neighbor(self, tokens: [Token], at: Size, other: Size) -> Neighbor {
+  options = @options[tokens[other].written]
+  contenders = if options.has_qualifier {
+    options.contenders_with(@backed_qualifiers(tokens, other))
+  } else {
+    []
+  }
+
+  Neighbor {
+    side: side_of(at, other),
+    senses: Senses {
+      anywhere: options.senses,
+      here: options.senses_among(@options_beside(tokens, other)),
+    },
+    edges: if @options[tokens[at].written].has_qualifier { @edges(tokens, at, other) } else { [] },
+    qualifiers: contenders.filter(qualifiers.is_guess_of_one).map(one => one.words),
+  }
+}
+
+// The qualifiers that were held back, and that have been seen beside what a neighbor could be.
+fn Labeler.backed_qualifiers(self, tokens: [Token], at: Size) -> List<Candidate> {
+  claim every one in result { @options[tokens[at].written].held_back.has(one) }
+
+  @options[tokens[at].written].held_qualifiers().filter(one => {
+    neighbors(tokens, at).any(other => {
+      @context.qualifiers.is_backed(
+        one.reading.words,
+        side_of(at, other),
+        @edges(tokens, at, other),
+      )
+    })
+  })
+}
+
+// The words with which a neighbor could touch a piece. Its own qualifiers are among them, so that
+// "from other" backs both pieces of frm_oth.
+fn Labeler.edges(self, tokens: [Token], at: Size, other: Size) -> List<Text> {
+  written = tokens[other].written
+  options = @options[written]
+  offered = options.backed_by(@options_beside(tokens, other)) + options.held_qualifiers()
+  all = options.contenders_with(offered).map(one => one.words) + [written]
+  all.filter_map(words => @context.edge(words, side_of(other, at)))
+}
+
+fn side_of(at: Size, other: Size) -> Side {
+  if other < at { :left } else { :right }
 }
 
 fn Labeler.piece(
   self,
   token: Token,
   backed: [Candidate],
-  beside: [Senses],
+  beside: [Neighbor],
   precedents: Precedents,
 ) -> Piece {
   proved require @options.has(token.written)
@@ -152,7 +207,7 @@ fn Labeler.piece(
   decided
 }
 
-fn Labeler.readings(self, token: Token, backed: [Candidate], beside: [Senses]) -> List<Reading> {
+fn Labeler.readings(self, token: Token, backed: [Candidate], beside: [Neighbor]) -> List<Reading> {
   proved require @options.has(token.written)
   proved require every one in backed { @options[token.written].held_back.has(one) }
   claim are_drawn_from(result, @context.readings(token.written), @context.held_back(token.written))
@@ -178,25 +233,48 @@ fn is_telling(token: Token) -> Bool {
   token.kind is :letters and not english.is_linking(letters.fold(token.written))
 }
 
-fn Labeler.weigh(self, candidates: [Candidate], beside: [Senses]) -> List<Reading> {
+fn Labeler.weigh(self, candidates: [Candidate], beside: [Neighbor]) -> List<Reading> {
   claim reading.all_build_on(result, candidates.map(one => one.reading))
 
   ends = candidates.map(one => one.ends[..])
-  by_neighbor = beside.map(neighbor => @context.pairs.evidence(ends, neighbor))
+  by_neighbor = beside.map(neighbor => @context.pairs.evidence(ends, neighbor.senses))
   var readings = List<Reading>()
   for at, candidate in candidates {
     invariant readings.size == at
       and every i in 0..at { reading.builds_on(readings[i], candidates[i].reading) }
 
     var weighed = candidate.reading
-    for found in by_neighbor {
-      if found[at] is some(evidence) { weighed.support(evidence) }
+    for position, neighbor in beside {
+      found = stronger(by_neighbor[position][at], @evidence_in_order(candidate.reading, neighbor))
+      if found is some(evidence) { weighed.support(evidence) }
     }
 
     readings.push(weighed)
   }
 
   readings
+}
+
+// The evidence that a reading goes with a neighbor, where one of the two is a qualifier.
+fn Labeler.evidence_in_order(self, one: Reading, neighbor: Neighbor) -> Evidence? {
+  if not neighbor.edges.is_empty() and qualifiers.is_guess_of_one(one) {
+    return @context.qualifiers.evidence(one.words, neighbor.side, neighbor.edges)
+  }
+
+  if neighbor.qualifiers.is_empty() { return none }
+  edge = try @context.edge(one.words, neighbor.side)
+
+  // As with any neighbor, there's no evidence for the piece itself.
+  if edge == @context.lexicon.singular(one.abbreviation) { return none }
+  @context.qualifiers.evidence(edge, neighbor.side, neighbor.qualifiers)
+}
+
+fn stronger(a: Evidence?, b: Evidence?) -> Evidence? {
+  if a is some(first) and b is some(second) and second.points() > first.points() {
+    b
+  } else {
+    a else b
+  }
 }
 
 fn follow(precedents: Precedents, edit readings: List<Reading>) {

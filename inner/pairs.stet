@@ -34,10 +34,15 @@ pub fn Pairs.meet_in_prose(self, words: Set<Text>, others: Set<Text>) -> Bool {
 pub data Senses { anywhere: read Set<Text>, here: Set<Text> }
 
 // The evidence that a word goes with this partner.
-data Link { partner: Text, evidence: Evidence }
+pub data Link { partner: Text, evidence: Evidence }
+
+pub fn Link.of(partner: Str, sightings: Sightings) -> Link {
+  all = sightings.sources().map(source => Evidence.beside(partner, source))
+  Link { partner, evidence: all.min_by(one => -one.points()) else panic("a partner has been seen") }
+}
 
 // The strongest comes first, and ties go in alphabetical order.
-fn Link.order(self) -> (Int, Str) { (-@evidence.points(), @partner) }
+pub fn Link.order(self) -> (Int, Str) { (-@evidence.points(), @partner) }
 
 // For each reading, which begins and ends with the given words, the strongest evidence that it goes
 // with any of the words that its neighbor could be.
@@ -67,9 +72,7 @@ fn strongest_links(partners: Map<Text, Sightings>, neighbor: Senses) -> List<Lin
   only_here = shared_keys(partners, neighbor.here).filter(word => not neighbor.anywhere.has(word))
   var links = List<Link>()
   for partner in shared_keys(partners, neighbor.anywhere) + only_here {
-    all = partners[partner].sources().map(source => Evidence.beside(partner, source))
-    evidence = all.min_by(one => -one.points()) else panic("a partner has been seen")
-    links.push(Link { partner, evidence })
+    links.push(Link.of(partner, partners[partner]))
   }
 
   links.sort_by(link => link.order())

@@ -14,11 +14,11 @@ data Chunk { gap: Str, text: Str }
 // Leaves out whatever looks like a field name or an abbreviation, since writing about a database
 // often quotes those, and they'd then pass for whole words.
 pub fn runs(text: Str) -> List<Run> {
-  has_lower_case = text.char_list().any(c => unicode.is_lower(c))
+  capitals_abbreviate = has_lower_case(text)
   plain = backticks.without_code(text)
   var all: List<Run> = [Run { words: [] }]
   for chunk in chunks(plain) {
-    word = word_of(chunk, has_lower_case)
+    word = word_of(chunk, capitals_abbreviate)
     if word is none or not is_within_phrase(chunk.gap) { all.push(Run { words: [] }) }
     if word is some(folded) { all[all.size - 1].words.push(folded) }
   }
@@ -91,10 +91,17 @@ fn word_of(chunk: Chunk, capitals_abbreviate: Bool) -> Text? {
   chars = bare.char_list()
   if chars.is_empty() or not chars.all(c => letters.is_letter(c)) { return none }
   if chunk.gap.ends_with("`") { return none }
-  if capitals_abbreviate and chars[1..].any(c => unicode.is_upper(c)) { return none }
+  if capitals_abbreviate and has_late_capital(bare) { return none }
 
   word = letters.fold(bare)
   if english.is_function_word(word) or not could_be_word(word) { none } else { word }
+}
+
+pub fn has_lower_case(text: Str) -> Bool { text.chars.any(c => unicode.is_lower(c)) }
+
+// Whether there's a capital after the first letter.
+pub fn has_late_capital(word: Str) -> Bool {
+  word[letters.initial(word).utf8_size()..].chars.any(c => unicode.is_upper(c))
 }
 
 fn without_possessive(word: Str) -> Str { word.trim_suffix("'s").trim_suffix("’s") }

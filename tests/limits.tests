@@ -29,6 +29,14 @@ test "an abbreviation that the prose uses like a word counts as whole" {
   expect spelled("len", "A lens has a length.", [("len", "length")]) == "length"
 }
 
+test "a word such as from is only guessed beside a neighbor, and one such as about never is" {
+  prose = "The form is dated from the start date."
+  expect spelled("frm_dt", prose) == "form date"
+  expect spelled("frm_dt", prose + " The from date.") == "from date"
+  expect spelled("abt_tax", "It's about tax.") == "abt tax"
+  expect spelled("abt_tax", "", [("abt", "about")]) == "about tax"
+}
+
 test "a real word that nothing supplies can be cut wrongly" {
   (word, wrong) = each(("passport", "pass port"), ("passports", "pass ports"))
   cut = spellout.expand([word], Glossary.empty(), cut_apart: true)[0]

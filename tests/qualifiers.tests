@@ -25,6 +25,42 @@ test "or where a name has it there, or the prose defines it" {
   expect headings("oth_inc", "Other (oth) income is kept.") == ["Other income"]
 }
 
+test "nothing may come between the two, and a meaning or a query doesn't count" {
+  prose = each("From the date.", "Where from, date.", "See `from date`.", "Select all FROM date.")
+  expect offered("frm_date", prose, [("x", "from date")]).is_empty()
+  expect offered("frm_date", each("FROM DATE.", "The from-date.", "From dates.")) == ["from"]
+}
+
+test "it has to be at the end of a neighbor's words that it would touch" {
+  entries: List<(Text, Text)> = [("zc", "ZIP code")]
+  expect spelled("oth_zc", "The other ZIP code.", entries) == "other ZIP code"
+  expect spelled("oth_zc", "The other code.", entries) == "oth ZIP code"
+  expect spelled("oth_po_no other_purchase_order_no") == "other purchase order no"
+}
+
+test "it's evidence for its neighbor, but only where it could win" {
+  prose = "The from date. The data. The data."
+  expect first_label("frm_dt", prose).explain() == """
+    frm_dt: from date
+      frm = from (8 points: a word without its vowels; used 1 time in the prose; beside "date" 1 time in the prose)
+      dt = date (7 points: a word without its vowels; used 1 time in the prose; beside "from" 1 time in the prose)
+        or data (5 points: a word without its vowels; used 2 times in the prose)
+    """
+  expect spelled("frm_dt", prose, [("frm", "farm")]) == "farm dt"
+  expect spelled("dt_frm", prose) == "dt frm"
+  expect spelled("frm_dt", prose + " Sent from (frm).") == "from date"
+}
+
+test "two of them back each other" {
+  expect spelled("frm_oth", "It came from other ones.") == "from other"
+}
+
+test "it doesn't carry over to another name, or make a part likely" {
+  expect headings("frm_dt frm_no", "The from date is on the form.") == ["From date", "Form no"]
+  expect spellout.expand(["FRMDATE"], Glossary.empty(), "From date.", cut_apart: true)[0].text
+    == "FRMDATE"
+}
+
 // A piece, the word that it abbreviates, and the points for its form.
 const clippings: List<(Text, Text, Int)> = [
   ("aft", "after", 4),
