@@ -61,6 +61,9 @@ None.
 - One of several meanings is only counted where the prose or a name has all of it.
 - A plural counts toward its singular, and the singular is offered if it's a known word that fits.
   The only word of two letters that has a plural is `id`, so `ups` and `nos` aren't whole words.
+- A piece that only the names have, and that's one s short of a word in "us" or "is", is never
+  offered, even if that's just a common word. If the prose, a meaning or a name has the word, the
+  piece's own neighbors are still read by it, so "the ship status" makes `shp_statu` "ship statu".
 - Initials may count or skip a word such as "of", and both ways are offered. Two initials that only
   fit one place in the prose aren't offered, unless the prose defines them.
 - Where two initials aren't offered, their words are no evidence for the piece beside them. Two such

@@ -180,6 +180,7 @@ are "Total", "Total (3)" and "Total (2)". For 20,000 names with one heading, num
 | If an abbreviation has two meanings, the context chooses. If it can't, the piece stays as written, and no guess takes their place. | Use the phrase in the prose, or add a longer entry such as `order_st`. |
 | A word that only a name has is offered unless it looks like pieces run together. So `veh_no` beside `vehicleid` is "vehicleid no", and `transaction` isn't offered if some name has `trans`. | Use the real word in the prose, or give the abbreviation an entry. |
 | An abbreviation that the prose uses like a word counts as whole, as in "descr: the description". So do the parts of "cust-addr", and `len` if there's a "lens". It isn't spelled out, and its label is called complete. | Put it in backticks in the prose, or give it an entry. |
+| A name alone never makes a plural of a word that ends in "us" or "is", but it does of others. So `focal_len` makes "lens" a plural, and `ln_typ` beside it is "len type" with "The lens type is kept." | Give the shortened piece an entry, such as `len` = "length". |
 | "After", "before", "from" and "other" are only guessed in the places given above, so `frm_dt` is "form date" with "The form is dated from the start date." Other such words, like "about", "with" and "not", are never guessed, unless the prose defines the piece as one. | Put the two words side by side in the prose, or give the abbreviation an entry. |
 | With `cut_apart`, a real word that nothing supplies can be cut wrongly, as `passport` is into "pass port". Its label may still be called complete. | Use the word in the prose, or give it an entry. `piece.cut_from` tells you which labels to check. |
 | The glossary joins pieces, but doesn't decide where capitals and digits divide a name. `SKUIsActive` is divided like `APIsUsed`, and `addr1St` has the number `1St`, so entries for `sku` and `st` aren't used there. | Pass the name with an underscore there, as in `SKU_IsActive` or `addr1_St`, or add an entry for the piece as it's divided, such as `SKUIs`. |

@@ -105,6 +105,7 @@ pub fn Context.options(self, written: Str) -> Options {
   held_back = @held_back(written)
   var senses = Set.of(choice.contenders(readings).flat_map(one => @ends(one)))
   senses.add(own)
+  if @lexicon.full_word(own) is some(word) { senses.add(word) }
 
   // The initials come first, so these have the same positions.
   phrases = held_back

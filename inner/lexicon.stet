@@ -43,6 +43,8 @@ type Place { passage: Size, word: Size }
 pub type Lexicon {
   passages: List<Passage>,
   singulars: Map<Text, Text>,
+  // For a piece that only the names have, as statu, the word that it's one s short of.
+  full_words: Map<Text, Text>,
   // The families are filed by their first letter, and then by their singular.
   families: Map<Char, Map<Text, Family>>,
   whole_words: Set<Text>,
@@ -50,18 +52,21 @@ pub type Lexicon {
   starts: Map<(Char, Char), List<Place>>,
 }
 
-pub fn Lexicon.of(take passages: List<Passage>) -> Lexicon {
+pub fn Lexicon.of(take all: List<Passage>) -> Lexicon {
   var words = Set<Text>(), written_words = Set<Text>()
-  for passage in passages {
+  for passage in all {
     words.extend(passage.words)
     if passage.origin is not :name(_) { written_words.extend(passage.words) }
   }
 
-  var singulars = Map<Text, Text>(), whole_words = Set<Text>()
+  cut_off = Set.of(words.keys().filter(word => is_cut_off(word, words, written_words)))
+  if not cut_off.is_empty() { all = passages.without(all, word => cut_off.has(word)) }
+
+  var singulars = Map<Text, Text>(), full_words = Map<Text, Text>(), whole_words = Set<Text>()
   for word in words {
     possible = english.possible_singulars(word)
     if possible.first_where(stem => words.has(stem) or english.is_common(stem)) is some(stem) {
-      singulars[word] = stem
+      if cut_off.has(stem) { full_words[stem] = word } else { singulars[word] = stem }
     }
 
     // A name is no proof that its own pieces are whole.
@@ -72,7 +77,7 @@ pub fn Lexicon.of(take passages: List<Passage>) -> Lexicon {
   }
 
   var families = Map<Char, Map<Text, Family>>()
-  for at, passage in passages {
+  for at, passage in all {
     for position, word in passage.words {
       singular = singulars.get(word) else word
       edit family = families.get_or_insert(initial(word), Map())
@@ -86,19 +91,27 @@ pub fn Lexicon.of(take passages: List<Passage>) -> Lexicon {
     }
   }
 
-  starts = by_initials(families, passages)
-  Lexicon { passages, singulars, families, whole_words, starts }
+  starts = by_initials(families, all)
+  Lexicon { passages: all, singulars, full_words, families, whole_words, starts }
+}
+
+// A word that ends in "us" or "is" is seldom a plural, so a name that has it without its s has more
+// likely been cut off, as ship_statu was.
+fn is_cut_off(piece: Str, words: Set<Text>, written_words: Set<Text>) -> Bool {
+  (piece.ends_with("u") or piece.ends_with("i"))
+    and not (written_words.has(piece) or english.is_common(piece))
+    and (words.has("{piece}s") or english.is_common("{piece}s"))
 }
 
 fn by_initials(
   families: Map<Char, Map<Text, Family>>,
-  passages: [Passage],
+  all: [Passage],
 ) -> Map<(Char, Char), List<Place>> {
   var starts = Map<(Char, Char), List<Place>>()
   for first, alike in families {
     for _, family in alike {
       for place in family.places {
-        for second in forms.second_initials(passages[place.passage].words[place.word..]) {
+        for second in forms.second_initials(all[place.passage].words[place.word..]) {
           starts.get_or_insert((first, second), []).push(place)
         }
       }
@@ -113,6 +126,8 @@ fn Family.new(singular: Str) -> Family {
 }
 
 pub fn Lexicon.singular(self, word: Str) -> Text { @singulars.get(word) else word }
+
+pub fn Lexicon.full_word(self, piece: Str) -> Text? { @full_words.get(piece) }
 
 pub fn Lexicon.singulars_of(self, words: [Text]) -> List<Text> {
   words.map(word => @singular(word))

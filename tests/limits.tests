@@ -29,6 +29,12 @@ test "an abbreviation that the prose uses like a word counts as whole" {
   expect spelled("len", "A lens has a length.", [("len", "length")]) == "length"
 }
 
+test "a name makes a plural of a word that doesn't end in us or is" {
+  prose = "The lens type is kept."
+  expect spelled("ln_typ focal_len", prose) == "len type"
+  expect spelled("ln_typ focal_len", prose, [("len", "length")]) == "lens type"
+}
+
 test "a word such as from is only guessed beside a neighbor, and one such as about never is" {
   prose = "The form is dated from the start date."
   expect spelled("frm_dt", prose) == "form date"

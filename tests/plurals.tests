@@ -44,7 +44,8 @@ test "such a name changes nothing in another's label, wherever the word is from"
   expect beside[..names.size].map(label => label.explain()) == alone.map(label => label.explain())
 }
 
-test "nor does it where only the word's own plural is known" {
+test "nor does it where only the word's own plural is known, or the word is just common" {
+  expect spelled("stat ship_statu") == "stat"
   expect spelled("stat ship_statu", "The statuses are kept.") == "status"
 }
 
