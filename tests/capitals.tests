@@ -1,7 +1,7 @@
-// Clips words of several alphabets in each way, and writes the result in both cases.
+// What a name's capitals change, and what they don't.
 import spellout { Glossary }
 import unicode
-import ./helpers
+import ./helpers { first_label, headings }
 
 const phrases: List<Text> = [
   "ποσοτητα πωλησης",
@@ -35,4 +35,11 @@ test "a piece has the same guesses in capitals as in small letters" {
   initials = phrase.words().map(word => unicode.upper(word.first_chars(1))).join("")
   prose = "{phrase} ({initials})"
   expect guesses(capitals, prose) == guesses(names, prose)
+}
+
+test "an ß among capitals divides nothing" {
+  prose = "Die straße ist da."
+  expect headings("STRAßE STRAßE_ID", prose) == ["Straße", "Straße id"]
+  expect first_label(each("STRAßE", "STRAßE_ID"), prose).is_complete()
+  expect first_label("STRAßE", prose).pieces.size == 1
 }
