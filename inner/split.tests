@@ -45,3 +45,27 @@ test "only separators are left out" (name: Text) {
   expect dropped.char_list().all(c => c is '_' | '-' | '.' or letters.is_space(c))
   expect found.all(token => not token.written.is_empty())
 }
+
+test "an ß right after two capitals is like another capital, but never starts a word" {
+  var names: List<Text> = [""]
+  for _ in 0..6 {
+    names =
+      names.flat_map(name => ["A", "U\u{308}", "ß", "e", "s", "_"].map(next => "{name}{next}"))
+    for name in names {
+      // A Z stands in for each such ß.
+      var like = copy name
+      for _ in 0..4 {
+        for first in ["A", "U\u{308}", "Z"] {
+          for second in ["A", "U\u{308}", "Z"] {
+            like = like.replace("{first}{second}ß", "{first}{second}Z")
+          }
+        }
+      }
+
+      if like == name { continue }
+      expect (name, cut(name)) == (name, cut(like).replace("|Z", "Z").replace("Z", "ß"))
+    }
+  }
+}
+
+test "any other ß is a small letter" { expect cut("AßE_maßID_FUßBall") == "Aß|E|maß|ID|FUß|Ball" }
