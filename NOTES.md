@@ -35,6 +35,8 @@ None.
   doesn't cover `is_valid`. Words such as "us" and "am" are common, but a plural such as "pages"
   isn't unless it's listed. A separator at an entry's start or end divides nothing.
 - Where entries overlap in a name, the one that starts first is taken, and then the longest.
+- An ß that counts as a capital never starts a piece, so `MAßnahme` is one. In the prose, an ß is
+  always a small letter.
 - A single letter is never guessed.
 - A point or a minus sign before a digit is part of the number, unless it follows a letter. So is
   the sign of `-.5`, and the ending of `1st` or `22nd`. Any other sign, such as `+` or `−` (U+2212),

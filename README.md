@@ -43,9 +43,9 @@ demo/main.stet labels a whole table.
 | A reading | Its `words`, `form`, `score` and `evidence`. |
 
 ## How it chooses
-A name is split at underscores, hyphens, dots, spaces, capitals and digits. Letters that run
-together, as in `custaddr`, are one piece, so give those an entry in the glossary, or ask for them
-to be cut, as described below.
+A name is split at underscores, hyphens, dots, spaces, capitals and digits. An ß right after two
+capitals counts as a capital, so `STRAßE` is one piece. So are letters that run together, as in
+`custaddr`, so give those an entry in the glossary, or ask for them to be cut, as described below.
 
 A hyphen right after a letter or a digit is a symbol like `+` at the name's end, or before an
 underscore, a space, `)` or `]`. That goes for an entry too. So `rating_AA-` is "rating AA-",

@@ -26,6 +26,7 @@ pub fn tokens(name: Str) -> List<Token> {
   claim is_split_into(name, result) and every token in result { token.cut_from.is_empty() }
 
   chars = name.char_list()
+  cased = letters.cased(name)
   has_other_separator = chars.any(is_plain_separator)
   var found = List<Token>(), gap = ""
   for at, c in chars {
@@ -48,7 +49,7 @@ pub fn tokens(name: Str) -> List<Token> {
 
     if gap.is_empty() and not found.is_empty() {
       edit last = found[found.size - 1]
-      if last.kind == kind and is_continued(chars, at, kind) {
+      if last.kind == kind and is_continued(c, cased, at, kind) {
         last.written.push_char(c)
         proof lengthening(before, found, [c])
         continue
@@ -100,10 +101,11 @@ fn is_hyphen_after_letter(chars: [Char], at: Int) -> Bool {
   chars.get(at) == '-' and chars.get(at - 1) is some(previous) and letters.is_letter(previous)
 }
 
-// Whether a character goes on from the one before it, which is of the same kind.
-fn is_continued(chars: [Char], at: Size, kind: Kind) -> Bool {
+// Whether a character goes on from the one before it, which is of the same kind. No word starts
+// with an ß, even one that counts as a capital.
+fn is_continued(c: Char, cased: [Char], at: Size, kind: Kind) -> Bool {
   match kind {
-    :letters => not starts_word(chars, at)
+    :letters => c == 'ß' or not starts_word(cased, at)
     :number => true
     :symbol => false
   }
