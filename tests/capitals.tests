@@ -43,3 +43,19 @@ test "an ß among capitals divides nothing" {
   expect first_label(each("STRAßE", "STRAßE_ID"), prose).is_complete()
   expect first_label("STRAßE", prose).pieces.size == 1
 }
+
+test "a short whole word keeps its capitals, if they stand out in its name" {
+  expect headings("US_sales IT_cost orderID TYPE_A US_SALES ORDER_id")
+    == ["US sales", "IT cost", "Order ID", "Type A", "Us sales", "Order id"]
+  expect headings("vitamin_A vitamin_B") == ["Vitamin A", "Vitamin B"]
+  expect headings("type_O", "", [("op", "O positive")]) == ["Type O"]
+  expect headings("order_ids ORDER_IDS orderIDs", "Each order includes a date.")
+    == ["Order ids", "Order ids", "Order IDs"]
+}
+
+test "a meaning, a guess and the parts of a cut don't" {
+  expect headings("US_sales", "", [("us", "United States")]) == ["United States sales"]
+  expect headings("due_AMT", "The amount.") == ["Due amount"]
+  expect spellout.expand(["SHIPTO_date"], Glossary.empty(), cut_apart: true)[0].heading()
+    == "Ship to date"
+}

@@ -22,7 +22,7 @@ test "so does one that ends a number, or comes before a closing bracket" {
 test "an entry that ends in a number and a minus only covers a name that has the minus" {
   entries: List<(Text, Text)> = [("HER2-", "HER2 negative"), ("HER2+", "HER2 positive")]
   expect headings("HER2_status HER2-_status HER2+_status", "", entries)
-    == ["Her 2 status", "HER2 negative status", "HER2 positive status"]
+    == ["HER 2 status", "HER2 negative status", "HER2 positive status"]
 }
 
 test "an entry for what follows such a hyphen doesn't take it along" {
