@@ -59,3 +59,45 @@ test "a meaning, a guess and the parts of a cut don't" {
   expect spellout.expand(["SHIPTO_date"], Glossary.empty(), cut_apart: true)[0].heading()
     == "Ship to date"
 }
+
+// Where a whole word keeps its capitals.
+type Keeping = everywhere | beside_a_small_letter | nowhere
+
+// A piece, and whether it has a small letter.
+const pieces: List<(Text, Keeping, Bool)> = [
+  ("A", :everywhere, false),
+  ("E\u{301}", :everywhere, false),
+  ("US", :beside_a_small_letter, false),
+  ("TAX", :beside_a_small_letter, false),
+  ("E\u{301}TÉ", :beside_a_small_letter, false),
+  ("ΦΩΣ", :beside_a_small_letter, false),
+  ("İL", :beside_a_small_letter, false),
+  ("MAß", :beside_a_small_letter, false),
+  ("IDs", :beside_a_small_letter, true),
+  ("FEEs", :beside_a_small_letter, true),
+  ("DATE", :nowhere, false),
+  ("GRÖßE", :nowhere, false),
+  ("DATEs", :nowhere, true),
+  ("As", :nowhere, true),
+  ("Tax", :nowhere, true),
+  ("größe", :nowhere, true),
+  ("日付", :nowhere, false),
+  ("ⅷ", :nowhere, false),
+  ("2nd", :nowhere, true),
+]
+
+test "any two pieces keep just the capitals that they should, and nothing else changes" {
+  pair = [each(pieces), each(pieces)]
+  name = pair.map(piece => piece.0).join("_")
+  prose = "Été, é, φως, İl, maß, größe, 日付."
+  label = first_label(name, prose)
+  lowered = first_label(unicode.lower(name), prose)
+  expect label.is_complete() and unicode.lower(label.text) == lowered.text
+  for at, (written, keeping, _) in pair {
+    is_kept =
+      keeping is :everywhere or (keeping is :beside_a_small_letter and pair.any(piece => piece.2))
+    expect label.pieces[at].text
+      == if is_kept { unicode.nfc(written) } else { lowered.pieces[at].text }
+    expect helpers.readings(label.pieces[at]) == helpers.readings(lowered.pieces[at])
+  }
+}
