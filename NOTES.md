@@ -24,10 +24,14 @@ None.
 14. A minus that ends a word or a number, at the name's end or before an underscore, a space, `)` or
     `]`, is never dropped, unless an entry that has it covers it. Such an entry never covers a name
     without it.
+15. Keeping my capitals changes nothing but the case of a label.
 
 ## Other rules that a user would notice
-- A chosen whole word or guess is in lower case, and a meaning keeps the glossary's capitals. A
-  piece with no winner keeps its own case, and only `heading()` may give it a capital.
+- A chosen guess is in lower case, and so is a whole word unless it keeps its capitals. Even then,
+  its reading's `words` are. A meaning keeps the glossary's capitals. A piece with no winner keeps
+  its own case, and only `heading()` may give it a capital.
+- For keeping capitals, a letter and its accents count as one. The s of `IDs` is a small letter of
+  its name, but an ß that counts as a capital isn't.
 - The glossary ignores case, letter for letter, so `Σ` matches `σ` and `ς`, but `SS` doesn't match
   `ß`. A name may leave out an entry's separators but not add any: `ord_no` covers `OrdNo`, and
   `mid` doesn't cover `m_id`. It has to have the entry's numbers, so `q1_1` doesn't cover `q11`.

@@ -94,6 +94,10 @@ date", but "its id from a clerk" does nothing for `frm_id`.
 | The prose defines it | 4 |
 | A neighbor backed it where it won elsewhere in the names, and there's no winner here otherwise | 3 |
 
+A piece that's read as a whole word keeps its capitals if it's a single capital, as in `TYPE_A`. So
+does one of two or three capitals, perhaps with a small s after them, if its name has a small letter
+anywhere, as in `US_sales` and `orderIDs`. The parts of a cut don't.
+
 A guess can still be wrong, most of all when the right word is nowhere in what you passed. Words in
 any alphabet are matched, but the common words and the plurals that it knows are English.
 
@@ -180,6 +184,7 @@ are "Total", "Total (3)" and "Total (2)". For 20,000 names with one heading, num
 | If an abbreviation has two meanings, the context chooses. If it can't, the piece stays as written, and no guess takes their place. | Use the phrase in the prose, or add a longer entry such as `order_st`. |
 | A word that only a name has is offered unless it looks like pieces run together. So `veh_no` beside `vehicleid` is "vehicleid no", and `transaction` isn't offered if some name has `trans`. | Use the real word in the prose, or give the abbreviation an entry. |
 | An abbreviation that the prose uses like a word counts as whole, as in "descr: the description". So do the parts of "cust-addr", and `len` if there's a "lens". It isn't spelled out, and its label is called complete. | Put it in backticks in the prose, or give it an entry. |
+| A name that's all capitals can't show which of them matter, so `US_SALES` is "Us sales". | Add an entry, such as `us` = "US". |
 | A name alone never makes a plural of a word that ends in "us" or "is", but it does of others. So `focal_len` makes "lens" a plural, and `ln_typ` beside it is "len type" with "The lens type is kept." | Give the shortened piece an entry, such as `len` = "length". |
 | "After", "before", "from" and "other" are only guessed in the places given above, so `frm_dt` is "form date" with "The form is dated from the start date." Other such words, like "about", "with" and "not", are never guessed, unless the prose defines the piece as one. | Put the two words side by side in the prose, or give the abbreviation an entry. |
 | With `cut_apart`, a real word that nothing supplies can be cut wrongly, as `passport` is into "pass port". Its label may still be called complete. | Use the word in the prose, or give it an entry. `piece.cut_from` tells you which labels to check. |
@@ -200,7 +205,7 @@ and proved.stet. The rows on a label's text and its numbers leave out any "(2)" 
 | A whole word, or a piece that an entry covers, is never cut. | This is proved of a name that has only such pieces. In any other, it's only proved that `cut_from` never lists one, and it's tested that `cut_from` shows every cut. Finding whole words, the other reasons to spare a piece, which way is chosen, and `piece.ways` are only tested. |
 | With `number_shared`, no two different names get the same heading, ignoring case. | |
 | A label is numbered exactly when you ask for it and a name that sorts before it has the same heading without numbering. It then has a space and a number from 2 up, in parentheses, after the text that it would have had. Its pieces and their alternatives stay as they were. | Which number it gets, and which name it cites, are only tested. |
-| A piece's text is its chosen words, perhaps followed by the piece in parentheses. With nothing chosen, it's exactly as written. | That the parentheses only appear when they're needed is only tested. |
+| A piece's text is its chosen words, perhaps followed by the piece in parentheses. A whole word may differ from those in case. With nothing chosen, it's exactly as written. | That the parentheses only appear when they're needed is only tested, and so is which words keep their capitals. That those differ in nothing but case, and how an accent was typed, is checked as each is kept. |
 | A label has every digit, point and sign of its name's numbers, in order. Each number is there unchanged, except that a meaning from the glossary may put one hyphen or one point where the name has only separators between two. It has no other number, unless a chosen meaning from the glossary has one. | A point or a hyphen right after a letter isn't part of a number, so `p.05` is "p 05". Keeping the ending of `1st` in a meaning is only tested. That a guess has no digit is checked as each is made. |
 | If an entry covers a piece, no guess is chosen for it. A chosen meaning comes from an entry that counts for the piece, as described above, and whose abbreviation has the piece's numbers. If the entries that count all agree, their meaning is chosen. An entry that's written just like the piece always counts. | That an entry such as `ord_no` or `q1` is found in a name, and joins its pieces into one, is only tested. So are which other spellings an entry covers, such as another case, and tidying a meaning's spaces. |
 | A chosen guess has the piece's letters in order, ignoring case. | This is checked as each guess is made. It's proved that the check passes no bad guess, and that no guess skips it. |

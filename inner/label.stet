@@ -1,5 +1,6 @@
 // What the caller gets back, and how its text is put together.
 import unicode
+import ./capitals
 import ./choice
 import ./forms
 import ./glossary { Glossary }
@@ -36,7 +37,10 @@ pub type Piece {
   is_bare_symbol: Bool,
 }
   claim if @outcome is :chosen(winner) {
-    @text == winner.words or @text == "{winner.words} ({@written})"
+    @text == winner.words
+      or @text == "{winner.words} ({@written})"
+      // Keeping a whole word's capitals changes nothing but its case.
+      or (winner.form is :whole_word and letters.fold(@text) == winner.words)
   } else {
     @text == @written
   }
@@ -60,6 +64,7 @@ internal fn Piece.decide(
   take readings: List<Reading>,
   ways: [List<Text>],
   max_alternatives: Size,
+  name_has_small_letter: Bool,
 ) -> Piece {
   claim result.written == token.written and is_decided_from(result, old readings, max_alternatives)
   claim result.cut_from == token.cut_from
@@ -78,7 +83,8 @@ internal fn Piece.decide(
   Piece {
     written: token.written,
     text: if outcome is :chosen(winner) {
-      keeping_numbers(token.written, winner.words)
+      capitals.kept(token, winner, name_has_small_letter)
+        else keeping_numbers(token.written, winner.words)
     } else {
       token.written
     },

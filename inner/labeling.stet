@@ -1,4 +1,5 @@
 // Labels a list of names, weighing each piece's readings against the pieces beside it.
+import ./capitals
 import ./choice
 import ./context { Candidate, Context, Options }
 import ./cuts { Cuts }
@@ -108,12 +109,13 @@ fn Labeler.label(self, name: Str, precedents: Precedents) -> Label {
   claim are_those_of(result.pieces, @cuts.split(name, @context.glossary))
 
   tokens = @cuts.split(name, @context.glossary)
+  has_small_letter = capitals.has_small_letter(name)
   var pieces = List<Piece>()
   for at, token in tokens {
     backed = @options[token.written].backed_by(@options_beside(tokens, at))
       + @backed_qualifiers(tokens, at)
     beside = neighbors(tokens, at).map(other => @neighbor(tokens, at, other))
-    pieces.push(@piece(token, backed, beside, precedents))
+    pieces.push(@piece(token, backed, beside, precedents, has_small_letter))
   }
 
   proof split.splitting_loses_nothing(name, tokens)
@@ -179,6 +181,7 @@ fn Labeler.piece(
   backed: [Candidate],
   beside: [Neighbor],
   precedents: Precedents,
+  name_has_small_letter: Bool,
 ) -> Piece {
   proved require @options.has(token.written)
   proved require every one in backed { @options[token.written].held_back.has(one) }
@@ -196,7 +199,13 @@ fn Labeler.piece(
     @context.readings(token.written),
     @context.held_back(token.written),
   )
-  decided = Piece.decide(token, readings, @cuts.parts_of(token.written), @max_alternatives)
+  decided = Piece.decide(
+    token,
+    readings,
+    @cuts.parts_of(token.written),
+    @max_alternatives,
+    name_has_small_letter,
+  )
   proof label.deciding_is_faithful(
     decided,
     weighed,

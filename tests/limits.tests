@@ -29,6 +29,11 @@ test "an abbreviation that the prose uses like a word counts as whole" {
   expect spelled("len", "A lens has a length.", [("len", "length")]) == "length"
 }
 
+test "a name that's all capitals loses those of a short word" {
+  expect spelled("US_SALES") == "us sales"
+  expect spelled("US_SALES", "", [("us", "US")]) == "US sales"
+}
+
 test "a name makes a plural of a word that doesn't end in us or is" {
   prose = "The lens type is kept."
   expect spelled("ln_typ focal_len", prose) == "len type"

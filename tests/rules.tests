@@ -174,7 +174,11 @@ fn expect_rules(given: Sample) {
 
       if winner.form is :glossary { continue }
       expect given.entries.all(((abbreviation, _)) => plain(abbreviation) != plain(piece.written))
-      expect is_scattered_in(caseless(plain(piece.written)), caseless(piece.text))
+      if winner.form is :whole_word {
+        expect plain(piece.text) == plain(piece.written)
+      } else {
+        expect is_scattered_in(caseless(plain(piece.written)), caseless(piece.text))
+      }
     }
   }
 }
