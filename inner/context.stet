@@ -179,9 +179,15 @@ pub fn Options.contenders_with(self, offered: [Candidate]) -> List<Reading> {
   choice.contenders(@candidates.map(one => one.reading) + offered.map(one => one.reading))
 }
 
-// The singular of the word that some words have on one side.
-pub fn Context.edge(self, words: Str, side: Side) -> Text? {
-  phrase = prose.phrase_of(words)
+// The singular of the word that a reading has on one side.
+pub fn Context.edge(self, one: Reading, side: Side) -> Text? {
+  // A piece may have thousands of guesses, and those are folded words already.
+  phrase = if one.form is :glossary {
+    prose.phrase_of(one.words)
+  } else {
+    one.words.split(' ').map(word => copy word)
+  }
+
   @lexicon.singular(try if side is :left { phrase.first() } else { phrase.last() })
 }
 

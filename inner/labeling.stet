@@ -167,8 +167,8 @@ fn Labeler.edges(self, tokens: [Token], at: Size, other: Size) -> List<Text> {
   written = tokens[other].written
   options = @options[written]
   offered = options.backed_by(@options_beside(tokens, other)) + options.held_qualifiers()
-  all = options.contenders_with(offered).map(one => one.words) + [written]
-  all.filter_map(words => @context.edge(words, side_of(other, at)))
+  edges = options.contenders_with(offered).filter_map(one => @context.edge(one, side_of(other, at)))
+  edges + [@context.lexicon.singular(letters.fold(written))]
 }
 
 fn side_of(at: Size, other: Size) -> Side {
@@ -271,7 +271,7 @@ fn Labeler.evidence_in_order(self, one: Reading, neighbor: Neighbor) -> Evidence
   }
 
   if neighbor.qualifiers.is_empty() { return none }
-  edge = try @context.edge(one.words, neighbor.side)
+  edge = try @context.edge(one, neighbor.side)
 
   // As with any neighbor, there's no evidence for the piece itself.
   if edge == @context.lexicon.singular(one.abbreviation) { return none }
