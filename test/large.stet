@@ -84,6 +84,8 @@ fn main() {
     "",
     "customer customer address address ".repeat(3_000).trim(),
   )
+  check("frm_dt_US_2-_".repeat(20_000), "The from date.", "from date US 2- ".repeat(20_000).trim())
+  check("AA" + "ß".repeat(500_000), "", "AA" + "ß".repeat(500_000))
   check("of_".repeat(100_000), "of ".repeat(100_000), "of ".repeat(100_000).trim())
   check("x".repeat(1_000_000), "xa ".repeat(1_000), "x".repeat(1_000_000))
   check("9".repeat(1_000_000), "(".repeat(1_000_000), "9".repeat(1_000_000))
