@@ -1,7 +1,11 @@
 # Notes
 
 ## Open questions about the spec
-None.
+- **May the piece beside `statu` still be read by "status"?** The ticket says both that the shortened
+  piece doesn't get the word's evidence and that its own label is as today. I kept the label, so
+  "the ship status" still makes `shp_statu` "ship statu", and the evidence now cites "status".
+- **Does "right beside" pass over words such as "the"?** Other neighbors do, but "from the date" is
+  everywhere, so I took it strictly. That prose doesn't offer "from" for `frm_dt`.
 
 ## Rules that always hold
 1. My glossary is never overruled by a guess, and an entry that's written exactly like my piece
@@ -69,7 +73,7 @@ None.
   The only word of two letters that has a plural is `id`, so `ups` and `nos` aren't whole words.
 - A piece that only the names have, and that's one s short of a word in "us" or "is", is never
   offered, even if that's just a common word. If the prose, a meaning or a name has the word, the
-  piece's own neighbors are still read by it, so "the ship status" makes `shp_statu` "ship statu".
+  piece's own neighbors are still read by it.
 - Initials may count or skip a word such as "of", and both ways are offered. Two initials that only
   fit one place in the prose aren't offered, unless the prose defines them.
 - Where two initials aren't offered, their words are no evidence for the piece beside them. Two such
@@ -95,7 +99,7 @@ None.
 - A part is only sure by an entry that covers it alone, so `ln1` doesn't make the `LN` of `ADDRLN1`
   sure.
 - A piece is spared if it abbreviates any whole word or its plural. A part is only likely by a word
-  that a guess could use, so not by "from", or by a plural that nothing has.
+  that a guess could use anywhere, so not by "from", or by a plural that nothing has.
 - The words that a part could be are those that it would show to a neighbor: itself, and the first
   and last words of its readings of the highest rank. Only the prose backs a way, and not a meaning
   or a name.

@@ -200,7 +200,7 @@ and proved.stet. The rows on a label's text and its numbers leave out any "(2)" 
 |-|-|
 | There's one label for each name, in the names' order. | |
 | A name's label and evidence are the same however the names are ordered or repeated. | That the order of the glossary's pairs doesn't matter is only tested. |
-| A label's pieces are all of its name, in order, apart from separators, so no cut changes a letter. Its text is the pieces' texts, in order, with at most a hyphen and a space between two. A name with no pieces is its own label. | Where a name is cut, where the spaces go, and which hyphens stay are only tested. |
+| A label's pieces are all of its name, in order, apart from separators, so no cut changes a letter. Its text is the pieces' texts, in order, with at most a hyphen and a space between two. A name with no pieces is its own label. | Where a name is cut, where the spaces go, and which hyphens stay are only tested. That includes keeping the minus of `HER2-`, since the proof takes it for a separator. |
 | Nothing is cut without `cut_apart`. | |
 | A whole word, or a piece that an entry covers, is never cut. | This is proved of a name that has only such pieces. In any other, it's only proved that `cut_from` never lists one, and it's tested that `cut_from` shows every cut. Finding whole words, the other reasons to spare a piece, which way is chosen, and `piece.ways` are only tested. |
 | With `number_shared`, no two different names get the same heading, ignoring case. | |
@@ -209,7 +209,7 @@ and proved.stet. The rows on a label's text and its numbers leave out any "(2)" 
 | A label has every digit, point and sign of its name's numbers, in order. Each number is there unchanged, except that a meaning from the glossary may put one hyphen or one point where the name has only separators between two. It has no other number, unless a chosen meaning from the glossary has one. | A point or a hyphen right after a letter isn't part of a number, so `p.05` is "p 05". Keeping the ending of `1st` in a meaning is only tested. That a guess has no digit is checked as each is made. |
 | If an entry covers a piece, no guess is chosen for it. A chosen meaning comes from an entry that counts for the piece, as described above, and whose abbreviation has the piece's numbers. If the entries that count all agree, their meaning is chosen. An entry that's written just like the piece always counts. | That an entry such as `ord_no` or `q1` is found in a name, and joins its pieces into one, is only tested. So are which other spellings an entry covers, such as another case, and tidying a meaning's spaces. |
 | A chosen guess has the piece's letters in order, ignoring case. | This is checked as each guess is made. It's proved that the check passes no bad guess, and that no guess skips it. |
-| A reading is chosen exactly when it's the clear winner among all that were found for its piece, whether or not they're listed. The alternatives are in order from the best down, and no better one is left out. | Finding and scoring the readings is only tested. That includes finding the prose's words and definitions, and whether a neighbor backs two initials. So it isn't proved that the evidence is true, or that the winner is the right word. That no alternative is listed twice is only tested too. |
+| A reading is chosen exactly when it's the clear winner among all that were found for its piece, whether or not they're listed. The alternatives are in order from the best down, and no better one is left out. | Finding and scoring the readings is only tested. That includes finding the prose's words and definitions, and whether a neighbor backs two initials or a word such as "from". So it isn't proved that the evidence is true, or that the winner is the right word. That no alternative is listed twice is only tested too. |
 
 It's also proved that `Glossary.of` keeps every pair, and only fails on a blank abbreviation or
 meaning. The proofs rely on how the package tells a digit, a letter or a space, and on its
@@ -219,7 +219,9 @@ Most of what's only tested has generated tests as well as examples. tests/rules.
 rules on whole labels, tests/lookup.tests sets the glossary against a plain search of its pairs, and
 tests/rivals.tests works out winners from the tables above. tests/meanings.tests sets a meaning's
 evidence against a plain count of the prose. tests/initials.tests sets two initials against a plain
-search of the names, and tests/hyphens.tests and tests/numbers.tests try every short case.
+search of the names, and tests/qualifiers.tests does that for words such as "from".
+tests/hyphens.tests and tests/numbers.tests try every short case, and tests/capitals.tests every two
+kinds of piece. tests/plurals.tests checks that a name such as `ship_statu` changes no other label.
 tests/ways.tests sets cutting against a model that tries every way, and tests/headings.tests sets
 numbering against one that compares every two headings. test/definitions.stet checks how time grows,
 and test/cutting.stet and test/numbering.stet what the options add to it. Memory was only measured
