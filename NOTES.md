@@ -1,13 +1,5 @@
 # Notes
 
-## Open questions about the spec
-- **May the piece beside `statu` still be read by "status"?** The ticket says both that the
-  shortened piece doesn't get the word's evidence and that its own label is as today. I kept the
-  label, so "the ship status" still makes `shp_statu` "ship statu", and the evidence now cites
-  "status".
-- **Does "right beside" pass over words such as "the"?** Other neighbors do, but "from the date" is
-  everywhere, so I took it strictly. That prose doesn't offer "from" for `frm_dt`.
-
 ## Rules that always hold
 1. My glossary is never overruled by a guess, and an entry that's written exactly like my piece
    always counts.
