@@ -1,39 +1,27 @@
 // Cutting apart the letters that run together.
-import spellout { Glossary, Label }
-import ./helpers
+import spellout { Glossary }
+import ./helpers { first_label, headings, labels }
 
-// Labels some names, which are separated by spaces, with the option on.
-fn labels(names: Str, prose: Str = "", entries: [(Text, Text)] = []) -> List<Label> {
-  spellout.expand(
-    names.split(' ').map(name => copy name),
-    Glossary.of(entries),
-    prose,
-    cut_apart: true,
-  )
-}
-
-fn headings(names: Str, prose: Str = "", entries: [(Text, Text)] = []) -> List<Text> {
-  labels(names, prose, entries).map(label => label.heading())
-}
-
-// The pieces of the first name, as they're written.
+// The pieces of the first name after any cutting, as they're written.
 fn pieces(names: Str, prose: Str = "", entries: [(Text, Text)] = []) -> Text {
-  labels(names, prose, entries)[0].pieces.map(piece => piece.written).join("|")
+  first_label(names, prose, entries, cut_apart: true).pieces.map(piece => piece.written).join("|")
 }
 
 test "words that run together are cut apart, if the caller asks" {
-  expect headings("SHIPDATE l_linenumber dateofbirth isactive ORDERLINE2")
+  expect headings("SHIPDATE l_linenumber dateofbirth isactive ORDERLINE2", cut_apart: true)
     == ["Ship date", "L line number", "Date of birth", "Is active", "Order line 2"]
-  expect helpers.headings("SHIPDATE") == ["SHIPDATE"]
+  expect headings("SHIPDATE") == ["SHIPDATE"]
 }
 
-test "ids is a sure part" { expect headings("ORDERIDS") == ["Order ids"] }
+test "ids is a sure part" {
+  expect headings("ORDERIDS", cut_apart: true) == ["Order ids"]
+}
 
 test "a whole word isn't cut, and nor is a short piece or one with an unknown part" {
   names = "password mileage membership ordered invalid IDNO EXTENDEDPRICE"
-  expect labels(names, "Each order is kept.").all(label => label.pieces.size == 1)
-  expect headings("passport") == ["Pass port"]
-  expect headings("passport", "Bring a passport.") == ["Passport"]
+  expect labels(names, "Each order is kept.", cut_apart: true).all(label => label.pieces.size == 1)
+  expect headings("passport", cut_apart: true) == ["Pass port"]
+  expect headings("passport", "Bring a passport.", cut_apart: true) == ["Passport"]
   expect pieces("passports", "", [("pp", "passport")]) == "passports"
 }
 
@@ -58,7 +46,8 @@ test "nor is a piece that abbreviates a whole word, or its plural" {
 }
 
 test "a plural is spared if its singular is spared for its ending" {
-  found = labels("payables percentages memberships TOTALORDERS HOMEPAGES")
+  names = "payables percentages memberships TOTALORDERS HOMEPAGES"
+  found = labels(names, cut_apart: true, number_shared: each(false, true))
   expect found.map(label => label.heading())
     == ["Payables", "Percentages", "Memberships", "Total orders", "Home pages"]
   expect found[..3].all(label => label.pieces.size == 1 and not label.is_complete())
@@ -73,26 +62,27 @@ test "entries spare a piece, cover its parts and span them" {
     ("line1", "first line"),
   ]
 
-  expect headings("SHIPDATE LASTORDNO VALIDFROM ADDRESSLINE1", "", entries)
+  expect headings("SHIPDATE LASTORDNO VALIDFROM ADDRESSLINE1", "", entries, cut_apart: true)
     == ["Day sent", "Last order number", "Valid from", "Address first line (LINE1)"]
   expect pieces("l_shipdate", "", [("l_shipdate", "day sent")]) == "l_shipdate"
 }
 
 test "a definition spares a piece, and makes a part sure" {
   expect pieces("CARDID", "A cab and rail day in dock (CARDID).") == "CARDID"
-  expect headings("POTOTAL", "A purchase order (PO).") == ["Purchase order total"]
+  expect headings("POTOTAL", "A purchase order (PO).", cut_apart: true) == ["Purchase order total"]
 }
 
 test "a field word is sure, but gets no meaning" {
-  expect headings("SHIPQTY SHIPNM TODATE") == ["Ship QTY", "Ship NM", "To date"]
-  expect not labels("SHIPQTY")[0].is_complete()
+  expect headings("SHIPQTY SHIPNM TODATE", cut_apart: true) == ["Ship QTY", "Ship NM", "To date"]
+  expect not first_label("SHIPQTY", cut_apart: true).is_complete()
 }
 
 test "the way with the fewest parts is taken" { expect pieces("PASSWORDHASH") == "PASSWORD|HASH" }
 
 test "if two ways are as good, the prose has to back one" {
-  expect headings("TEAMSCORE") == ["TEAMSCORE"] and not labels("TEAMSCORE")[0].is_complete()
-  label = labels("TEAMSCORE", "The team score is kept.")[0]
+  expect headings("TEAMSCORE", cut_apart: true) == ["TEAMSCORE"]
+    and not first_label("TEAMSCORE", cut_apart: true).is_complete()
+  label = first_label("TEAMSCORE", "The team score is kept.", cut_apart: true)
   expect label.heading() == "Team score"
   expect label.pieces.map(piece => piece.cut_from) == [["TEAMSCORE"], ["TEAMSCORE"]]
   expect pieces("TEAMSCORE", "The team score is kept by the core team.") == "TEAMSCORE"
@@ -123,7 +113,7 @@ const no: List<(Text, Text)> = [("no", "number")]
 
 test "a part that abbreviates a word of the prose is likely, and needs backing" {
   prose = "Each employee has an account balance, a department and a hire date."
-  found = labels("ACCTBAL EMPNO HIREDT DEPTNO EMPBAL", prose, no)
+  found = labels("ACCTBAL EMPNO HIREDT DEPTNO EMPBAL", prose, no, cut_apart: true)
   expect found.map(label => label.heading())
     == ["Account balance", "Employee number", "Hire date", "DEPT number", "EMPBAL"]
   expect found.map(label => label.is_complete()) == [true, true, true, false, false]
@@ -131,14 +121,16 @@ test "a part that abbreviates a word of the prose is likely, and needs backing" 
 
 test "a piece isn't spared for abbreviating another that runs together" {
   prose = "Each employee note is kept."
-  expect headings("EMPNO EMPNOTE", prose, no) == ["Employee number", "Employee note"]
-  expect headings("EMPNOTE EMPNO", prose, no) == ["Employee note", "Employee number"]
-  expect helpers.headings("EMPNO EMPNOTE", prose, no)[0] == "Empnote"
+  expect headings("EMPNO EMPNOTE", prose, no, cut_apart: true)
+    == ["Employee number", "Employee note"]
+  expect headings("EMPNOTE EMPNO", prose, no, cut_apart: true)
+    == ["Employee note", "Employee number"]
+  expect headings("EMPNO EMPNOTE", prose, no)[0] == "Empnote"
 }
 
 test "a part is likely by a whole word that a meaning or a name has, but by no other word" {
-  expect headings("CUSTNO customer_name")[0] == "Customer no"
-  expect headings("CUSTNO", "", [("c", "customer")]) == ["Customer no"]
+  expect headings("CUSTNO customer_name", cut_apart: true)[0] == "Customer no"
+  expect headings("CUSTNO", "", [("c", "customer")], cut_apart: true) == ["Customer no"]
   expect pieces("CUSTNO") == "CUSTNO"
   expect pieces("VEHNO vehicle_id") == "VEHNO"
   expect pieces("CUSTNO CUSTOMERNAME") == "CUSTNO"
@@ -146,8 +138,8 @@ test "a part is likely by a whole word that a meaning or a name has, but by no o
 }
 
 test "a part is likely if a name has it as a piece that isn't cut" {
-  expect headings("vehicleid vehicle_no")[0] == "Vehicle id"
-  expect headings("ORDERLINENO ORDERLINE")[0] == "Order line no"
+  expect headings("vehicleid vehicle_no", cut_apart: true)[0] == "Vehicle id"
+  expect headings("ORDERLINENO ORDERLINE", cut_apart: true)[0] == "Order line no"
   expect pieces("TEAMSCOREID teamscore") == "TEAMSCORE|ID"
   expect pieces("vehicleid vehicle_no", "", [("vehicle_no", "plate")]) == "vehicleid"
 }
@@ -159,9 +151,9 @@ test "fewer parts come before fewer likely ones, and both come before backing" {
 }
 
 test "a piece of up to 64 letters is cut" {
-  expect labels("date".repeat(16))[0].pieces.size == 16
-  expect labels("date".repeat(17))[0].pieces.size == 1
-  expect labels("date".repeat(15) + "count")[0].pieces.size == 1
+  expect first_label("date".repeat(16), cut_apart: true).pieces.size == 16
+  expect first_label("date".repeat(17), cut_apart: true).pieces.size == 1
+  expect first_label("date".repeat(15) + "count", cut_apart: true).pieces.size == 1
   expect pieces("TAXID") == "TAX|ID"
 }
 
@@ -172,13 +164,13 @@ test "an accent stays with its letter" {
 }
 
 test "the parts are evidence for other names, and the uncut letters aren't" {
-  expect headings("po_no PURCHASEORDERNO")[0] == "Purchase order no"
-  expect helpers.headings("isa isactive")[0] == "Isactive"
-  expect headings("isa isactive")[0] == "Isa"
+  expect headings("po_no PURCHASEORDERNO", cut_apart: true)[0] == "Purchase order no"
+  expect headings("isa isactive")[0] == "Isactive"
+  expect headings("isa isactive", cut_apart: true)[0] == "Isa"
 }
 
 test "a part says which letters it was cut from" {
-  label = labels("l_SHIPNM")[0]
+  label = first_label("l_SHIPNM", cut_apart: true)
   expect label.pieces.map(piece => piece.cut_from) == [[], ["SHIPNM"], ["SHIPNM"]]
   expect label.explain() == """
     l_SHIPNM: l ship NM
@@ -191,7 +183,7 @@ test "a part says which letters it was cut from" {
 }
 
 test "the ways that were left are listed, in alphabetical order" {
-  label = labels("TEAMSCORE")[0]
+  label = first_label("TEAMSCORE", cut_apart: true)
   expect label.pieces[0].ways == [["TEAM", "SCORE"], ["TEAMS", "CORE"]]
   expect label.explain() == """
     TEAMSCORE: TEAMSCORE
@@ -202,14 +194,16 @@ test "the ways that were left are listed, in alphabetical order" {
 }
 
 test "a way that was dropped or taken isn't listed" {
-  expect labels("TEAMSCORETEAMSCORE", "A team score.")[0].pieces[0].ways.map(way => way.join("|"))
+  expect first_label("TEAMSCORETEAMSCORE", "A team score.", cut_apart: true).pieces[0].ways
+      .map(way => way.join("|"))
     == ["TEAM|SCORE|TEAM|SCORE", "TEAM|SCORE|TEAMS|CORE", "TEAMS|CORE|TEAM|SCORE"]
-  found = labels("EMPBAL SHIPDATE", "An employee. A balance.")
+  found = labels("EMPBAL SHIPDATE", "An employee. A balance.", cut_apart: true)
   expect found.all(label => label.pieces.all(piece => piece.ways.is_empty()))
 }
 
 test "a part lists its own ways" {
-  expect labels("TEAMSCOREID teamscore")[0].pieces[0].ways == [["TEAM", "SCORE"], ["TEAMS", "CORE"]]
+  expect first_label("TEAMSCOREID teamscore", cut_apart: true).pieces[0].ways
+    == [["TEAM", "SCORE"], ["TEAMS", "CORE"]]
 }
 
 test "the limit on alternatives shortens the list of ways, and decides nothing" {

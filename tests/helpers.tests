@@ -1,8 +1,41 @@
+// What the tests share.
+import random
 import spellout { Glossary, Label, Piece, Reading }
 
-// Labels the first of some names, which are separated by spaces.
-pub fn first_label(names: Str, prose: Str = "", entries: [(Text, Text)] = []) -> Label {
-  spellout.expand(names.split(' ').map(name => copy name), Glossary.of(entries), prose)[0]
+// Labels some names together. They're separated by spaces.
+pub fn labels(
+  names: Str,
+  prose: Str = "",
+  entries: [(Text, Text)] = [],
+  cut_apart: Bool = false,
+  number_shared: Bool = false,
+) -> List<Label> {
+  spellout.expand(
+    names.split(' ').map(name => copy name),
+    Glossary.of(entries),
+    prose,
+    cut_apart: cut_apart,
+    number_shared: number_shared,
+  )
+}
+
+pub fn headings(
+  names: Str,
+  prose: Str = "",
+  entries: [(Text, Text)] = [],
+  cut_apart: Bool = false,
+  number_shared: Bool = false,
+) -> List<Text> {
+  labels(names, prose, entries, cut_apart, number_shared).map(label => label.heading())
+}
+
+pub fn first_label(
+  names: Str,
+  prose: Str = "",
+  entries: [(Text, Text)] = [],
+  cut_apart: Bool = false,
+) -> Label {
+  labels(names, prose, entries, cut_apart)[0]
 }
 
 pub fn spelled(names: Str, prose: Str = "", entries: [(Text, Text)] = []) -> Text {
@@ -23,8 +56,7 @@ pub fn rank(one: Reading) -> Int {
   if one.form is :whole_word { 3 } else { 4 }
 }
 
-// The heading of each name, when they're labeled together.
-pub fn headings(names: Str, prose: Str = "", entries: [(Text, Text)] = []) -> List<Text> {
-  spellout.expand(names.split(' ').map(name => copy name), Glossary.of(entries), prose)
-    .map(label => label.heading())
-}
+// The points that README.md gives for being in the prose, up to 63 times.
+pub fn prose_points(times: Int) -> Int { [1, 2, 4, 8, 16, 32].count(step => times >= step) }
+
+pub fn pick(edit rng: random.Rng, pool: [Text]) -> Text { pool[rng.below(pool.size)] }

@@ -1,7 +1,7 @@
 // Two initials that the other names spell out.
 import random
 import spellout { Glossary }
-import ./helpers { first_label, headings, spelled }
+import ./helpers { first_label, headings, pick, spelled }
 
 test "two initials that only a name spells out aren't offered" {
   expect headings("status_cd created_date") == ["Status cd", "Created date"]
@@ -38,8 +38,6 @@ test "longer initials need no neighbor, and nor do those from the prose or a mea
 
 const words: List<Text> = ["credit", "card", "date", "desk", "status", "order"]
 const joints: List<Text> = ["_", "_", "_2_"]
-
-fn pick(edit rng: random.Rng, pool: [Text]) -> Text { pool[rng.below(pool.size)] }
 
 test "two initials are offered just where a plain search finds them backed" (seed: u32) {
   var rng = random.new(seed), names = List<Text>(), expected = Set<Text>(), prose = ""

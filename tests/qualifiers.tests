@@ -1,7 +1,7 @@
 // The pieces that stand for "after", "before", "from" or "other".
 import random
 import spellout { Glossary }
-import ./helpers { first_label, headings, spelled }
+import ./helpers { first_label, headings, prose_points, spelled }
 
 // The words of each reading of a name's first piece, from the best down.
 fn offered(names: Str, prose: Str = "", entries: [(Text, Text)] = []) -> List<Text> {
@@ -80,8 +80,6 @@ const neighbors: List<(Text, Text, Text)> = [
 ]
 
 const fillers: List<Text> = ["date", "tax", "purchase", "order", "the", "of"]
-
-fn prose_points(times: Int) -> Int { [1, 2, 4, 8, 16, 32].count(step => times >= step) }
 
 fn times(wanted: [Text], phrases: [List<Text>]) -> Int {
   phrases.sum(words => {

@@ -1,12 +1,10 @@
 // Gives one piece many rivals, and works out from README.md's tables which of them should win.
 import random
 import spellout { Glossary }
-import ./helpers
+import ./helpers { prose_points }
 
 // A word that starts with "cab", and how often the prose has it alone and beside "zuxel".
 data Rival { word: Text, alone: Int, beside: Int }
-
-fn prose_points(times: Int) -> Int { [1, 2, 4, 8, 16, 32].count(step => times >= step) }
 
 fn Rival.score(self) -> Int {
   4 + prose_points(@alone + @beside) + if @beside == 0 { 0 } else { 2 + prose_points(@beside) }

@@ -2,7 +2,7 @@
 import random
 import spellout { Glossary, Label, Piece, Reading }
 import unicode
-import ./helpers { rank }
+import ./helpers { pick, rank }
 
 // These pools are small, so that names, entries and prose often meet.
 const parts: List<Text> = [
@@ -22,8 +22,6 @@ const words: List<Text> = [
 const marks: List<Text> = [".", "-", " ", " to ", " -", ""]
 
 data Sample { names: List<Text>, entries: List<(Text, Text)>, prose: Text, cut_apart: Bool = false }
-
-fn pick(edit rng: random.Rng, pool: [Text]) -> Text { pool[rng.below(pool.size)] }
 
 fn name_of(edit rng: random.Rng, most_parts: Int) -> Text {
   var name = pick(edit rng, parts)

@@ -4,7 +4,7 @@ import random
 import spellout { Glossary, Label }
 import ../inner/english
 import ../inner/forms { Spelling }
-import ./helpers
+import ./helpers { pick }
 
 // These run together in many ways. Each plural just adds an s.
 const nouns: List<Text> = [
@@ -25,8 +25,6 @@ const field_words = """
 
 // Each name is a list of its pieces, and each sentence a list of its words.
 data Sample { names: List<List<Text>>, sentences: List<List<Text>>, entries: List<(Text, Text)> }
-
-fn pick(edit rng: random.Rng, pool: [Text]) -> Text { pool[rng.below(pool.size)] }
 
 fn sample(seed: u32) -> Sample {
   var rng = random.new(seed), pieces = List<Text>()
