@@ -56,8 +56,12 @@ test "a short whole word keeps its capitals, if they stand out in its name" {
 test "a meaning, a guess and the parts of a cut don't" {
   expect headings("US_sales", "", [("us", "United States")]) == ["United States sales"]
   expect headings("due_AMT", "The amount.") == ["Due amount"]
-  expect spellout.expand(["SHIPTO_date"], Glossary.empty(), cut_apart: true)[0].heading()
-    == "Ship to date"
+  expect headings("SHIPTO_date", cut_apart: true) == ["Ship to date"]
+}
+
+test "a piece beside a cut still does, if its own name has a small letter" {
+  expect headings("SHIPTO_US_zone SHIPDATE2-_ID", cut_apart: true)
+    == ["Ship to US zone", "Ship date 2- id"]
 }
 
 // Where a whole word keeps its capitals.

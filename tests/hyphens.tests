@@ -25,6 +25,11 @@ test "an entry that ends in a number and a minus only covers a name that has the
     == ["HER 2 status", "HER2 negative status", "HER2 positive status"]
 }
 
+test "it covers one before a bracket or at the end, but not a hyphen that separates" {
+  expect headings("(HER2-) her2- HER2-status", "", [("HER2-", "HER2 negative")])
+    == ["(HER2 negative)", "HER2 negative", "HER 2 status"]
+}
+
 test "an entry for what follows such a hyphen doesn't take it along" {
   expect spelled("x-_5", entries: [("5", "grade 5"), ("-5", "minus 5")]) == "x- grade 5"
 }

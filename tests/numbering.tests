@@ -48,6 +48,13 @@ test "case is ignored as the glossary ignores it" {
   expect headings("STRASSE straße", number_shared: true) == ["STRASSE", "Straße"]
 }
 
+test "capitals that are kept don't set a heading apart, but a minus does" {
+  expect headings("US_sales us_sales US_SALES", number_shared: true)
+    == ["US sales (2)", "Us sales (3)", "Us sales"]
+  expect headings("CD4-_count CD4_count cd4-_count", number_shared: true)
+    == ["CD 4- count", "CD 4 count", "Cd 4- count (2)"]
+}
+
 test "headings are compared, and not texts" {
   expect headings("ixq ıxq", number_shared: true) == ["Ixq", "Ixq (2)"]
 }

@@ -13,6 +13,11 @@ test "a name doesn't make a plural of a word that ends in us or is" {
   expect headings("diag_cd p_diagnosi", "The diagnosis code is kept.")[0] == "Diagnosis code"
 }
 
+test "nor does it for the parts of a cut" {
+  expect headings("STATCODE ship_statu", "The status code is kept.", cut_apart: true)
+    == ["Status code", "Ship statu"]
+}
+
 test "it still makes other plurals" {
   expect headings("wid_no widget_id", "All widgets are kept.")[0] == "Widget no"
 }

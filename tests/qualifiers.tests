@@ -31,6 +31,23 @@ test "nothing may come between the two, and a meaning or a query doesn't count" 
   expect offered("frm_date", each("FROM DATE.", "The from-date.", "From dates.")) == ["from"]
 }
 
+test "a number or a symbol may come between the two pieces" {
+  expect headings("FRM_DT frm_2_dt frm_%_dt", "The from date is on the form.")
+    == ["From date", "From 2 date", "From % date"]
+}
+
+test "a name only backs one in its own order, and not by initials that aren't offered" {
+  expect headings("oth_inc inc_oth other_income") == ["Other income", "Income oth", "Other income"]
+  expect headings("oth_po other_purchase_order")[0] == "Oth po"
+}
+
+test "one that's offered still has to win clearly" {
+  label = first_label("frm_dt", "The from date is on the form. The from date. The form date.")
+  expect label.heading() == "Frm date" and not label.is_complete()
+  expect label.pieces[0].alternatives.map(one => (one.words, one.score))
+    == [("from", 10), ("form", 9)]
+}
+
 test "it has to be at the end of a neighbor's words that it would touch" {
   entries: List<(Text, Text)> = [("zc", "ZIP code")]
   expect spelled("oth_zc", "The other ZIP code.", entries) == "other ZIP code"
@@ -49,6 +66,18 @@ test "it's evidence for its neighbor, but only where it could win" {
   expect spelled("frm_dt", prose, [("frm", "farm")]) == "farm dt"
   expect spelled("dt_frm", prose) == "dt frm"
   expect spelled("frm_dt", prose + " Sent from (frm).") == "from date"
+}
+
+test "it chooses between its neighbor's meanings" {
+  label = first_label("frm_dt", "The from date is on the form.", [("dt", "date"), ("dt", "data")])
+  expect label.heading() == "From date"
+  expect helpers.readings(label.pieces[1]).map(one => (one.words, one.score))
+    == [("date", 4), ("data", 0)]
+}
+
+test "a part of a cut can back one" {
+  prose = "The after tax amount is kept for each aircraft."
+  expect headings("AFT_TAXAMT", prose, cut_apart: true) == ["After tax amount"]
 }
 
 test "two of them back each other" {
