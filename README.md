@@ -222,7 +222,7 @@ evidence against a plain count of the prose. tests/initials.tests sets two initi
 search of the names, and tests/qualifiers.tests does that for words such as "from".
 tests/hyphens.tests and tests/numbers.tests try every short case, and tests/capitals.tests every two
 kinds of piece. tests/plurals.tests checks that a name such as `ship_statu` changes no other label.
-tests/ways.tests sets cutting against a model that tries every way, and tests/headings.tests sets
+tests/ways.tests sets cutting against a model that tries every way, and tests/numbering_model.tests sets
 numbering against one that compares every two headings. test/definitions.stet checks how time grows,
 and test/cutting.stet and test/numbering.stet what the options add to it. Memory was only measured
 by hand.

@@ -1,7 +1,53 @@
-// Defines abbreviations in the prose, among rivals that they fit too.
+// Abbreviations that the prose defines, often among rivals that they fit too.
 import random
 import unicode
-import ./helpers { spelled }
+import ./helpers { first_label, headings, spelled }
+
+test "a definition in the prose beats other guesses and a whole word, but not the glossary" {
+  prose = "Each late sales order (SO) has a quantity (qty). " + "Software quality. ".repeat(500)
+  expect spelled("so_qty", prose) == "sales order quantity"
+  expect spelled("so_qty", prose, [("so", "stock out")]) == "stock out quantity"
+}
+
+test "a definition holds even if no guess could use its words" {
+  expect spelled("dba", "Doing business as (DBA). A default billing address.")
+    == "doing business as"
+  prose = "The cardiac output (CO). " + "A change order. ".repeat(2)
+  expect spelled("co", prose, [("cardiac", "heart")]) == "cardiac output"
+  expect spelled("so", "A sales order\u{a0}(SO).") == "sales order"
+}
+
+test "two definitions tie, unless they differ only by a plural" {
+  expect spelled("po", "Purchase orders (PO). A purchase order (po).") == "purchase order"
+  expect spelled("po", "A purchase order (PO). A post office (PO).") == "po"
+}
+
+test "parentheses define nothing unless they hold the words' letters in order" {
+  expect spelled("net", "The nightly total (net).") == "net"
+  expect spelled("txn", "A transaction (txn).") == "txn"
+}
+
+test "capitals in parentheses define the word before them, if it has their letters in order" {
+  prose = "The database (DB) holds each electrocardiogram (ECG) and head circumference (cm)."
+  expect headings("db_name ecg_date head_cm", prose)
+    == ["Database name", "Electrocardiogram date", "Head cm"]
+  expect not first_label("head_cm", prose).is_complete()
+  expect first_label("db", prose).pieces[0].outcome is :chosen(reading)
+    and reading.form is :contraction
+  expect spelled("wo", "With or without (WO).") == "without"
+}
+
+test "a definition in one of the usual forms comes first, wherever it is" {
+  expect spelled("db", "The daily database (DB).") == "database"
+  expect spelled("dd", "The daily dividend (DD).") == "daily dividend"
+  prose = "Each electrocardiogram (ECG). ".repeat(9)
+  other = "An export credit guarantee (ECG). "
+  expect spelled("ecg", each(prose + other, other + prose)) == "export credit guarantee"
+}
+
+test "a word in capitals doesn't define itself" {
+  expect spelled("wdg", "A widget (WIDGET).") == "widget"
+}
 
 // Plain words, function words, capitals, a clipped word and one that the glossary has.
 const words: List<Text> = [

@@ -1,5 +1,6 @@
+// Where guesses come from, and how they rank against meanings and whole words.
 import spellout { Glossary }
-import ./helpers { first_label, headings, spelled }
+import ./helpers { first_label, spelled }
 
 test "the prose supplies words for prefixes, dropped vowels and contractions" {
   label = first_label("cust_ln2_amt", "Each customer pays the amount on a line.")
@@ -11,11 +12,6 @@ test "the prose supplies words for prefixes, dropped vowels and contractions" {
 
 test "the glossary's meanings supply words too" {
   expect spelled("purch_dt", entries: [("po", "Purchase Order")]) == "purchase dt"
-}
-
-test "the glossary's order doesn't choose between two plurals" {
-  entries: List<(Text, Text)> = [("a", "standbys"), ("b", "standbies"), ("c", "standby")]
-  expect spelled("stndbs", entries: entries) == spelled("stndbs", entries: entries.reversed())
 }
 
 test "the glossary beats a guess, which is still offered" {
@@ -64,12 +60,6 @@ test "the caller says how many alternatives to list, which doesn't change the la
   expect label.text == "prod" and label.pieces[0].alternatives.size == count
 }
 
-test "a plural counts toward its singular" {
-  expect spelled("wdg", "A widget. Two widgets.") == "widget"
-  expect spelled("cat", "Categories") == "category"
-  expect spelled("amts", "An amount, and more amounts.") == "amounts"
-}
-
 test "a whole word isn't lengthened" {
   expect spelled("count", "Country, country, country.") == "count"
   expect spelled("order_no", "An order note.") == "order no"
@@ -77,18 +67,6 @@ test "a whole word isn't lengthened" {
   expect spelled("widget", "Widgets. ".repeat(20)) == "widget"
   expect spelled("rates", "Ratepayers. ".repeat(20)) == "rates"
   expect spelled("vitamin_d", "The vitamin dose. ".repeat(20)) == "vitamin d"
-}
-
-test "ids is the plural of id, and so a whole word" {
-  prose = "Each order includes a date."
-  expect headings("order_ids ORDER_IDS", prose) == ["Order ids", "Order ids"]
-  expect first_label(each("order_ids", "ORDER_IDS", "orderIDs"), prose).is_complete()
-}
-
-test "an abbreviation isn't made a whole word by what only looks like a plural" {
-  expect spelled("pers_id", "A person.") == "person id"
-  expect spelled("los", "Nobody loses. " + "The length of stay. ".repeat(8)) == "length of stay"
-  expect spelled("dos", "The doses. " + "The date of service. ".repeat(8)) == "date of service"
 }
 
 test "an abbreviation in the prose isn't taken for a word" {
@@ -127,50 +105,4 @@ test "two initials have to be seen more than once" {
 
 test "initials don't run across a sentence" {
   expect spelled("uom", "One unit. Of measure, nothing.") == "uom"
-}
-
-test "a definition in the prose beats other guesses and a whole word, but not the glossary" {
-  prose = "Each late sales order (SO) has a quantity (qty). " + "Software quality. ".repeat(500)
-  expect spelled("so_qty", prose) == "sales order quantity"
-  expect spelled("so_qty", prose, [("so", "stock out")]) == "stock out quantity"
-}
-
-test "a definition holds even if no guess could use its words" {
-  expect spelled("dba", "Doing business as (DBA). A default billing address.")
-    == "doing business as"
-  prose = "The cardiac output (CO). " + "A change order. ".repeat(2)
-  expect spelled("co", prose, [("cardiac", "heart")]) == "cardiac output"
-  expect spelled("so", "A sales order\u{a0}(SO).") == "sales order"
-}
-
-test "two definitions tie, unless they differ only by a plural" {
-  expect spelled("po", "Purchase orders (PO). A purchase order (po).") == "purchase order"
-  expect spelled("po", "A purchase order (PO). A post office (PO).") == "po"
-}
-
-test "parentheses define nothing unless they hold the words' letters in order" {
-  expect spelled("net", "The nightly total (net).") == "net"
-  expect spelled("txn", "A transaction (txn).") == "txn"
-}
-
-test "capitals in parentheses define the word before them, if it has their letters in order" {
-  prose = "The database (DB) holds each electrocardiogram (ECG) and head circumference (cm)."
-  expect headings("db_name ecg_date head_cm", prose)
-    == ["Database name", "Electrocardiogram date", "Head cm"]
-  expect not first_label("head_cm", prose).is_complete()
-  expect first_label("db", prose).pieces[0].outcome is :chosen(reading)
-    and reading.form is :contraction
-  expect spelled("wo", "With or without (WO).") == "without"
-}
-
-test "a definition in one of the usual forms comes first, wherever it is" {
-  expect spelled("db", "The daily database (DB).") == "database"
-  expect spelled("dd", "The daily dividend (DD).") == "daily dividend"
-  prose = "Each electrocardiogram (ECG). ".repeat(9)
-  other = "An export credit guarantee (ECG). "
-  expect spelled("ecg", each(prose + other, other + prose)) == "export credit guarantee"
-}
-
-test "a word in capitals doesn't define itself" {
-  expect spelled("wdg", "A widget (WIDGET).") == "widget"
 }

@@ -1,3 +1,4 @@
+// How a label is put together from its pieces and the glossary's meanings.
 import spellout { Glossary }
 import ./helpers { first_label, headings, spelled }
 

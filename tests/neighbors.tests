@@ -1,3 +1,4 @@
+// How the pieces beside a piece choose among its readings.
 import ./helpers { first_label, spelled }
 
 const post = "The street address. The order status. The order is sent to that address."

@@ -1,7 +1,30 @@
-// A name that was cut off before a word's last s.
+// Plurals, and names that were truncated before a word's last s.
 import random
 import spellout { Glossary }
 import ./helpers { first_label, headings, spelled }
+
+test "a plural counts toward its singular" {
+  expect spelled("wdg", "A widget. Two widgets.") == "widget"
+  expect spelled("cat", "Categories") == "category"
+  expect spelled("amts", "An amount, and more amounts.") == "amounts"
+}
+
+test "ids is the plural of id, and so a whole word" {
+  prose = "Each order includes a date."
+  expect headings("order_ids ORDER_IDS", prose) == ["Order ids", "Order ids"]
+  expect first_label(each("order_ids", "ORDER_IDS", "orderIDs"), prose).is_complete()
+}
+
+test "an abbreviation isn't made a whole word by what only looks like a plural" {
+  expect spelled("pers_id", "A person.") == "person id"
+  expect spelled("los", "Nobody loses. " + "The length of stay. ".repeat(8)) == "length of stay"
+  expect spelled("dos", "The doses. " + "The date of service. ".repeat(8)) == "date of service"
+}
+
+test "the glossary's order doesn't choose between two plurals" {
+  entries: List<(Text, Text)> = [("a", "standbys"), ("b", "standbies"), ("c", "standby")]
+  expect spelled("stndbs", entries: entries) == spelled("stndbs", entries: entries.reversed())
+}
 
 test "a name doesn't make a plural of a word that ends in us or is" {
   prose = "The status code is kept."

@@ -1,3 +1,4 @@
+// The words that the other names spell out.
 import random
 import spellout { Glossary }
 import ./helpers { first_label, spelled }

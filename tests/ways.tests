@@ -1,5 +1,5 @@
-// Sets cutting against a slow model that tries every way. For what the package knew before it could
-// cut, such as a piece's readings and the forms of an abbreviation, the model asks it.
+// Sets cutting against a slow model that tries every way. The model only asks the package for what
+// isn't about cutting, such as a piece's readings and the forms of an abbreviation.
 import random
 import spellout { Glossary, Label }
 import ../inner/english

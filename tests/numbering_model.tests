@@ -35,7 +35,7 @@ fn are_same(a: Str, b: Str) -> Bool {
     == unicode.fold_simple(unicode.nfc(unicode.lower(b)))
 }
 
-// What the ticket says to add to a label, and the name that keeps its heading.
+// What README.md says to add to a label, and the name that keeps its heading.
 fn ending_of(own: Label, plain: [Label]) -> (Text, Text) {
   sharing = plain.filter(other => are_same(other.heading(), own.heading()))
   names = Set.of(sharing.map(other => other.name)).keys().sorted()
