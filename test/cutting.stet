@@ -1,7 +1,7 @@
 // Checks that names which need cutting take at most three times as long as with underscores.
 import random
 import spellout { Glossary }
-import unix { Process }
+import ./clock { milliseconds }
 
 const name_count = 10_000
 const prose_size = 1_000_000
@@ -9,12 +9,6 @@ const most_slowdown = 3
 
 // Whether the prose has a name's words side by side. If not, many names stay whole.
 type Phrasing = backed | unbacked
-
-// Processor time, which other work on the machine changes less than the clock's.
-fn milliseconds() -> Int {
-  :ok(user, system, _) = Process.resource_usage() else panic("the process's time can't be read")
-  (user + system) / 1_000
-}
 
 // A made-up word of six or eight letters.
 fn word(edit rng: random.Rng) -> Text {

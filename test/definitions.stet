@@ -1,6 +1,6 @@
 // Checks that time grows about in step with the count of definitions in the prose.
 import spellout { Glossary }
-import unix { Process }
+import ./clock { microseconds }
 
 const few = 1_400
 const many = 22_500
@@ -11,12 +11,6 @@ const most_slowdown = 64
 // A made-up word ending that's different for each number.
 fn ending(number: Int) -> Text {
   number.to_radix(10, 5).bytes.map(digit => "{Char("bcdfgklmnr"[digit - '0'])}a").join("")
-}
-
-// Processor time, which other work on the machine hardly changes.
-fn microseconds() -> Int {
-  :ok(user, system, _) = Process.resource_usage() else panic("the process's time can't be read")
-  user + system
 }
 
 // Each * in the sentence becomes a word ending, which differs from one copy to the next.

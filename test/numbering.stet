@@ -1,15 +1,9 @@
 // Checks that numbering adds little time, even if thousands of names share one heading.
 import spellout { Glossary, Label }
-import unix { Process }
+import ./clock { milliseconds }
 
 const name_count = 20_000
 const most_slowdown = 2
-
-// Processor time, which other work on the machine changes less than the clock's.
-fn milliseconds() -> Int {
-  :ok(user, system, _) = Process.resource_usage() else panic("the process's time can't be read")
-  (user + system) / 1_000
-}
 
 // A different name for each number, with the heading "Order total".
 fn spelling(number: Int) -> Text {
