@@ -2,6 +2,7 @@
 import ./context { Context }
 import ./english
 import ./letters
+import ./offers { Options }
 
 // The words that each part could be are kept, since they're slow to find.
 pub type Backing { context: read Context, senses: Map<Text, Set<Text>> }
@@ -23,7 +24,7 @@ pub fn Backing.is_for_neighbors(edit self, before: Str, after: Str) -> Bool {
 // The lexicon only files a plural with its singular if it has met both, and it hasn't met the part.
 fn senses_of(part: Str, context: Context) -> Set<Text> {
   key = letters.fold(part)
-  var senses = context.options(part).senses
+  var senses = Options.of(context, part).senses
   senses.extend(english.possible_singulars(key) + english.plurals(key))
   senses
 }

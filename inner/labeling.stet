@@ -1,12 +1,13 @@
 // Labels a list of names, weighing each piece's readings against the pieces beside it.
 import ./capitals
 import ./choice
-import ./context { Candidate, Context, Options }
+import ./context { Context }
 import ./cuts { Cuts }
 import ./english
 import ./glossary { Glossary }
 import ./label { Label, Piece }
 import ./letters
+import ./offers { Candidate, Options }
 import ./pairs { Senses }
 import ./precedents { Precedents }
 import ./qualifiers { Side }
@@ -21,7 +22,7 @@ type Labeler {
   max_alternatives: Size,
 }
   claim every written, found in @options {
-    identical(found.candidates.map(one => one.reading), @context.readings(written))
+    identical(found.candidates.map(one => one.reading), offers.anywhere(@context, written))
   }
   claim every written, found in @options {
     reading.are_for(
@@ -31,7 +32,7 @@ type Labeler {
     )
   }
   claim every written, found in @options {
-    identical(found.held_back.map(one => one.reading), @context.held_back(written))
+    identical(found.held_back.map(one => one.reading), offers.held_back(@context, written))
       and reading.are_for(found.held_back.map(one => one.reading), letters.fold(written), [])
   }
 
@@ -83,7 +84,9 @@ pub fn label_all(
   var options = Map<Text, Options>()
   for name in names {
     for token in cuts.split(name, glossary) {
-      if not options.has(token.written) { options[token.written] = context.options(token.written) }
+      if not options.has(token.written) {
+        options[token.written] = Options.of(context, token.written)
+      }
     }
   }
 
@@ -196,8 +199,8 @@ fn Labeler.piece(
   proof building_on(
     weighed,
     found,
-    @context.readings(token.written),
-    @context.held_back(token.written),
+    offers.anywhere(@context, token.written),
+    offers.held_back(@context, token.written),
   )
   decided = Piece.decide(
     token,
@@ -219,7 +222,11 @@ fn Labeler.piece(
 fn Labeler.readings(self, token: Token, backed: [Candidate], beside: [Neighbor]) -> List<Reading> {
   proved require @options.has(token.written)
   proved require every one in backed { @options[token.written].held_back.has(one) }
-  claim are_drawn_from(result, @context.readings(token.written), @context.held_back(token.written))
+  claim are_drawn_from(
+    result,
+    offers.anywhere(@context, token.written),
+    offers.held_back(@context, token.written),
+  )
   claim reading.are_for(
     result,
     letters.fold(token.written),
@@ -305,8 +312,8 @@ pub spec fn are_those_of(pieces: [Piece], tokens: [Token]) -> Bool {
 // back, each with the evidence that it was found with, and any that other pieces add.
 pub spec fn is_fairly_chosen(piece: Piece, context: Context, max_alternatives: Size) -> Bool {
   opaque
-  if context.readings(piece.written) returns found
-      and context.held_back(piece.written) returns held_back {
+  if offers.anywhere(context, piece.written) returns found
+      and offers.held_back(context, piece.written) returns held_back {
     any weighed: List<Reading> {
       are_drawn_from(weighed, found, held_back)
         and label.is_decided_from(piece, weighed, max_alternatives)
