@@ -66,7 +66,18 @@ fn by_singulars(all: [Definition], lexicon: Lexicon) -> Map<List<Text>, Definiti
   filed
 }
 
-// The singular of the word that a reading has on one side.
+// The singulars of a reading's first and last words, to look up in Pairs. Like Pairs, it only goes
+// by what the prose would be taken to have as words. So "ZIP code" and "not paid" have just one end
+// each, and "after" has none.
+pub fn Context.ends(self, one: Reading) -> List<Text> {
+  words = prose.runs(one.words).flat_map(run => run.words)
+  var ends = @lexicon.singulars_of(words.first_items(1) + words.last_items(1))
+  ends.dedup()
+  ends
+}
+
+// The singular of what a reading really has on one side, to look up in Qualifiers. Unlike an end,
+// it passes over nothing, so the left edges of those three are "zip", "not" and "after".
 pub fn Context.edge(self, one: Reading, side: Side) -> Text? {
   // A piece may have thousands of guesses, and those are folded words already.
   phrase = if one.form is :glossary {
@@ -76,13 +87,6 @@ pub fn Context.edge(self, one: Reading, side: Side) -> Text? {
   }
 
   @lexicon.singular(try if side is :left { phrase.first() } else { phrase.last() })
-}
-
-pub fn Context.ends(self, one: Reading) -> List<Text> {
-  words = prose.runs(one.words).flat_map(run => run.words)
-  var ends = @lexicon.singulars_of(words.first_items(1) + words.last_items(1))
-  ends.dedup()
-  ends
 }
 
 // The lexicon lacks a definition that has a word which no guess may use, such as "not".

@@ -16,6 +16,10 @@ pub type Qualifiers { words: Map<Text, Sightings>, pairs: Map<(Text, Text), Sigh
 // Where a neighbor is, as seen from the piece.
 pub type Side = left | right
 
+pub fn Side.opposite(self) -> Side {
+  if self is :left { :right } else { :left }
+}
+
 // Takes the cased wording of the prose, and the names' pieces.
 pub fn Qualifiers.of(
   wording: [Text],
