@@ -2,8 +2,9 @@
 import ./english
 import ./forms { Form, Spelling }
 import ./letters { initial }
-import ./passages { Origin, Passage }
+import ./passages { Origin, Passage, Place }
 import ./reading { CitedName, Source }
+import ./truncation { Truncations }
 
 // Where a word or a phrase has been seen.
 pub data Sightings {
@@ -38,45 +39,64 @@ pub data Fit { words: List<Text>, form: Form, sightings: Sightings } where form.
 // A singular and its plurals.
 type Family { spellings: List<(Text, Spelling)>, sightings: Sightings, places: List<Place> }
 
-type Place { passage: Size, word: Size }
+// They're filed by their first letter, and then by their singular.
+type Families = Map<Char, Map<Text, Family>>
 
 pub type Lexicon {
   passages: List<Passage>,
   singulars: Map<Text, Text>,
-  // For a piece that only the names have, as statu, the word that it's one s short of.
-  full_words: Map<Text, Text>,
-  // The families are filed by their first letter, and then by their singular.
-  families: Map<Char, Map<Text, Family>>,
+  // The pieces that were dropped from the passages.
+  pub readonly truncations: Truncations,
+  families: Families,
   whole_words: Set<Text>,
   // Where a phrase could start, by its first two initials, and in the order of the families.
   starts: Map<(Char, Char), List<Place>>,
 }
 
 pub fn Lexicon.of(take all: List<Passage>) -> Lexicon {
-  var words = Set<Text>(), written_words = Set<Text>()
+  var words = Set<Text>(), written = Set<Text>()
   for passage in all {
     words.extend(passage.words)
-    if passage.origin is not :name(_) { written_words.extend(passage.words) }
+    if passage.origin is not :name(_) { written.extend(passage.words) }
   }
 
-  cut_off = Set.of(words.keys().filter(word => is_cut_off(word, words, written_words)))
-  if not cut_off.is_empty() { all = passages.without(all, word => cut_off.has(word)) }
+  truncations = Truncations.among(words, written)
+  if not truncations.is_empty() {
+    all = passages.without(all, word => truncations.has(word))
+    words.retain(word => not truncations.has(word))
+  }
 
-  var singulars = Map<Text, Text>(), full_words = Map<Text, Text>(), whole_words = Set<Text>()
+  singulars = singulars_among(words)
+  families = families_in(all, singulars)
+  starts = by_initials(families, all)
+
+  // A name is no proof that its own pieces are whole.
+  whole_words = with_possible_singulars(written)
+  Lexicon { passages: all, singulars, truncations, families, whole_words, starts }
+}
+
+// The singular of each word that's the plural of another, or of a common word.
+fn singulars_among(words: Set<Text>) -> Map<Text, Text> {
+  var singulars = Map<Text, Text>()
   for word in words {
     possible = english.possible_singulars(word)
     if possible.first_where(stem => words.has(stem) or english.is_common(stem)) is some(stem) {
-      if cut_off.has(stem) { full_words[stem] = word } else { singulars[word] = stem }
-    }
-
-    // A name is no proof that its own pieces are whole.
-    if written_words.has(word) {
-      whole_words.add(word)
-      whole_words.extend(possible)
+      singulars[word] = stem
     }
   }
 
-  var families = Map<Char, Map<Text, Family>>()
+  singulars
+}
+
+fn with_possible_singulars(take words: Set<Text>) -> Set<Text> {
+  var singulars = List<Text>()
+  for word in words { singulars += english.possible_singulars(word) }
+  words.extend(singulars)
+  words
+}
+
+fn families_in(all: [Passage], singulars: Map<Text, Text>) -> Families {
+  var families: Families = Map()
   for at, passage in all {
     for position, word in passage.words {
       singular = singulars.get(word) else word
@@ -91,22 +111,10 @@ pub fn Lexicon.of(take all: List<Passage>) -> Lexicon {
     }
   }
 
-  starts = by_initials(families, all)
-  Lexicon { passages: all, singulars, full_words, families, whole_words, starts }
+  families
 }
 
-// A word that ends in "us" or "is" is seldom a plural, so a name that has it without its s has more
-// likely been cut off, as ship_statu was.
-fn is_cut_off(piece: Str, words: Set<Text>, written_words: Set<Text>) -> Bool {
-  (piece.ends_with("u") or piece.ends_with("i"))
-    and not (written_words.has(piece) or english.is_common(piece))
-    and (words.has("{piece}s") or english.is_common("{piece}s"))
-}
-
-fn by_initials(
-  families: Map<Char, Map<Text, Family>>,
-  all: [Passage],
-) -> Map<(Char, Char), List<Place>> {
+fn by_initials(families: Families, all: [Passage]) -> Map<(Char, Char), List<Place>> {
   var starts = Map<(Char, Char), List<Place>>()
   for first, alike in families {
     for _, family in alike {
@@ -126,8 +134,6 @@ fn Family.new(singular: Str) -> Family {
 }
 
 pub fn Lexicon.singular(self, word: Str) -> Text { @singulars.get(word) else word }
-
-pub fn Lexicon.full_word(self, piece: Str) -> Text? { @full_words.get(piece) }
 
 pub fn Lexicon.singulars_of(self, words: [Text]) -> List<Text> {
   words.map(word => @singular(word))

@@ -1,12 +1,10 @@
 // Where a given phrase appears. The lexicon can't say, since it only has what a guess may use.
 import ./english
 import ./lexicon { Lexicon, Sightings }
-import ./passages { Passage }
+import ./passages { Passage, Place }
 
 // The passages have each word's singular, and the places are filed under those.
 pub type Mentions { passages: List<Passage>, places: Map<Text, List<Place>> }
-
-type Place { passage: Size, word: Size }
 
 pub fn Mentions.of(written: [Passage], lexicon: Lexicon) -> Mentions {
   passages =

@@ -146,7 +146,7 @@ pub fn Options.of(context: Context, written: Str) -> Options {
 
   var senses = Set.of(contenders.flat_map(one => context.ends(one)))
   senses.add(own)
-  if context.lexicon.full_word(own) is some(word) { senses.add(word) }
+  if context.lexicon.truncations.restored(own) is some(word) { senses.add(word) }
   if shows_held {
     senses.extend(phrases.map(phrase => "{phrase[0]} {phrase[phrase.size - 1]}"))
   }

@@ -11,6 +11,9 @@ pub type Origin = prose | glossary | name(CitedName)
 // Folded words that follow each other.
 pub data Passage { origin: Origin, words: List<Text> }
 
+// Where a word is in a list of passages.
+pub data Place { passage: Size, word: Size }
+
 pub fn from_glossary(glossary: Glossary) -> List<Passage> {
   glossary.all_meanings()
     .flat_map(meaning => prose.runs(meaning))
