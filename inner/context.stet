@@ -1,6 +1,6 @@
 // All that's known about the names of one call.
 import ./cuts { Cuts }
-import ./definitions { Definition }
+import ./definitions { Definition, Definitions }
 import ./glossary { Glossary }
 import ./letters
 import ./lexicon { Fit, Lexicon }
@@ -12,13 +12,14 @@ import ./qualifiers { Qualifiers, Side }
 import ./reading { Reading }
 import ./siblings { Trust }
 
+// Each abbreviation's definitions, by their singulars. Of those that share them, it has the first.
+pub type Defined = Map<List<Char>, Map<List<Text>, Definition>>
+
 pub type Context {
   pub readonly glossary: Glossary,
   pub readonly pairs: Pairs,
   pub readonly qualifiers: Qualifiers,
-  // Each abbreviation's definitions, by their singulars. Of those that share them, it has the
-  // first.
-  pub readonly defined: Map<List<Char>, Map<List<Text>, Definition>>,
+  pub readonly defined: Defined,
   pub readonly lexicon: Lexicon,
   pub readonly mentions: Mentions,
 }
@@ -39,28 +40,26 @@ pub fn Context.before_cutting(names: [Text], glossary: Glossary, text: Str) -> C
 fn Context.of(pieces: [Passage], glossary: Glossary, text: Str, trust: Trust) -> Context {
   claim identical(result.glossary, glossary)
 
-  var wording = prose.cased_wording(text)
+  wording = prose.cased_wording(text)
   runs = prose.runs(text)
   defined = definitions.find(wording, runs)
   written = passages.from_glossary(glossary) + passages.from_prose(runs, glossary, defined)
   lexicon = Lexicon.of(written + siblings.words_in(pieces, glossary, defined, written, trust))
-  seen = Qualifiers.of(wording, glossary, pieces, lexicon)
-  for edit one in wording { one = letters.fold(one) }
-  mentions = Mentions.of([Passage { origin: :prose, words: wording }] + pieces, lexicon)
   Context {
     glossary,
     pairs: Pairs.of(written + pieces, lexicon),
-    qualifiers: seen,
-    defined: Map.of_pairs(defined.map((key, all) => (key, by_singulars(all, lexicon)))),
+    qualifiers: Qualifiers.of(wording, glossary, pieces, lexicon),
+    mentions: Mentions.of(wording, pieces, lexicon),
+    defined: by_singulars(defined, lexicon),
     lexicon,
-    mentions,
   }
 }
 
-fn by_singulars(all: [Definition], lexicon: Lexicon) -> Map<List<Text>, Definition> {
-  var filed = Map<List<Text>, Definition>()
-  for one in all {
-    _ = filed.get_or_insert(lexicon.singulars_of(one.words), one)
+fn by_singulars(defined: Definitions, lexicon: Lexicon) -> Defined {
+  var filed: Defined = Map()
+  for key, all in defined {
+    edit own = filed.get_or_insert(key, Map())
+    for one in all { _ = own.get_or_insert(lexicon.singulars_of(one.words), one) }
   }
 
   filed

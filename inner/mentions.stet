@@ -1,14 +1,20 @@
 // Where a given phrase appears. The lexicon can't say, since it only has what a guess may use.
 import ./english
+import ./letters
 import ./lexicon { Lexicon, Sightings }
 import ./passages { Passage, Place }
 
 // The passages have each word's singular, and the places are filed under those.
 pub type Mentions { passages: List<Passage>, places: Map<Text, List<Place>> }
 
-pub fn Mentions.of(written: [Passage], lexicon: Lexicon) -> Mentions {
-  passages =
-    written.map(one => Passage { origin: one.origin, words: lexicon.singulars_of(one.words) })
+// Takes the cased wording of the prose, and the names' pieces.
+pub fn Mentions.of(wording: [Text], pieces: [Passage], lexicon: Lexicon) -> Mentions {
+  words = wording.map(word => lexicon.singular(letters.fold(word)))
+  var passages: List<Passage> = [Passage { origin: :prose, words }]
+  for name in pieces {
+    passages.push(Passage { origin: name.origin, words: lexicon.singulars_of(name.words) })
+  }
+
   var places = Map<Text, List<Place>>()
   for at, passage in passages {
     for position, word in passage.words {

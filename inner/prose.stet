@@ -14,11 +14,11 @@ data Chunk { gap: Str, text: Str }
 // Leaves out whatever looks like a field name or an abbreviation, since writing about a database
 // often quotes those, and they'd then pass for whole words.
 pub fn runs(text: Str) -> List<Run> {
-  capitals_abbreviate = has_lower_case(text)
+  text_has_lower_case = has_lower_case(text)
   plain = backticks.without_code(text)
   var all: List<Run> = [Run { words: [] }]
   for chunk in chunks(plain) {
-    word = word_of(chunk, capitals_abbreviate)
+    word = word_of(chunk, text_has_lower_case)
     if word is none or not is_within_phrase(chunk.gap) { all.push(Run { words: [] }) }
     if word is some(folded) { all[all.size - 1].words.push(folded) }
   }
@@ -85,13 +85,12 @@ fn is_within_phrase(gap: Str) -> Bool {
   gap == "-" or (unicode.trim(gap).is_empty() and gap.count("\n") <= 1)
 }
 
-// In a text that's all capitals, they don't mark an abbreviation.
-fn word_of(chunk: Chunk, capitals_abbreviate: Bool) -> Text? {
+fn word_of(chunk: Chunk, text_has_lower_case: Bool) -> Text? {
   bare = without_possessive(chunk.text)
   chars = bare.char_list()
   if chars.is_empty() or not chars.all(c => letters.is_letter(c)) { return none }
   if chunk.gap.ends_with("`") { return none }
-  if capitals_abbreviate and has_late_capital(bare) { return none }
+  if is_marked_by_capitals(bare, text_has_lower_case) { return none }
 
   word = letters.fold(bare)
   if english.is_function_word(word) or not could_be_word(word) { none } else { word }
@@ -99,9 +98,11 @@ fn word_of(chunk: Chunk, capitals_abbreviate: Bool) -> Text? {
 
 pub fn has_lower_case(text: Str) -> Bool { text.chars.any(c => unicode.is_lower(c)) }
 
-// Whether there's a capital after the first letter.
-pub fn has_late_capital(word: Str) -> Bool {
-  word[letters.initial(word).utf8_size()..].chars.any(c => unicode.is_upper(c))
+// A capital after the first letter marks something other than a word, such as an abbreviation or
+// the FROM of a query. In a text that's all capitals, it marks nothing.
+pub fn is_marked_by_capitals(word: Str, text_has_lower_case: Bool) -> Bool {
+  text_has_lower_case
+    and word[letters.initial(word).utf8_size()..].chars.any(c => unicode.is_upper(c))
 }
 
 fn without_possessive(word: Str) -> Str { word.trim_suffix("'s").trim_suffix("’s") }

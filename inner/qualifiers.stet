@@ -41,9 +41,8 @@ fn Qualifiers.add(edit self, origin: Origin, words: [Text], lexicon: Lexicon) {
   has_lower_case = words.any(word => prose.has_lower_case(word))
   var was_qualifier = false
   for at, word in words {
-    // As with any word, capitals mark something else, such as the FROM of a query.
     is_qualifier =
-      english.is_qualifier(word) and not (has_lower_case and prose.has_late_capital(word))
+      english.is_qualifier(word) and not prose.is_marked_by_capitals(word, has_lower_case)
     if is_qualifier {
       @words.get_or_insert(letters.fold(word), Sightings {}).add(origin)
     }
