@@ -200,7 +200,7 @@ and proved.stet. The rows on a label's text and its numbers leave out any "(2)" 
 |-|-|
 | There's one label for each name, in the names' order. | |
 | A name's label and evidence are the same however the names are ordered or repeated. | That the order of the glossary's pairs doesn't matter is only tested. |
-| A label's pieces are all of its name, in order, apart from separators, so no cut changes a letter. Its text is the pieces' texts, in order, with at most a hyphen and a space between two. A name with no pieces is its own label. | Where a name is cut, where the spaces go, and which hyphens stay are only tested. That includes keeping the minus of `HER2-`, since the proof takes it for a separator. |
+| A label's pieces are all of its name, in order, apart from separators, so no cut changes a letter. Its text is the pieces' texts, in order, with at most a hyphen and a space between two. A name with no pieces is its own label. | Where a name is split, where the spaces go, and which hyphens stay are only tested. That includes keeping the minus of `HER2-`, since the proof takes it for a separator. |
 | Nothing is cut without `cut_apart`. | |
 | A whole word, or a piece that an entry covers, is never cut. | This is proved of a name that has only such pieces. In any other, it's only proved that `cut_from` never lists one, and it's tested that `cut_from` shows every cut. Finding whole words, the other reasons to spare a piece, which way is chosen, and `piece.ways` are only tested. |
 | With `number_shared`, no two different names get the same heading, ignoring case. | |

@@ -27,14 +27,14 @@ pub type Context {
 pub fn Context.new(names: [Text], glossary: Glossary, text: Str, cuts: Cuts) -> Context {
   claim identical(result.glossary, glossary)
 
-  Context.of(siblings.pieces_of(names, glossary, cuts), glossary, text, :new_words)
+  Context.of(siblings.as_passages(names, glossary, cuts), glossary, text, :new_words)
 }
 
 // What cuts are decided by. It only has whole words, since any other piece may yet be cut.
 pub fn Context.before_cutting(names: [Text], glossary: Glossary, text: Str) -> Context {
   claim identical(result.glossary, glossary)
 
-  Context.of(siblings.pieces_of(names, glossary, Cuts.empty()), glossary, text, :known_words)
+  Context.of(siblings.as_passages(names, glossary, Cuts.empty()), glossary, text, :known_words)
 }
 
 fn Context.of(pieces: [Passage], glossary: Glossary, text: Str, trust: Trust) -> Context {

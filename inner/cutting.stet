@@ -1,6 +1,6 @@
 // Decides where to cut the letters that run together, as in SHIPDATE.
 import unicode
-import ./backing { Backing }
+import ./way_backing { WayBacking }
 import ./context { Context }
 import ./cuts { Cuts }
 import ./glossary { Glossary }
@@ -30,10 +30,11 @@ fn find(names: [Text], glossary: Glossary, prose: Str, most_ways: Size) -> Cuts 
   }
 
   context = Context.before_cutting(names, glossary, prose)
-  var cutter = Cutter { vocabulary: Vocabulary(context), backing: Backing(context), most_ways }
+  var cutter = Cutter { vocabulary: Vocabulary(context), backing: WayBacking(context), most_ways }
 
   // A piece that isn't cut may be part of a longer one, so the shorter ones are decided first.
-  for written in pieces_of(names, glossary).sorted_by(piece => unicode.grapheme_count(piece)) {
+  for written in distinct_pieces(names, glossary)
+      .sorted_by(piece => unicode.grapheme_count(piece)) {
     invariant cutter.spares(context)
 
     cutter.decide(written)
@@ -48,7 +49,12 @@ fn find(names: [Text], glossary: Glossary, prose: Str, most_ways: Size) -> Cuts 
   cutter.cuts
 }
 
-type Cutter { vocabulary: Vocabulary, backing: Backing, most_ways: Size, cuts: Cuts = Cuts.empty() }
+type Cutter {
+  vocabulary: Vocabulary,
+  backing: WayBacking,
+  most_ways: Size,
+  cuts: Cuts = Cuts.empty(),
+}
 
 fn Cutter.decide(edit self, written: Str) {
   claim if (old self).spares(old @vocabulary.context) { @spares(old @vocabulary.context) }
@@ -58,7 +64,7 @@ fn Cutter.decide(edit self, written: Str) {
 }
 
 // Each piece of the names once, apart from their numbers and symbols.
-fn pieces_of(names: [Text], glossary: Glossary) -> List<Text> {
+fn distinct_pieces(names: [Text], glossary: Glossary) -> List<Text> {
   pieces = names.flat_map(name => glossary.split(name)).filter(piece => piece.kind is :letters)
   Set.of(pieces.map(piece => piece.written)).keys()
 }

@@ -53,8 +53,8 @@ pub fn shortening(piece: Spelling, word: Spelling) -> Form? {
   }
 
   if piece.skeleton == word.skeleton { return :without_vowels }
-  is_cut_short = word.skeleton.first_items(piece.skeleton.size) == piece.skeleton
-  if keeps_ending or is_cut_short { :contraction } else { none }
+  starts_skeleton = word.skeleton.first_items(piece.skeleton.size) == piece.skeleton
+  if keeps_ending or starts_skeleton { :contraction } else { none }
 }
 
 // Each count of the first words that the piece is the initials of. A linking word may give a letter

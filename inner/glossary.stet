@@ -146,13 +146,14 @@ internal fn Glossary.split(self, name: Str) -> List<Token> {
 // Rejoins the tokens that one entry covers. The entry that starts first is taken, and then the
 // longest.
 internal fn Glossary.rejoin(self, tokens: [Token]) -> List<Token> {
-  proved require split.cuts_no_number(tokens)
-  claim split.spelled(result) == split.spelled(tokens) and split.cuts_no_number(result)
+  proved require split.splits_no_number(tokens)
+  claim split.spelled(result) == split.spelled(tokens) and split.splits_no_number(result)
   claim split.adds_no_source(result, tokens)
 
   var pieces = List<Token>(), at = 0
   while at < tokens.size {
-    invariant split.spelled(pieces) == split.spelled(tokens[..at]) and split.cuts_no_number(pieces)
+    invariant split.spelled(pieces) == split.spelled(tokens[..at])
+      and split.splits_no_number(pieces)
     decreases tokens.size - at
 
     spec before = pieces
@@ -185,15 +186,15 @@ fn Glossary.longest_entry(self, tokens: [Token]) -> Int {
   longest
 }
 
-fn key_of(tokens: [Token]) -> Text { tokens.map(key_part).join("") }
+fn key_of(tokens: [Token]) -> Text { tokens.map(key_of_token).join("") }
 
 // A piece that has been rejoined may have separators, which a key leaves out.
 fn key_of_piece(piece: Token) -> Text {
   is_mixed = piece.kind is :letters and not piece.written.chars.all(c => letters.is_letter(c))
-  if is_mixed { key_of(split.tokens(piece.written)) } else { key_part(piece) }
+  if is_mixed { key_of(split.tokens(piece.written)) } else { key_of_token(piece) }
 }
 
-fn key_part(token: Token) -> Text { letters.caseless(token.written) }
+fn key_of_token(token: Token) -> Text { letters.caseless(token.written) }
 
 fn offsets(tokens: [Token]) -> List<Int> {
   claim result.size == tokens.size
@@ -201,7 +202,7 @@ fn offsets(tokens: [Token]) -> List<Int> {
   var starts = List<Int>(), size = 0
   for token in tokens {
     starts.push(size)
-    size += key_part(token).size
+    size += key_of_token(token).size
   }
 
   starts
@@ -220,7 +221,7 @@ fn separators(tokens: [Token]) -> List<Int> {
 fn inside_common_words(tokens: [Token]) -> List<Int> {
   var found = List<Int>()
   for at, start in offsets(tokens) {
-    word = key_part(tokens[at])
+    word = key_of_token(tokens[at])
     if not english.is_common(word) { continue }
     for offset in start + 1..start + word.size { found.push(offset) }
   }

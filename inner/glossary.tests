@@ -1,4 +1,4 @@
-fn cut(glossary: Glossary, name: Str) -> Text {
+fn split_up(glossary: Glossary, name: Str) -> Text {
   glossary.split(name).map(piece => piece.written).join("|")
 }
 
@@ -22,9 +22,9 @@ test "each meaning is given once, whatever the order of the entries" {
 
 test "the first entry in a name is taken, and then the longest" {
   glossary = Glossary.of([("a_b", "x"), ("a_b_c", "y"), ("c_d", "z"), ("b2b", "trade")])
-  expect cut(glossary, "a_b_c_d") == "a_b_c|d"
-  expect cut(glossary, "a_b_e_c_d") == "a_b|e|c_d"
-  expect cut(glossary, "isB2B_b2") == "is|B2B|b|2"
+  expect split_up(glossary, "a_b_c_d") == "a_b_c|d"
+  expect split_up(glossary, "a_b_e_c_d") == "a_b|e|c_d"
+  expect split_up(glossary, "isB2B_b2") == "is|B2B|b|2"
 }
 
 test "a blank abbreviation or meaning is refused" {

@@ -6,7 +6,7 @@ import ./forms
 import ./glossary { Glossary }
 import ./letters { chars_of }
 import ./numbers { numbers_in }
-import ./parts
+import ./composition
 import ./reading { CitedName, Reading }
 import ./split { Token }
 
@@ -140,26 +140,26 @@ internal fn Label.of(name: Str, take pieces: List<Piece>) -> Label {
 }
 
 fn joined(pieces: [Piece]) -> Text {
-  claim result == spaced(pieces) and parts.is_made_of(result, pieces.map(piece => piece.text))
+  claim result == spaced(pieces) and composition.is_made_of(result, pieces.map(piece => piece.text))
 
   var text = ""
   for at, piece in pieces {
     spec shown = pieces[..at].map(one => one.text)
 
-    invariant text == spaced(pieces[..at]) and parts.are_made_of(chars_of(text), shown)
+    invariant text == spaced(pieces[..at]) and composition.are_made_of(chars_of(text), shown)
     invariant if at > 0 and not pieces[at - 1].text.is_empty() {
       chars_of(text).last() == chars_of(pieces[at - 1].text).last()
     }
 
     if at > 0 {
       gap = joint(pieces[at - 1], piece)
-      proof parts.adding_separators(chars_of(text), shown, chars_of(gap))
+      proof composition.adding_separators(chars_of(text), shown, chars_of(gap))
       spec before = chars_of(text)
       text.add(gap)
       proof joint_keeps_numbers(before, pieces[at - 1], piece)
     }
 
-    proof parts.adding_a_part(chars_of(text), shown, piece.text)
+    proof composition.adding_a_text(chars_of(text), shown, piece.text)
     text.add(piece.text)
   }
 
@@ -238,7 +238,7 @@ pub fn Label.explain(self) -> Text {
 
 // Whether the pieces, as they're written, are the whole name and have just its numbers.
 pub spec fn has_whole_name(found: Label) -> Bool {
-  parts.is_made_of(found.name, found.pieces.map(piece => piece.written))
+  composition.is_made_of(found.name, found.pieces.map(piece => piece.written))
 }
 
 // Whether the label's text is its pieces' texts, and has just their numbers.
@@ -246,7 +246,7 @@ pub spec fn shows_every_piece(found: Label) -> Bool {
   if found.numbering is not none { return false }
   if found.pieces.is_empty() { return found.text == found.name }
   found.text == spaced(found.pieces)
-    and parts.is_made_of(found.text, found.pieces.map(piece => piece.text))
+    and composition.is_made_of(found.text, found.pieces.map(piece => piece.text))
 }
 
 spec fn spaced(pieces: [Piece]) -> [u8] {

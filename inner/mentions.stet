@@ -53,18 +53,18 @@ pub fn Mentions.beside_in_names(self, phrases: [List<Text>]) -> List<Set<Text>> 
 }
 
 fn nearest_before(words: [Text]) -> List<Text> {
-  at = words.find_last_where(is_telling) else return []
-  next = words[..at].last_where(is_telling) else return [words[at]]
+  at = words.find_last_where(is_not_linking) else return []
+  next = words[..at].last_where(is_not_linking) else return [words[at]]
   [words[at], "{next} {words[at]}"]
 }
 
 fn nearest_after(words: [Text]) -> List<Text> {
-  at = words.find_where(is_telling) else return []
-  next = words[at + 1..].first_where(is_telling) else return [words[at]]
+  at = words.find_where(is_not_linking) else return []
+  next = words[at + 1..].first_where(is_not_linking) else return [words[at]]
   [words[at], "{words[at]} {next}"]
 }
 
-fn is_telling(word: Text) -> Bool { not english.is_linking(word) }
+fn is_not_linking(word: Text) -> Bool { not english.is_linking(word) }
 
 // Where each phrase starts. Thousands may share a first word, so they share a pass over its places.
 fn Mentions.find(self, phrases: [List<Text>]) -> Map<List<Text>, List<Place>> {

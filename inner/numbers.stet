@@ -1,7 +1,7 @@
 // The numbers in a text, each with its points and its sign.
 import ./forms { is_scattered_in }
 import ./letters { chars_of }
-import ./parts
+import ./composition
 import ./split
 
 pub fn find(text: Str) -> List<List<Char>> {
@@ -168,7 +168,7 @@ spec fn ends_in_separated_digit(chars: [Char]) -> Bool {
     and ends_in_digit(before[..before.size - 1])
     and (last == '_' or letters.is_space(last))
   letters.is_digit(last)
-    or (parts.is_separator(last) and not is_after_minus and ends_in_separated_digit(before))
+    or (composition.is_separator(last) and not is_after_minus and ends_in_separated_digit(before))
 }
 
 spec fn ends_in_letter(chars: [Char]) -> Bool { chars.last() is some(c) and letters.is_letter(c) }

@@ -20,7 +20,7 @@ const longest_part = 24
 pub type Trust = known_words | new_words
 
 // Each name's pieces, words or not, apart from its numbers and symbols.
-pub fn pieces_of(names: [Text], glossary: Glossary, cuts: Cuts) -> List<Passage> {
+pub fn as_passages(names: [Text], glossary: Glossary, cuts: Cuts) -> List<Passage> {
   names.map(name => Passage {
     origin: :name(reading.cited(name)),
     words: cuts.split(name, glossary)
@@ -78,9 +78,9 @@ fn is_word(piece: Str, draft: Lexicon, pieces: Set<Text>, glossary: Glossary) ->
 // Whether the letters make two or more parts. Only the last may have just two letters, as in
 // custid.
 fn is_run_together(chars: [Char], is_part: fn(Str, Bool) -> Bool) -> Bool {
-  var cuts = Set.of([0])
+  var ends = Set.of([0])
   for start in 0..chars.size {
-    if not cuts.has(start) { continue }
+    if not ends.has(start) { continue }
     var part = ""
     for at, c in chars[start..].first_items(longest_part) {
       part.push_char(c)
@@ -88,12 +88,12 @@ fn is_run_together(chars: [Char], is_part: fn(Str, Bool) -> Bool) -> Bool {
       is_last = start + count == chars.size
       is_long_enough = if is_last { start > 0 and count >= 2 } else { count >= 3 }
       if is_long_enough and not english.is_function_word(part) and is_part(part, is_last) {
-        cuts.add(start + count)
+        ends.add(start + count)
       }
     }
   }
 
-  cuts.has(chars.size)
+  ends.has(chars.size)
 }
 
 // Whether the end of a piece abbreviates some other word. An ending such as "er" fits many by

@@ -2,7 +2,7 @@
 import unicode
 import ./letters { chars_of }
 import ./numbers
-import ./parts
+import ./composition
 
 pub type Kind = letters | number | symbol
 
@@ -17,7 +17,7 @@ pub type Token {
   // The letters that ran together, for each cut that gave this token some of its own.
   pub readonly cut_from: List<Text> = [],
 }
-  claim parts.are_separators(chars_of(@gap)) and not @written.is_empty()
+  claim composition.are_separators(chars_of(@gap)) and not @written.is_empty()
   claim if @kind is :symbol { is_symbol(@written) }
 
 pub fn Token.is_hyphen(self) -> Bool { @kind is :symbol and @written == "-" }
@@ -31,12 +31,13 @@ pub fn tokens(name: Str) -> List<Token> {
   var found = List<Token>(), gap = ""
   for at, c in chars {
     // Nothing has been lost so far.
-    invariant spelled(found) + chars_of(gap) == chars[..at] and parts.are_separators(chars_of(gap))
+    invariant spelled(found) + chars_of(gap) == chars[..at]
+      and composition.are_separators(chars_of(gap))
 
     invariant every token in found { token.cut_from.is_empty() }
 
-    // No number has been cut, and one that has been started is still open.
-    invariant cuts_no_number(found)
+    // No number has been split, and one that has been started is still open.
+    invariant splits_no_number(found)
     invariant if at > 0 and is_in_number(chars, at - 1) {
       gap.is_empty() and found.last() is some(last) and last.kind is :number
     }
@@ -71,7 +72,7 @@ pub fn tokens(name: Str) -> List<Token> {
 fn kind_at(chars: [Char], at: Size) -> Kind? {
   require at < chars.size
   claim (result == :number) == is_in_number(chars, at)
-  claim if result is none { parts.is_separator(chars[at]) }
+  claim if result is none { composition.is_separator(chars[at]) }
   claim if result == :symbol { is_symbol_char(chars[at]) }
   claim if result == :letters { letters.is_letter(chars[at]) }
 
@@ -127,8 +128,8 @@ fn is_lower_at(chars: [Char], at: Int) -> Bool { chars.get(at) is some(c) and un
 // Divides each token's letters at the offsets that are given for it.
 pub fn divide(whole: [Token], breaks: [List<Size>]) -> List<Token> {
   require breaks.size == whole.size
-  proved require cuts_no_number(whole)
-  claim spelled(result) == spelled(whole) and cuts_no_number(result)
+  proved require splits_no_number(whole)
+  claim spelled(result) == spelled(whole) and splits_no_number(result)
   claim every source: Text {
     if has_source(result, source) {
       has_source(whole, source)
@@ -138,7 +139,7 @@ pub fn divide(whole: [Token], breaks: [List<Size>]) -> List<Token> {
 
   var found = List<Token>()
   for at, token in whole {
-    invariant spelled(found) == spelled(whole[..at]) and cuts_no_number(found)
+    invariant spelled(found) == spelled(whole[..at]) and splits_no_number(found)
 
     if breaks[at].is_empty() {
       found.push(token)
@@ -152,8 +153,8 @@ pub fn divide(whole: [Token], breaks: [List<Size>]) -> List<Token> {
 
 fn push_parts(edit found: List<Token>, token: Token, breaks: [Size]) {
   require token.kind is :letters
-  proved require cuts_no_number(found) and token.can_follow(spelled(found))
-  claim spelled(found) == spelled(old found) + spelled([token]) and cuts_no_number(found)
+  proved require splits_no_number(found) and token.can_follow(spelled(found))
+  claim spelled(found) == spelled(old found) + spelled([token]) and splits_no_number(found)
   claim every source: Text {
     if has_source(found, source) { has_source(old found, source) or source == token.written }
   }
@@ -162,7 +163,7 @@ fn push_parts(edit found: List<Token>, token: Token, breaks: [Size]) {
   cut_from: List<Text> = [token.written]
   var offset = 0
   for at, c in chars {
-    invariant cuts_no_number(found)
+    invariant splits_no_number(found)
     invariant if at == 0 {
       identical(found, old found)
     } else {
@@ -189,13 +190,13 @@ fn push_parts(edit found: List<Token>, token: Token, breaks: [Size]) {
 
 // Makes one number of 1st, so that its ending isn't taken for "street".
 pub fn join_ordinals(take found: List<Token>) -> List<Token> {
-  proved require cuts_no_number(found)
-  claim spelled(result) == spelled(old found) and cuts_no_number(result)
+  proved require splits_no_number(found)
+  claim spelled(result) == spelled(old found) and splits_no_number(result)
   claim adds_no_source(result, old found)
 
   var joined = List<Token>()
   for at, token in take found {
-    invariant spelled(joined) == spelled((old found)[..at]) and cuts_no_number(joined)
+    invariant spelled(joined) == spelled((old found)[..at]) and splits_no_number(joined)
 
     spec before = joined
     if joined.last() is some(last) and is_ordinal(last, token) {
@@ -265,8 +266,8 @@ pub fn rejoin(run: [Token]) -> Token {
 // its numbers whole.
 pub spec fn is_split_into(name: Str, found: [Token]) -> Bool {
   spelled(found).is_prefix_of(chars_of(name))
-    and parts.are_separators(chars_of(name)[spelled(found).size..])
-    and cuts_no_number(found)
+    and composition.are_separators(chars_of(name)[spelled(found).size..])
+    and splits_no_number(found)
 }
 
 // The tokens' characters, with their gaps.
@@ -285,7 +286,7 @@ pub spec fn adds_no_source(after: [Token], before: [Token]) -> Bool {
   }
 }
 
-pub spec fn cuts_no_number(found: [Token]) -> Bool {
+pub spec fn splits_no_number(found: [Token]) -> Bool {
   every at, token in found { token.can_follow(spelled(found[..at])) }
 }
 
@@ -310,14 +311,15 @@ spec fn is_symbol_char(c: Char) -> Bool {
   not (letters.is_digit(c) or letters.is_letter(c) or c == '.')
 }
 
-// Adding a token where it cuts no number.
+// Adding a token where it splits no number.
 pub proof fn pushing(before: [Token], after: [Token]) {
   require after.size == before.size + 1, identical(after[..before.size], before)
-  require cuts_no_number(before), after[before.size].can_follow(spelled(before))
-  claim cuts_no_number(after) and spelled(after) == spelled(before) + spelled([after[before.size]])
+  require splits_no_number(before), after[before.size].can_follow(spelled(before))
+  claim splits_no_number(after)
+    and spelled(after) == spelled(before) + spelled([after[before.size]])
 }
 
-// Adding characters to the last token, which makes no new cut.
+// Adding characters to the last token, which splits nothing.
 proof fn lengthening(before: [Token], after: [Token], added: [Char]) {
   spec last = before.size - 1
 
@@ -325,17 +327,17 @@ proof fn lengthening(before: [Token], after: [Token], added: [Char]) {
   require before[last].kind is not :symbol,
     after[last].gap == before[last].gap,
     chars_of(after[last].written) == chars_of(before[last].written) + added
-  require cuts_no_number(before)
+  require splits_no_number(before)
 
-  claim cuts_no_number(after) and spelled(after) == spelled(before) + added
+  claim splits_no_number(after) and spelled(after) == spelled(before) + added
 }
 
 pub proof fn splitting_loses_nothing(name: Str, found: [Token]) {
   require is_split_into(name, found)
-  claim parts.is_made_of(name, found.map(token => token.written))
+  claim composition.is_made_of(name, found.map(token => token.written))
 
   spelling_loses_nothing(found)
-  parts.adding_separators(
+  composition.adding_separators(
     spelled(found),
     found.map(token => token.written),
     chars_of(name)[spelled(found).size..],
@@ -343,14 +345,14 @@ pub proof fn splitting_loses_nothing(name: Str, found: [Token]) {
 }
 
 proof fn spelling_loses_nothing(found: [Token]) {
-  require cuts_no_number(found)
-  claim parts.are_made_of(spelled(found), found.map(token => token.written))
+  require splits_no_number(found)
+  claim composition.are_made_of(spelled(found), found.map(token => token.written))
 
   if found.last() is some(last) {
     before = found[..found.size - 1]
     texts = before.map(token => token.written)
     spelling_loses_nothing(before)
-    parts.adding_separators(spelled(before), texts, chars_of(last.gap))
-    parts.adding_a_part(spelled(before) + chars_of(last.gap), texts, last.written)
+    composition.adding_separators(spelled(before), texts, chars_of(last.gap))
+    composition.adding_a_text(spelled(before) + chars_of(last.gap), texts, last.written)
   }
 }

@@ -1,40 +1,42 @@
-fn cut(name: Str) -> Text { tokens(name).map(token => token.written).join("|") }
+fn split_up(name: Str) -> Text { tokens(name).map(token => token.written).join("|") }
 
 test "separators, capitals and digits divide a name" {
-  expect cut("cust_addr_ln2") == "cust|addr|ln|2"
-  expect cut("CUST-ADDR.LN 02") == "CUST|ADDR|LN|02"
-  expect cut("custAddrLn2b") == "cust|Addr|Ln|2|b"
-  expect cut("__id__") == "id"
+  expect split_up("cust_addr_ln2") == "cust|addr|ln|2"
+  expect split_up("CUST-ADDR.LN 02") == "CUST|ADDR|LN|02"
+  expect split_up("custAddrLn2b") == "cust|Addr|Ln|2|b"
+  expect split_up("__id__") == "id"
   expect tokens("").is_empty() and tokens("_ -").is_empty()
 }
 
 test "a run of capitals stays together" {
-  expect cut("XMLFileID") == "XML|File|ID"
-  expect cut("imgURLs") == "img|URLs"
-  expect cut("IDsByDBUser") == "IDs|By|DB|User"
+  expect split_up("XMLFileID") == "XML|File|ID"
+  expect split_up("imgURLs") == "img|URLs"
+  expect split_up("IDsByDBUser") == "IDs|By|DB|User"
 }
 
 test "a number keeps its point, its sign and its ordinal ending" {
-  expect cut("pm2.5_avg") == "pm|2.5|avg"
-  expect cut("temp_-40") == "temp|-40"
-  expect cut("lat_-.5") == "lat|-.5"
-  expect cut("col-5") == "col|5"
-  expect cut("fy2024-01") == "fy|2024-01"
-  expect cut("1st_22ND_3rd_11th_4thQtr") == "1st|22ND|3rd|11th|4th|Qtr"
-  expect cut("addr2st_1_st_11st") == "addr|2|st|1|st|11|st"
+  expect split_up("pm2.5_avg") == "pm|2.5|avg"
+  expect split_up("temp_-40") == "temp|-40"
+  expect split_up("lat_-.5") == "lat|-.5"
+  expect split_up("col-5") == "col|5"
+  expect split_up("fy2024-01") == "fy|2024-01"
+  expect split_up("1st_22ND_3rd_11th_4thQtr") == "1st|22ND|3rd|11th|4th|Qtr"
+  expect split_up("addr2st_1_st_11st") == "addr|2|st|1|st|11|st"
 }
 
-test "a numeral that's also a capital doesn't divide a number" { expect cut("1Ⅷ_-Ⅷ") == "1Ⅷ|-Ⅷ" }
+test "a numeral that's also a capital doesn't divide a number" {
+  expect split_up("1Ⅷ_-Ⅷ") == "1Ⅷ|-Ⅷ"
+}
 
 test "a symbol is a token" {
-  expect cut("disc%_cust#") == "disc|%|cust|#"
+  expect split_up("disc%_cust#") == "disc|%|cust|#"
   expect tokens("a_€2").map(token => token.kind) == [:letters, :symbol, :number]
 }
 
 test "other alphabets are split in the same way" {
-  expect cut("größeÄnd_m²") == "größe|Änd|m|²"
-  expect cut("датаРожд٣") == "дата|Рожд|٣"
-  expect cut("E\u{301}TAT_cafe\u{301}Nm") == "E\u{301}TAT|cafe\u{301}|Nm"
+  expect split_up("größeÄnd_m²") == "größe|Änd|m|²"
+  expect split_up("датаРожд٣") == "дата|Рожд|٣"
+  expect split_up("E\u{301}TAT_cafe\u{301}Nm") == "E\u{301}TAT|cafe\u{301}|Nm"
 }
 
 test "only separators are left out" (name: Text) {
@@ -63,9 +65,11 @@ test "an ß right after two capitals is like another capital, but never starts a
       }
 
       if like == name { continue }
-      expect (name, cut(name)) == (name, cut(like).replace("|Z", "Z").replace("Z", "ß"))
+      expect (name, split_up(name)) == (name, split_up(like).replace("|Z", "Z").replace("Z", "ß"))
     }
   }
 }
 
-test "any other ß is a small letter" { expect cut("AßE_maßID_FUßBall") == "Aß|E|maß|ID|FUß|Ball" }
+test "any other ß is a small letter" {
+  expect split_up("AßE_maßID_FUßBall") == "Aß|E|maß|ID|FUß|Ball"
+}

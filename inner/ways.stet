@@ -1,5 +1,5 @@
 // Finds the ways to cut a piece that have the fewest parts, and chooses among them.
-import ./backing { Backing }
+import ./way_backing { WayBacking }
 import ./cuts { Way }
 import ./english
 import ./letters
@@ -52,7 +52,7 @@ fn Ways.search(edit self, start: Size, edit vocabulary: Vocabulary) -> Cost? {
 
 // Up to `most` of the ways that are left, in alphabetical order. If any is backed, the rest are
 // dropped. If none is, so are those with a likely part.
-pub fn Ways.left(self, edit backing: Backing, most: Size) -> List<Way> {
+pub fn Ways.left(self, edit backing: WayBacking, most: Size) -> List<Way> {
   require most >= 2
 
   best = @rests[0] else return []
@@ -73,14 +73,14 @@ data Progress { start: Size = 0, neighbor: Text? = none, needs_backing: Bool }
 // The dead ends are remembered so that the time doesn't grow with the ways that aren't backed.
 data Listing { most: Size, found: List<Way> = [], dead_ends: Set<Progress> = Set() }
 
-fn Ways.first(self, edit backing: Backing, most: Size, needs_backing: Bool) -> List<Way> {
+fn Ways.first(self, edit backing: WayBacking, most: Size, needs_backing: Bool) -> List<Way> {
   var listing = Listing { most }
   @list([], Progress { needs_backing }, edit backing, edit listing)
   listing.found
 }
 
 // Lists the ways that go on from these breaks.
-fn Ways.list(self, breaks: Way, so_far: Progress, edit backing: Backing, edit listing: Listing) {
+fn Ways.list(self, breaks: Way, so_far: Progress, edit backing: WayBacking, edit listing: Listing) {
   if listing.dead_ends.has(so_far) { return }
   rest = @rests[so_far.start] else panic("a way only leads where there's a way on")
   count = listing.found.size
@@ -99,7 +99,7 @@ fn Ways.list(self, breaks: Way, so_far: Progress, edit backing: Backing, edit li
   if listing.found.size == count { listing.dead_ends.add(so_far) }
 }
 
-fn Progress.after(self, part: Str, edit backing: Backing) -> Progress {
+fn Progress.after(self, part: Str, edit backing: WayBacking) -> Progress {
   start = @start + part.size
   if not @needs_backing or english.is_linking(letters.fold(part)) {
     return Progress { ..self, start }

@@ -56,7 +56,7 @@ test "a real word that nothing supplies can be cut wrongly" {
   expect spellout.expand([word], Glossary.of([(word, word)]), cut_apart: true)[0].text == word
 }
 
-test "the glossary doesn't decide where a name is cut" {
+test "the glossary doesn't decide where a name is split" {
   entries: List<(Text, Text)> = [("sku", "stock unit"), ("st", "street")]
   expect spelled("SKUIsActive", "", entries) == "SKUIs active"
   expect spelled("addr1St", "", entries) == "addr 1St"

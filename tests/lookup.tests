@@ -34,7 +34,7 @@ fn written(path: [Step]) -> Text {
 }
 
 // The positions at which a path is divided, and then its end.
-fn cuts(path: [Step]) -> List<Int> {
+fn breaks(path: [Step]) -> List<Int> {
   List
     .filled_by(path.size + 1, at => at)
     .filter(at => at == 0 or at == path.size or path[at].joint is not :nothing)
@@ -46,7 +46,7 @@ fn covers(entry: [Step], piece: [Step]) -> Bool {
     if piece[at].joint is :underscore and entry[at].joint is :nothing { return false }
   }
 
-  ends = cuts(piece)
+  ends = breaks(piece)
   for at in 1..ends.size {
     run = entry[ends[at - 1]..ends[at]]
     is_word = common_words.has(run.map(step => syllables[step.syllable]).join(""))
@@ -58,7 +58,7 @@ fn covers(entry: [Step], piece: [Step]) -> Bool {
 
 fn meanings(pairs: [Pair], path: [Step]) -> List<Text> {
   covering = pairs.filter(pair => covers(pair.abbreviation, path))
-  closest = covering.filter(pair => cuts(pair.abbreviation) == cuts(path))
+  closest = covering.filter(pair => breaks(pair.abbreviation) == breaks(path))
   counted = if closest.is_empty() { covering } else { closest }
   Set.of(counted.map(pair => pair.meaning)).keys().sorted()
 }
@@ -66,7 +66,7 @@ fn meanings(pairs: [Pair], path: [Step]) -> List<Text> {
 // Each piece as it's written, with its meanings. The first entry is taken, and then the longest.
 fn expected_pieces(pairs: [Pair], name: [Step]) -> List<(Text, List<Text>)> {
   if name.is_empty() { return [] }
-  ends = cuts(name)[1..]
+  ends = breaks(name)[1..]
   count = ends.last_where(end => not meanings(pairs, name[..end]).is_empty()) else ends[0]
   first: List<(Text, List<Text>)> = [(written(name[..count]), meanings(pairs, name[..count]))]
   first + expected_pieces(pairs, name[count..])

@@ -5,15 +5,15 @@ import ./letters
 import ./offers { Options }
 
 // The words that each part could be are kept, since they're slow to find.
-pub type Backing { context: read Context, senses: Map<Text, Set<Text>> }
+pub type WayBacking { context: read Context, senses: Map<Text, Set<Text>> }
 
-pub fn Backing.new(context: read Context) -> Backing { Backing { context, senses: Map() } }
+pub fn WayBacking.new(context: read Context) -> WayBacking { WayBacking { context, senses: Map() } }
 
-pub fn Backing.is_for_last(self, part: Str) -> Bool {
+pub fn WayBacking.is_for_last(self, part: Str) -> Bool {
   english.is_field_word(letters.fold(part)) or @context.glossary.has(part)
 }
 
-pub fn Backing.is_for_neighbors(edit self, before: Str, after: Str) -> Bool {
+pub fn WayBacking.is_for_neighbors(edit self, before: Str, after: Str) -> Bool {
   for part in [before, after] {
     if not @senses.has(part) { @senses[part] = senses_of(part, @context) }
   }
