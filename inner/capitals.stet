@@ -1,5 +1,6 @@
 // Which whole words keep the capitals that a name gives them.
 import unicode
+import ./characters
 import ./letters
 import ./numbers { numbers_in }
 import ./reading { Reading }
@@ -9,7 +10,7 @@ import ./split { Token }
 const most_capitals = 3
 
 pub fn has_small_letter(name: Str) -> Bool {
-  letters.cased(name)
+  characters.cased(name)
     .any(c => unicode.is_lower(c) and letters.is_letter(c) and not letters.is_accent(c))
 }
 
@@ -32,7 +33,7 @@ pub fn kept(token: Token, winner: Reading, name_has_small_letter: Bool) -> Text?
 
 // Whether a piece's capitals say something, as in TYPE_A, US_sales and orderIDs, but not US_SALES.
 fn stand_out(written: Str, name_has_small_letter: Bool) -> Bool {
-  stem = letters.cased(written.trim_suffix("s")).filter(c => not letters.is_accent(c))
+  stem = characters.cased(written.trim_suffix("s")).filter(c => not letters.is_accent(c))
   if not stem.all(letters.is_capital) { return false }
   if stem.size == 1 { return not written.ends_with("s") }
   2 <= stem.size <= most_capitals and name_has_small_letter

@@ -169,10 +169,10 @@ internal fn Glossary.rejoin(self, tokens: [Token]) -> List<Token> {
 // How many of the first tokens an entry covers, or 1 if there's no entry.
 fn Glossary.longest_entry(self, tokens: [Token]) -> Int {
   require not tokens.is_empty()
-  claim 1 <= result <= tokens.size and (result == 1 or not tokens[0].is_hyphen())
+  claim 1 <= result <= tokens.size and (result == 1 or not tokens[0].is_trailing_minus())
 
-  // No entry starts with such a hyphen. Without what it ends, it would be read as a separator.
-  if tokens[0].is_hyphen() { return 1 }
+  // No entry starts with a trailing minus. Without what it ends, it would be read as a separator.
+  if tokens[0].is_trailing_minus() { return 1 }
 
   var key = "", longest = 1
   for at, token in tokens {

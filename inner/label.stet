@@ -33,7 +33,7 @@ pub type Piece {
   // order.
   pub readonly ways: List<List<Text>>,
   is_after_gap: Bool,
-  is_after_minus: Bool,
+  is_after_inner_hyphen: Bool,
   is_bare_symbol: Bool,
 }
   claim if @outcome is :chosen(winner) {
@@ -92,7 +92,7 @@ internal fn Piece.decide(
     cut_from: token.cut_from,
     ways: ways.first_items(max_alternatives),
     is_after_gap: not token.gap.is_empty(),
-    is_after_minus: token.is_after_minus,
+    is_after_inner_hyphen: token.is_after_inner_hyphen,
     is_bare_symbol: token.kind is :symbol and outcome is not :chosen(_),
     outcome,
   }
@@ -167,9 +167,9 @@ fn joined(pieces: [Piece]) -> Text {
 }
 
 // What goes between two pieces. A symbol stays against whatever it touched in the name, as in
-// "amount(usd)". A hyphen that's a symbol only touches the piece before it, and a closing bracket.
+// "amount(usd)". A trailing minus only touches the piece before it, and a closing bracket.
 fn joint(previous: Piece, piece: Piece) -> Str {
-  if piece.is_after_minus {
+  if piece.is_after_inner_hyphen {
     return if would_join_number(previous, piece) { "- " } else { "-" }
   }
 
@@ -253,7 +253,7 @@ spec fn spaced(pieces: [Piece]) -> [u8] {
   last = pieces.last() else return []
   before = pieces[..pieces.size - 1]
   previous = before.last() else return last.text.bytes
-  if last.is_after_minus {
+  if last.is_after_inner_hyphen {
     hyphen: [u8] = if would_join_number(previous, last) { ['-', ' '] } else { ['-'] }
     return spaced(before) + hyphen + last.text.bytes
   }

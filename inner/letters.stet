@@ -45,21 +45,6 @@ fn is_ascii(c: Char) -> Bool { Int(c) < 128 }
 
 pub fn is_capital(c: Char) -> Bool { is_letter(c) and unicode.is_upper(c) }
 
-// A name's characters, to tell their case by. German often keeps ß among capitals, as in STRAßE, so
-// one that's right after two is given as the capital ẞ.
-pub fn cased(name: Str) -> List<Char> {
-  var chars = name.char_list(), capitals = 0
-  if not name.contains("ß") { return chars }
-  for edit c in chars {
-    if c == 'ß' and capitals >= 2 { c = 'ẞ' }
-    if not is_accent(c) {
-      capitals = if is_capital(c) { capitals + 1 } else { 0 }
-    }
-  }
-
-  chars
-}
-
 pub fn initial(word: Str) -> Char {
   var rest = word
   rest.next_char() else panic("a word isn't empty")

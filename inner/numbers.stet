@@ -1,8 +1,8 @@
 // The numbers in a text, each with its points and its sign.
+import ./characters { is_mark_at }
 import ./forms { is_scattered_in }
 import ./letters { chars_of }
 import ./composition
-import ./split
 
 pub fn find(text: Str) -> List<List<Char>> {
   claim result == numbers_in(text)
@@ -61,7 +61,10 @@ fn outline(text: Str) -> List<Char> {
   var found = List<Char>(), is_only_separated = false
   for at, c in chars {
     invariant found == outline_of(chars[..at])
-    invariant is_only_separated == ends_in_separated_digit(chars[..at])
+
+    // The code looks ahead to tell a trailing minus, and the spec only sees it one step later.
+    invariant is_only_separated
+      == (ends_in_separated_digit(chars[..at]) and not characters.is_trailing_minus(chars, at - 1))
 
     if letters.is_digit(c) {
       start = start_of_marks(chars, at)
@@ -71,23 +74,12 @@ fn outline(text: Str) -> List<Char> {
 
       found.extend(chars[start..at + 1])
       is_only_separated = true
-    } else if letters.is_letter(c)
-        or not (c is '_' | '-' | '.' or letters.is_space(c))
-        or split.is_closing_hyphen(chars, at - 1) {
+    } else if characters.kind_at(chars, at) is some(:letters | :symbol) {
       is_only_separated = false
     }
   }
 
   found
-}
-
-// Whether there's a point or a minus sign here that's part of a number, as in 2.5, -40 or -.5.
-pub fn is_mark_at(chars: [Char], at: Int) -> Bool {
-  if chars.get(at) != '.' and chars.get(at) != '-' { return false }
-  next = if chars[at] == '-' and chars.get(at + 1) == '.' { at + 2 } else { at + 1 }
-  is_before_digit = chars.get(next) is some(c) and letters.is_digit(c)
-  is_after_letter = chars.get(at - 1) is some(previous) and letters.is_letter(previous)
-  is_before_digit and not is_after_letter
 }
 
 pub spec fn numbers_in(text: Str) -> [[Char]] { all_in(chars_of(text)) }
@@ -164,11 +156,13 @@ spec fn ends_in_digit(chars: [Char]) -> Bool { chars.last() is some(c) and lette
 spec fn ends_in_separated_digit(chars: [Char]) -> Bool {
   last = chars.last() else return false
   before = chars[..chars.size - 1]
-  is_after_minus = before.last() == '-'
+  is_after_trailing_minus = before.last() == '-'
     and ends_in_digit(before[..before.size - 1])
     and (last == '_' or letters.is_space(last))
   letters.is_digit(last)
-    or (composition.is_separator(last) and not is_after_minus and ends_in_separated_digit(before))
+    or (composition.is_separator(last)
+      and not is_after_trailing_minus
+      and ends_in_separated_digit(before))
 }
 
 spec fn ends_in_letter(chars: [Char]) -> Bool { chars.last() is some(c) and letters.is_letter(c) }

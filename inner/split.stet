@@ -1,33 +1,31 @@
 // Splits a name into tokens: runs of letters, numbers and single symbols.
-import unicode
+import ./characters { Kind, is_in_number, is_symbol_char, kind_at }
 import ./letters { chars_of }
 import ./numbers
 import ./composition
-
-pub type Kind = letters | number | symbol
 
 pub type Token {
   // The separators that come before the token, if there are any.
   pub readonly gap: Text,
   pub readonly written: Text,
   pub readonly kind: Kind,
-  // Whether the gap is a hyphen that the label should show, as in price_t-1. It's still a gap, so
-  // that an entry for icd10 covers the start of icd-10_code.
-  pub readonly is_after_minus: Bool,
+  // Whether the gap is an inner hyphen, which the label shows, as in price_t-1. It's still a gap,
+  // so that an entry for icd10 covers the start of icd-10_code.
+  pub readonly is_after_inner_hyphen: Bool,
   // The letters that ran together, for each cut that gave this token some of its own.
   pub readonly cut_from: List<Text> = [],
 }
   claim composition.are_separators(chars_of(@gap)) and not @written.is_empty()
   claim if @kind is :symbol { is_symbol(@written) }
 
-pub fn Token.is_hyphen(self) -> Bool { @kind is :symbol and @written == "-" }
+pub fn Token.is_trailing_minus(self) -> Bool { @kind is :symbol and @written == "-" }
 
 pub fn tokens(name: Str) -> List<Token> {
   claim is_split_into(name, result) and every token in result { token.cut_from.is_empty() }
 
   chars = name.char_list()
-  cased = letters.cased(name)
-  has_other_separator = chars.any(is_plain_separator)
+  cased = characters.cased(name)
+  allows_inner_hyphens = characters.allows_inner_hyphens(chars)
   var found = List<Token>(), gap = ""
   for at, c in chars {
     // Nothing has been lost so far.
@@ -50,7 +48,7 @@ pub fn tokens(name: Str) -> List<Token> {
 
     if gap.is_empty() and not found.is_empty() {
       edit last = found[found.size - 1]
-      if last.kind == kind and is_continued(c, cased, at, kind) {
+      if last.kind == kind and characters.is_continued(c, cased, at, kind) {
         last.written.push_char(c)
         proof lengthening(before, found, [c])
         continue
@@ -59,71 +57,14 @@ pub fn tokens(name: Str) -> List<Token> {
 
     // A token never starts in the middle of a number.
     prove kind is :symbol or numbers.can_follow(chars[..at], c)
-    is_after_minus =
-      has_other_separator and kind is :number and is_hyphen_after_letter(chars, at - 1)
-    found.push(Token { gap: replace(edit gap, ""), written: "{c}", kind, is_after_minus })
+    is_after_inner_hyphen =
+      allows_inner_hyphens and characters.is_after_inner_hyphen(chars, at, kind)
+    found.push(Token { gap: replace(edit gap, ""), written: "{c}", kind, is_after_inner_hyphen })
     proof pushing(before, found)
   }
 
   join_ordinals(found)
 }
-
-// Returns none for a separator.
-fn kind_at(chars: [Char], at: Size) -> Kind? {
-  require at < chars.size
-  claim (result == :number) == is_in_number(chars, at)
-  claim if result is none { composition.is_separator(chars[at]) }
-  claim if result == :symbol { is_symbol_char(chars[at]) }
-  claim if result == :letters { letters.is_letter(chars[at]) }
-
-  c = chars[at]
-  if letters.is_digit(c) { return :number }
-  if letters.is_letter(c) { return :letters }
-  if is_closing_hyphen(chars, at) { return :symbol }
-  if c is '.' | '-' {
-    return if numbers.is_mark_at(chars, at) { :number } else { none }
-  }
-
-  if is_plain_separator(c) { none } else { :symbol }
-}
-
-// Unlike a hyphen or a point, these never mean anything.
-fn is_plain_separator(c: Char) -> Bool { c == '_' or letters.is_space(c) }
-
-// Whether there's a hyphen here that separates nothing, as in rating_AA-, CD4-_count and (AA-).
-pub fn is_closing_hyphen(chars: [Char], at: Int) -> Bool {
-  chars.get(at) == '-'
-    and chars.get(at - 1) is some(previous)
-    and (letters.is_letter(previous) or letters.is_digit(previous))
-    and (chars.get(at + 1).map(next => next is ')' | ']' or is_plain_separator(next)) else true)
-}
-
-fn is_hyphen_after_letter(chars: [Char], at: Int) -> Bool {
-  chars.get(at) == '-' and chars.get(at - 1) is some(previous) and letters.is_letter(previous)
-}
-
-// Whether a character goes on from the one before it, which is of the same kind. No word starts
-// with an ß, even one that counts as a capital.
-fn is_continued(c: Char, cased: [Char], at: Size, kind: Kind) -> Bool {
-  match kind {
-    :letters => c == 'ß' or not starts_word(cased, at)
-    :number => true
-    :symbol => false
-  }
-}
-
-// Whether a capital begins a new word, as in custAddr and XMLFile.
-fn starts_word(chars: [Char], at: Size) -> Bool {
-  if not unicode.is_upper(chars[at]) { return false }
-  previous = chars[..at].last_where(c => not letters.is_accent(c)) else return false
-  if not unicode.is_upper(previous) { return true }
-
-  // The s of URLs is a plural, and not the rest of a word "Ls".
-  is_plural = chars.get(at + 1) == 's' and not is_lower_at(chars, at + 2)
-  is_lower_at(chars, at + 1) and not is_plural
-}
-
-fn is_lower_at(chars: [Char], at: Int) -> Bool { chars.get(at) is some(c) and unicode.is_lower(c) }
 
 // Divides each token's letters at the offsets that are given for it.
 pub fn divide(whole: [Token], breaks: [List<Size>]) -> List<Token> {
@@ -177,7 +118,14 @@ fn push_parts(edit found: List<Token>, token: Token, breaks: [Size]) {
       found.push(Token { ..token, written: "{c}", cut_from })
       proof pushing(before, found)
     } else if breaks.has(offset) and kind_at(chars, at) == :letters {
-      found.push(Token { gap: "", written: "{c}", kind: :letters, is_after_minus: false, cut_from })
+      found.push(Token {
+        gap: "",
+        written: "{c}",
+        kind: :letters,
+        is_after_inner_hyphen: false,
+        cut_from,
+      })
+
       proof pushing(before, found)
     } else {
       found[found.size - 1].written.push_char(c)
@@ -292,23 +240,13 @@ pub spec fn splits_no_number(found: [Token]) -> Bool {
 
 pub spec fn Token.can_follow(self, before: [Char]) -> Bool {
   opaque
-  @is_hyphen() or numbers.can_follow(before + chars_of(@gap), @first())
+  @is_trailing_minus() or numbers.can_follow(before + chars_of(@gap), @first())
 }
 
 pub spec fn Token.first(self) -> Char { chars_of(@written)[0] }
 
-spec fn is_in_number(chars: [Char], at: Int) -> Bool {
-  require 0 <= at < chars.size
-
-  letters.is_digit(chars[at]) or numbers.is_mark_at(chars, at)
-}
-
 pub spec fn is_symbol(text: Str) -> Bool {
   chars_of(text).size == 1 and is_symbol_char(chars_of(text)[0])
-}
-
-spec fn is_symbol_char(c: Char) -> Bool {
-  not (letters.is_digit(c) or letters.is_letter(c) or c == '.')
 }
 
 // Adding a token where it splits no number.
