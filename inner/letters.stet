@@ -8,8 +8,9 @@ pub fn fold(text: Str) -> Text {
 
 // The spelling by which the glossary ignores case. Folding isn't enough for that, since Σ becomes ς
 // at the end of a word and σ elsewhere.
-pub fn caseless(text: Str) -> Text {
-  folded = fold(text)
+pub fn caseless(text: Str) -> Text { caseless_of_folded(fold(text)) }
+
+pub fn caseless_of_folded(take folded: Text) -> Text {
   if folded.bytes.is_ascii() { folded } else { unicode.fold_simple(folded) }
 }
 

@@ -23,6 +23,7 @@ pub type Vocabulary {
   // The pieces that have been left whole so far, folded.
   uncut: Set<Text> = Set(),
   // Every beginning of those and of the sure parts, which tells when to stop trying longer parts.
+  // They're caseless, since entries and definitions ignore more than folding does, as in σ and ς.
   beginnings: Set<Text> = Set(),
 }
 
@@ -76,7 +77,7 @@ pub fn Vocabulary.first_parts(edit self, rest: Str) -> List<Part> {
     if count < 2 { continue }
 
     key = letters.fold(rest[..size])
-    could_be_known = @beginnings.has(loosened(key))
+    could_be_known = @beginnings.has(letters.caseless_of_folded(key))
     if could_be_known and @is_sure(rest[..size], key, count) {
       found.push(Part { size, is_likely: false })
     } else if count >= 3 {
@@ -97,17 +98,12 @@ fn Vocabulary.is_sure(self, written: Str, key: Str, letter_count: Int) -> Bool {
 }
 
 fn Vocabulary.add_beginnings(edit self, known: Str) {
-  loose = loosened(letters.fold(known))
+  key = letters.caseless(known)
   var size = 0
-  for letter in unicode.graphemes(unicode.first_graphemes(loose, most_letters)) {
+  for letter in unicode.graphemes(unicode.first_graphemes(key, most_letters)) {
     size += letter.size
-    @beginnings.add(loose[..size])
+    @beginnings.add(key[..size])
   }
-}
-
-// The glossary and the definitions ignore a little more than folding does, such as σ against ς.
-fn loosened(key: Str) -> Text {
-  if key.bytes.is_ascii() { key } else { unicode.fold_simple(key) }
 }
 
 // Whether a piece is neither covered by an entry nor a whole word.
