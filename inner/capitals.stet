@@ -9,13 +9,8 @@ import ./split { Token }
 // A longer word in capitals is seldom an acronym, as ORDER_id shows.
 const most_capitals = 3
 
-pub fn has_small_letter(name: Str) -> Bool {
-  characters.cased(name)
-    .any(c => unicode.is_lower(c) and letters.is_letter(c) and not letters.is_accent(c))
-}
-
 // The reading with the piece's own capitals, if it's a whole word that should keep them.
-pub fn kept(token: Token, winner: Reading, name_has_small_letter: Bool) -> Text? {
+pub fn kept(token: Token, winner: Reading) -> Text? {
   claim if result is some(text) {
     winner.form is :whole_word
       and letters.fold(text) == winner.words
@@ -23,7 +18,7 @@ pub fn kept(token: Token, winner: Reading, name_has_small_letter: Bool) -> Text?
   }
 
   if winner.form is not :whole_word or not token.cut_from.is_empty() { return none }
-  if not stand_out(token.written, name_has_small_letter) { return none }
+  if not stand_out(token) { return none }
 
   // The word's accents are composed, and nothing about it may change but its case.
   text = unicode.nfc(token.written)
@@ -32,9 +27,10 @@ pub fn kept(token: Token, winner: Reading, name_has_small_letter: Bool) -> Text?
 }
 
 // Whether a piece's capitals say something, as in TYPE_A, US_sales and orderIDs, but not US_SALES.
-fn stand_out(written: Str, name_has_small_letter: Bool) -> Bool {
+fn stand_out(token: Token) -> Bool {
+  written = token.written
   stem = characters.cased(written.trim_suffix("s")).filter(c => not letters.is_accent(c))
   if not stem.all(letters.is_capital) { return false }
   if stem.size == 1 { return not written.ends_with("s") }
-  2 <= stem.size <= most_capitals and name_has_small_letter
+  2 <= stem.size <= most_capitals and token.name_has_small_letter
 }

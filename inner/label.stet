@@ -64,7 +64,6 @@ internal fn Piece.decide(
   take readings: List<Reading>,
   ways: [List<Text>],
   max_alternatives: Size,
-  name_has_small_letter: Bool,
 ) -> Piece {
   claim result.written == token.written and is_decided_from(result, old readings, max_alternatives)
   claim result.cut_from == token.cut_from
@@ -83,8 +82,7 @@ internal fn Piece.decide(
   Piece {
     written: token.written,
     text: if outcome is :chosen(winner) {
-      capitals.kept(token, winner, name_has_small_letter)
-        else keeping_numbers(token.written, winner.words)
+      capitals.kept(token, winner) else keeping_numbers(token.written, winner.words)
     } else {
       token.written
     },

@@ -1,5 +1,4 @@
 // Labels a list of names, weighing each piece's readings against the pieces beside it.
-import ./capitals
 import ./choice
 import ./context { Context }
 import ./cuts { Cuts }
@@ -75,10 +74,9 @@ fn Labeler.label(self, name: Str, precedents: Precedents) -> Label {
   claim are_those_of(result.pieces, @cuts.split(name, @offers.context.glossary))
 
   tokens = @cuts.split(name, @offers.context.glossary)
-  has_small_letter = capitals.has_small_letter(name)
   var pieces = List<Piece>()
   for at in 0..tokens.size {
-    pieces.push(@piece(Slot { offers: @offers, tokens, at }, precedents, has_small_letter))
+    pieces.push(@piece(Slot { offers: @offers, tokens, at }, precedents))
   }
 
   proof split.splitting_loses_nothing(name, tokens)
@@ -86,7 +84,7 @@ fn Labeler.label(self, name: Str, precedents: Precedents) -> Label {
   Label.of(name, pieces)
 }
 
-fn Labeler.piece(self, slot: Slot, precedents: Precedents, name_has_small_letter: Bool) -> Piece {
+fn Labeler.piece(self, slot: Slot, precedents: Precedents) -> Piece {
   spec context = slot.offers.context
 
   claim result.written == slot.token().written and label.is_faithful(result, context.glossary)
@@ -104,13 +102,7 @@ fn Labeler.piece(self, slot: Slot, precedents: Precedents, name_has_small_letter
     offers.anywhere(context, token.written),
     offers.held_back(context, token.written),
   )
-  decided = Piece.decide(
-    token,
-    readings,
-    @cuts.parts_of(token.written),
-    @max_alternatives,
-    name_has_small_letter,
-  )
+  decided = Piece.decide(token, readings, @cuts.parts_of(token.written), @max_alternatives)
   proof label.deciding_is_faithful(
     decided,
     weighed,

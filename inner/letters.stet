@@ -46,6 +46,11 @@ fn is_ascii(c: Char) -> Bool { Int(c) < 128 }
 
 pub fn is_capital(c: Char) -> Bool { is_letter(c) and unicode.is_upper(c) }
 
+pub fn is_small(c: Char) -> Bool {
+  if is_ascii(c) { return c is 'a'..='z' }
+  unicode.is_lower(c) and is_letter(c) and not is_accent(c)
+}
+
 pub fn initial(word: Str) -> Char {
   var rest = word
   rest.next_char() else panic("a word isn't empty")

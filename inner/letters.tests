@@ -3,6 +3,7 @@ test "ASCII is classed as Unicode classes it" {
     c = Char(u8(byte))
     category = unicode.category(c).label
     expect is_letter(c) == category.starts_with("L")
+    expect is_small(c) == (category == "Ll")
     expect is_digit(c) == category.starts_with("N")
     expect is_space(c) == (category.starts_with("Z") or category == "Cc")
   }

@@ -12,6 +12,8 @@ pub type Token {
   // Whether the gap is an inner hyphen, which the label shows, as in price_t-1. It's still a gap,
   // so that an entry for icd10 covers the start of icd-10_code.
   pub readonly is_after_inner_hyphen: Bool,
+  // Whether there's a small letter anywhere in its name, for its capitals to stand out against.
+  pub readonly name_has_small_letter: Bool,
   // The letters that ran together, for each cut that gave this token some of its own.
   pub readonly cut_from: List<Text> = [],
 }
@@ -26,6 +28,7 @@ pub fn tokens(name: Str) -> List<Token> {
   chars = name.char_list()
   cased = characters.cased(name)
   allows_inner_hyphens = characters.allows_inner_hyphens(chars)
+  name_has_small_letter = cased.any(letters.is_small)
   var found = List<Token>(), gap = ""
   for at, c in chars {
     // Nothing has been lost so far.
@@ -59,7 +62,14 @@ pub fn tokens(name: Str) -> List<Token> {
     prove kind is :symbol or numbers.can_follow(chars[..at], c)
     is_after_inner_hyphen =
       allows_inner_hyphens and characters.is_after_inner_hyphen(chars, at, kind)
-    found.push(Token { gap: replace(edit gap, ""), written: "{c}", kind, is_after_inner_hyphen })
+    found.push(Token {
+      gap: replace(edit gap, ""),
+      written: "{c}",
+      kind,
+      is_after_inner_hyphen,
+      name_has_small_letter,
+    })
+
     proof pushing(before, found)
   }
 
@@ -118,14 +128,7 @@ fn push_parts(edit found: List<Token>, token: Token, breaks: [Size]) {
       found.push(Token { ..token, written: "{c}", cut_from })
       proof pushing(before, found)
     } else if breaks.has(offset) and kind_at(chars, at) == :letters {
-      found.push(Token {
-        gap: "",
-        written: "{c}",
-        kind: :letters,
-        is_after_inner_hyphen: false,
-        cut_from,
-      })
-
+      found.push(Token { ..token, gap: "", written: "{c}", is_after_inner_hyphen: false, cut_from })
       proof pushing(before, found)
     } else {
       found[found.size - 1].written.push_char(c)
