@@ -53,7 +53,7 @@
   by the piece, as it would be with a `+`.
 - `heading()` adds no capital if the first word of the first piece has one, as "pH" does.
 - A name that has only separators is its own label.
-- In the prose, these aren't taken for words: anything in backticks or a fenced block, a word with
+- In the prose, these aren't taken for words: anything between equal rows of backticks, a word with
   an underscore, a dot or a digit in it, and an ASCII word without a vowel. Nor is one with a
   capital after its first letter, unless the prose has no lower case at all. Apart from what's in
   backticks, they still count as part of a glossary's meaning, and those that are all letters can be

@@ -104,8 +104,7 @@ any alphabet are matched, but the common words and the plurals that it knows are
 10,000 names with 1 MB of prose take about a second. Time grows with both: 100,000 names, many with
 two-letter pieces, took about 35 seconds and 600 MB. Evidence cites a name of more than 200
 characters by its first 199 and "…", so memory grows in step with a name's length: one of 81 KB
-takes about 13 MB. The words that a piece could mean are never shortened, so a stranger's name can
-still get a huge label by abbreviating one huge word many times. 22,500 definitions of one
+takes about 13 MB. 22,500 definitions of one
 abbreviation take about a quarter of a second.
 
 ## Cutting letters that run together
@@ -178,18 +177,54 @@ are "Total", "Total (3)" and "Total (2)". For 20,000 names with one heading, num
 10 ms to 60.
 
 ## Limits
+Most of these give a wrong label that's still called complete. An entry in the glossary is the surest
+way to put one right.
+
+### Definitions that are ignored or changed
+| Limit | What you can do |
+|-|-|
+| Initials can't start or end with a word such as "on", "per" or "in". So "on-time delivery (OTD)" and "check in (CI)" define nothing, and a guess may win. | Give the abbreviation an entry. |
+| Emphasis, quotation marks, a point or a plural abbreviation undoes a definition, as in `**purchase order** (PO)`, `("PO")`, `(amt.)` and `(POs)`. The "amt" then counts as a whole word. | Write it plainly, as in "purchase order (PO)". |
+| A defined plural may become its singular, so "customs (CUST)" makes `cust_duty` "custom duty". A plural in capitals may tie with it, as "PURCHASE ORDERS (PO)" does with "purchase order (PO)". | Give the abbreviation an entry. |
+
+### Prose that's misread
+| Limit | What you can do |
+|-|-|
+| An abbreviation that the prose uses like a word counts as whole, as in "descr: the description", and so isn't spelled out. So do the parts of "cust-addr", and `len` if there's a "lens". | Put it in backticks in the prose, or give it an entry. |
+| Code is only skipped between two equal rows of backticks. A block that's fenced with `~~~`, closed by a longer fence or just indented supplies words, and so does the path of a link. | Put those in matching backticks, or take them out. |
+| Some words are missed: one whose only vowel is a last y, as in "sky", one after an apostrophe, as in "l'adresse", and one with 'S in prose that's all capitals. So `sky_cover` may be "skyline cover". | Give a word such as "sky" an entry for itself. Use the others once without the apostrophe. |
+
+### Guesses that go wrong
+| Limit | What you can do |
+|-|-|
+| A word that only a name has is offered unless it looks like pieces run together. So `veh_no` beside `vehicleid` is "vehicleid no", and `transaction` isn't offered if some name has `trans`. | Use the real word in the prose, or give the abbreviation an entry. |
+| Two initials need no neighbor once the prose has their words too. So `status_cd` beside `created_date` is "status created date" with "The created date is set once." | Add an entry, such as `cd` = "code". |
+| A name alone never makes a plural of a word that ends in "us" or "is", but it does of others. So `focal_len` makes "lens" a plural, and `ln_typ` beside it is "len type" with "The lens type is kept." | Give the shortened piece an entry, such as `len` = "length". |
+| "After", "before", "from" and "other" are only guessed where they're defined or right beside a neighbor, so `frm_dt` is "form date" with "The form is dated from the start date." Other such words, like "about", "with" and "not", are never guessed, unless the prose defines the piece as one. | Put the two words side by side in the prose, or give the abbreviation an entry. |
+| With `cut_apart`, a real word that nothing supplies can be cut wrongly, as `passport` is into "pass port". | Use the word in the prose, or give it an entry. `piece.cut_from` tells you which labels to check. |
+
+### Entries that do too much or too little
 | Limit | What you can do |
 |-|-|
 | An entry that drops or changes a number is followed by the piece, so `q1` = "first quarter" gives "first quarter (q1)". | Keep the digits in the meaning, as in "1st quarter". It may put a hyphen or a point where the name separates two numbers, as `age_18_24` = "age 18-24" does. |
-| If an abbreviation has two meanings, the context chooses. If it can't, the piece stays as written, and no guess takes their place. | Use the phrase in the prose, or add a longer entry such as `order_st`. |
-| A word that only a name has is offered unless it looks like pieces run together. So `veh_no` beside `vehicleid` is "vehicleid no", and `transaction` isn't offered if some name has `trans`. | Use the real word in the prose, or give the abbreviation an entry. |
-| An abbreviation that the prose uses like a word counts as whole, as in "descr: the description". So do the parts of "cust-addr", and `len` if there's a "lens". It isn't spelled out, and its label is called complete. | Put it in backticks in the prose, or give it an entry. |
-| A name that's all capitals can't show which of them matter, so `US_SALES` is "Us sales". | Add an entry, such as `us` = "US". |
-| A name alone never makes a plural of a word that ends in "us" or "is", but it does of others. So `focal_len` makes "lens" a plural, and `ln_typ` beside it is "len type" with "The lens type is kept." | Give the shortened piece an entry, such as `len` = "length". |
-| "After", "before", "from" and "other" are only guessed in the places given above, so `frm_dt` is "form date" with "The form is dated from the start date." Other such words, like "about", "with" and "not", are never guessed, unless the prose defines the piece as one. | Put the two words side by side in the prose, or give the abbreviation an entry. |
-| With `cut_apart`, a real word that nothing supplies can be cut wrongly, as `passport` is into "pass port". Its label may still be called complete. | Use the word in the prose, or give it an entry. `piece.cut_from` tells you which labels to check. |
+| If an abbreviation has two meanings and nothing chooses between them, the piece stays as written, and no guess takes their place. That goes for "customer" and "Customer" too. A name is no evidence for a meaning that has a number, such as "tier 1". | Drop any copy that only differs in case. Use the phrase in the prose, or add a longer entry such as `order_st`. |
+| An entry can swallow a word. `inc` covers the end of `tempInC`, `ValId` covers that of `is_valid`, and `ac_id` covers that of `uric_acid`, since "acid" isn't among the common words. | Add an entry that's divided as the name is, such as `in_c` or `acid`. |
+| A hyphen before a number only separates in an entry, so `t-1` = "lag 1" covers the end of `price_t1` too. | Add a longer entry, such as `price_t1`. |
 | The glossary joins pieces, but doesn't decide where capitals and digits divide a name. `SKUIsActive` is divided like `APIsUsed`, and `addr1St` has the number `1St`, so entries for `sku` and `st` aren't used there. | Pass the name with an underscore there, as in `SKU_IsActive` or `addr1_St`, or add an entry for the piece as it's divided, such as `SKUIs`. |
-| An entry covers letters that only capitals divide, so `inc` covers the end of `tempInC`. | Add an entry that's divided as the name is, such as `in_c`. |
+
+### Characters that are lost or changed
+| Limit | What you can do |
+|-|-|
+| A name that's all capitals can't show which of them matter, so `US_SALES` is "Us sales". | Add an entry, such as `us` = "US". |
+| A heading's capital can change a unit. That of `µg_per_l` starts with a Greek letter that looks like the M of "Mg per l". | Show `label.text`, or add an entry such as `µg` = "micrograms". |
+| A point or a minus right after a letter isn't part of a number, so `p.05` is "p 05" and `delta-.5` is "delta .5". | Pass the name with an underscore there, as in `p_.05`. |
+| An invisible character is a symbol, such as the byte order mark before a CSV file's first name. It stays in the heading, which then gets no capital and isn't numbered beside one that looks the same. | Strip it from the name first. |
+
+### Large inputs
+| Limit | What you can do |
+|-|-|
+| If thousands of meanings start with the same word, as "Number of …" does in a codebook, and the prose has them too, time grows with the square of their count. | Leave that list out of the prose, since an entry with one meaning doesn't need it. |
+| The words that a piece could mean are never shortened, so a stranger's name can get a huge label by abbreviating one huge word many times. | Limit the length of the names that you accept. |
 
 ## What's proved
 These are proved of what `expand` returns, for any input, with or without `cut_apart` and

@@ -1,6 +1,6 @@
 // The limits that README.md gives, each with what it says a caller can do.
 import spellout { Glossary }
-import ./helpers { first_label, spelled }
+import ./helpers { first_label, headings, spelled }
 
 test "an entry that drops digits is followed by the piece" {
   expect spelled("q1", "", [("q1", "first quarter")]) == "first quarter (q1)"
@@ -68,4 +68,78 @@ test "the glossary doesn't decide where a name is split" {
 test "an entry covers letters that capitals divide, unless a closer one does" {
   expect spelled("tempInC", "", [("inc", "income")]) == "temp income"
   expect spelled("tempInC", "", [("inc", "income"), ("in_c", "in Celsius")]) == "temp in Celsius"
+}
+
+test "initials that start or end with a word such as on aren't defined" {
+  prose = "We track on-time delivery (OTD). The order total discount. A check in (CI)."
+  expect headings("otd ci", prose) == ["Order total discount", "Ci"]
+  expect spelled("otd", prose, [("otd", "on-time delivery")]) == "on-time delivery"
+}
+
+test "a definition has to be written plainly" {
+  rival = "The post office. A post office."
+  marked = each("**purchase order** (PO)", "purchase order (\"PO\")", "purchase orders (POs)")
+  expect spelled("po", "A {marked}. {rival}") == "post office"
+  expect spelled("po", "A purchase order (PO). {rival}") == "purchase order"
+  expect spelled("amt", "The amount (amt.) is due.") == "amt"
+}
+
+test "a defined plural may become its singular, or tie with it" {
+  expect spelled("cust_duty", "The customs (CUST).") == "custom duty"
+  expect spelled("cust_duty", "The customs (CUST).", [("cust", "customs")]) == "customs duty"
+  expect spelled("po", "PURCHASE ORDERS (PO)\n\nA purchase order (PO).") == "po"
+}
+
+test "code and links supply words, unless they're between equal rows of backticks" {
+  code =
+    each("~~~\ncust addr\n~~~", "```\ncust addr\n````", "    cust addr", "example.com/cust/addr")
+  expect spelled("cust_addr", "A customer address.\n\n{code}") == "cust addr"
+  expect spelled("cust_addr", "A customer address.\n\n`````\n{code}\n`````") == "customer address"
+}
+
+test "some words of the prose are missed" {
+  prose = "The sky cover is seen at the skyline."
+  expect spelled("sky_cover", prose) == "skyline cover"
+  expect spelled("sky_cover", prose, [("sky", "sky")]) == "sky cover"
+  expect spelled("adr", "L'adresse.") == "adr" and spelled("adr", "Une adresse.") == "adresse"
+  expect spelled("cust", "THE CUSTOMER'S NAME.") == "cust"
+  expect spelled("cust", "THE CUSTOMER'S NAME. A CUSTOMER.") == "customer"
+}
+
+test "two initials need no neighbor once the prose has their words too" {
+  prose = "The created date is set once."
+  expect spelled("status_cd created_date", prose) == "status created date"
+  expect spelled("status_cd created_date", prose, [("cd", "code")]) == "status code"
+}
+
+test "meanings tie if they differ in case, or if only a name has one that has a number" {
+  expect spelled("cust", "", [("cust", "customer"), ("CUST", "Customer")]) == "cust"
+  entries: List<(Text, Text)> = [("t1", "tier 1"), ("t1", "type 1")]
+  expect spelled("t1 tier_1_ratio", "", entries) == "t1"
+  expect spelled("t1", "Tier 1 capital. A tier 1 ratio.", entries) == "tier 1"
+}
+
+test "an entry can swallow a word, unless that has its own" {
+  (abbreviation, word) = each(("ValId", "valid"), ("ac_id", "acid"))
+  expect spelled(word, "It's {word}.", [(abbreviation, "an ID")]) == "an ID"
+  expect spelled(word, "", [(abbreviation, "an ID"), (word, word)]) == word
+}
+
+test "an entry's hyphen before a number only separates" {
+  expect spelled("price_t1", "", [("t-1", "lag 1")]) == "price lag 1"
+  expect headings("price_t1 cost_t-1", "", [("t-1", "lag 1"), ("price_t1", "price at time 1")])
+    == ["Price at time 1", "Cost lag 1"]
+}
+
+test "a heading's capital can change a unit" {
+  expect headings("µg") == ["\u{39c}g"] and spelled("µg") == "µg"
+  expect headings("µg", "", [("µg", "micrograms")]) == ["Micrograms"]
+}
+
+test "a point or a minus right after a letter is dropped" {
+  expect headings("p.05 delta-.5 p_.05 delta_-.5") == ["P 05", "Delta .5", "P .05", "Delta -.5"]
+}
+
+test "an invisible character is a symbol" {
+  expect headings("\u{feff}total total", number_shared: true) == ["\u{feff}total", "Total"]
 }
