@@ -1,184 +1,130 @@
 # spellout
-A Stet package that expands clipped field names, such as `cust_addr_ln2`, into readable labels. It
-draws on your glossary, on any prose that you have about the subject, and on the other names.
+This Stet package turns clipped field names, such as `cust_addr_ln2`, into readable labels, such as
+"Customer address line 2". It's for tools that display someone else's database, and need better
+headings than its column names. Each label comes with its alternatives and the evidence for them.
 
-Add it with `stet add DIR scope/spellout`, where DIR is this folder. Then:
+There are two things to know before you start:
+- **Little is spelled out without prose or a glossary.** The package has no list of abbreviations.
+  It takes its words from your glossary, from any writing that you have about the subject, and from
+  the other names. With none of those, `cust_addr_ln2` is just "Cust addr ln 2".
+- **A complete label can still be wrong.** "Complete" only means that every piece of the name had a
+  clear winner. A guess is most often wrong when the right word is nowhere in what you passed. Your
+  glossary always beats a guess, so an entry is the way to correct one.
+
+## Labeling a table
+Add the package with `stet add DIR scope/spellout`, where DIR is this folder. Then pass all of a
+table's names in one call, since they help each other:
 
 ```stet
 import scope/spellout { Glossary }
 
 fn main() {
-  glossary = Glossary.of([("no", "number")])
+  columns: List<Text> = ["cust_addr_ln2", "CUST_NO", "inv_id", "invoice_date", "xfr_flg"]
+  glossary = Glossary.of([("no", "number"), ("id", "ID")])
   prose = "The second line of a customer's address is optional."
-  labels = spellout.expand(["cust_addr_ln2", "CUST_NO", "xfr_flg"], glossary, prose)
+  labels = spellout.expand(columns, glossary, prose)
 
-  for label in labels { Console.print(label.heading()) }
-  Console.print(labels[1].explain())
+  for label in labels {
+    mark = if label.is_complete() { "" } else { " (incomplete)" }
+    Console.print("{label.name}: {label.heading()}{mark}")
+  }
+
+  Console.print("\n{labels[1].explain()}")
 }
 ```
+It prints this:
 ```text
-Customer address line 2
-Customer number
-Xfr flg
+cust_addr_ln2: Customer address line 2
+CUST_NO: Customer number
+inv_id: Invoice ID
+invoice_date: Invoice date
+xfr_flg: Xfr flg (incomplete)
+
 CUST_NO: customer number
   CUST = customer (5 points: a prefix; used 1 time in the prose)
   NO = number (0 points: in the glossary)
     or no (0 points: a whole word)
 ```
-demo/main.stet labels a whole table.
+Each name is split into *pieces*, such as `CUST` and `NO`, and each thing that a piece could mean is
+a *reading*. Here the prose supplied "customer", the glossary supplied "number", and another name
+supplied "invoice". Nothing fits `xfr` or `flg`, so they stay as written. demo/main.stet labels a
+larger table.
+
+Two options are off unless you ask for them:
+- With `cut_apart: true`, letters that run together are cut apart, so `SHIPDATE` is "Ship date".
+- With `number_shared: true`, different names never get the same heading, so a second "Customer
+  number" becomes "Customer number (2)".
+
+The rest of this page gives the calls, what's proved, the limits, and the time and memory that it
+takes. The fine rules come last, starting at [How it chooses](#how-it-chooses).
 
 ## The calls
-| Call | What it gives |
+| Call | What it does |
 |-|-|
-| `Glossary.of(pairs)`, `Glossary.empty()` | A glossary of (abbreviation, meaning) pairs. It fails on a blank abbreviation or meaning. |
-| `expand(names, glossary, prose = "", max_alternatives = 5, cut_apart = false, number_shared = false)` | A label for each name, in the same order. Pass a table's names together, since they help each other. With `cut_apart: true`, `SHIPDATE` is "ship date". With `number_shared: true`, no two different names get the same heading. |
-| `label.text`, `label.heading()` | The label, and the same with a capital at the start. |
-| `label.is_complete()` | False if some letters were left as written for want of a winner. |
-| `label.explain()` | The choices and their evidence, as above. |
-| `label.numbering` | If it was numbered, its `number`, and the `first_name` that kept the plain heading. |
-| `label.pieces` | For each piece: `written`, `text`, `outcome`, and `alternatives` from the best down. |
-| `piece.outcome` | `:chosen(reading)`, `:verbatim` for a number or a symbol, `:unclear` if no reading clearly wins, or `:unknown` if nothing fits. |
-| `piece.cut_from` | The letters that it was cut from, as in `["SHIPDATE"]`. It's empty if there was no cut, and has several if an entry spans parts of several pieces. |
-| `piece.ways` | If it stayed whole because several ways to cut it were left, the parts of each. They're in alphabetical order, and there are at most `max_alternatives`. |
-| A reading | Its `words`, `form`, `score` and `evidence`. |
+| `Glossary.of(pairs)`, `Glossary.empty()` | These make a glossary, whose entries are (abbreviation, meaning) pairs. `of` fails on a blank abbreviation or meaning. |
+| `expand(names, glossary, prose = "", max_alternatives = 5, cut_apart = false, number_shared = false)` | This returns a label for each name, in the same order. |
+| `label.name`, `label.text`, `label.heading()` | These are the name, its label, and the label with a capital at the start. |
+| `label.is_complete()` | This is false if some letters were left as written for want of a winner. |
+| `label.explain()` | This describes the choices and their evidence, as in the example. |
+| `label.numbering` | If the label was numbered, this has its `number`, and the `first_name` that kept the plain heading. |
+| `label.pieces` | Each piece has its `written` form, its `text` in the label, its `outcome`, and its `alternatives` from the best down. |
+| `piece.outcome` | This is `:chosen(reading)`, `:verbatim` for a number or a symbol, `:unclear` if no reading clearly wins, or `:unknown` if nothing fits. |
+| `piece.cut_from` | This lists the letters that the piece was cut from, as in `["SHIPDATE"]`. It's empty if there was no cut, and has several if an entry spans parts of several pieces. |
+| `piece.ways` | If the piece stayed whole because several ways to cut it were left, this has the parts of each. They're in alphabetical order, and there are at most `max_alternatives`. |
+| `reading.words`, `form`, `score`, `evidence` | These say what a reading is, how it fits its piece, how many points it has, and why. |
 
-## How it chooses
-A name is split at underscores, hyphens, dots, spaces, capitals and digits. An ß right after two
-capitals counts as a capital, so `STRAßE` is one piece. So are letters that run together, as in
-`custaddr`, so give those an entry in the glossary, or ask for them to be cut, as described below.
+## What's proved and what's tested
+In short, it's proved that no guess is chosen for a piece that your glossary covers, that a name's
+digits are kept, that a piece with no clear winner stays as written, and that the order of the names
+changes no label. Finding and scoring the readings is only tested, and nothing proves that a guess
+is the right word.
 
-A hyphen right after a letter or a digit is a symbol like `+` at the name's end, or before an
-underscore, a space, `)` or `]`. That goes for an entry too. So `rating_AA-` is "rating AA-",
-`CD4-_count` is "CD 4- count", and an entry for `HER2-` doesn't cover `HER2_status`. Between a
-letter and a number, a hyphen stays if the name has an underscore or a space, unless an entry spans
-it: `price_t-1` is "price t-1", but `line-5` is "line 5".
+The table says just what's proved of the labels that `expand` returns, for any input, with or
+without the two options. That it returns, and never panics, is only tested. The claims are in
+spellout.stet and proved.stet. The rows on a label's text and its numbers leave out any "(2)" that
+was added.
 
-An entry covers a piece whatever its case, and `ord_no` covers `ORDNO` too. But an entry with a
-separator doesn't cover letters that make a common English word, so `val_id` leaves `is_valid`
-alone. If some of the entries that cover a piece are divided just where it is, by separators,
-capitals or digits, only those count. So with entries for `mid` and `m_id`, `MID` gets the first and
-`mId` the second.
-
-A piece's readings fall into four ranks, and no score lifts one over a higher rank:
-1. Its meanings in the glossary.
-2. What the prose defines it as, as in "sales order (SO)", if that has one of the forms below.
-   Failing any such, two or more capitals define the word just before them, if they start with its
-   first letter and are in it in order. So "database (DB)" counts, as a contraction, but
-   "circumference (cm)" doesn't.
-3. The piece itself, if it's a word of the prose or of a meaning, or a common English word.
-4. Other guesses.
-
-Within a rank, a clear winner is at least 2 points ahead of every rival. A guess also needs 4 points
-in all. Guesses only use words from the prose, the glossary's meanings and the names. Two initials
-that only the names spell out are offered just where a neighboring piece is beside them in such a
-name too. So `po_no` can draw on `purchase_order_no`, but `status_cd` can't on `created_date`.
-
-A piece may stand for "after", "before", "from" or "other". Those words are everywhere, so one is
-only offered where the prose defines the piece as it, or where the prose or a name has it right
-beside what a neighboring piece could be, in the same order. So "the from date" makes `frm_dt` "from
-date", but "its id from a clerk" does nothing for `frm_id`.
-
-| Form of a guess | Points, for 3 letters or more | For 2 letters |
-|-|-|-|
-| A prefix: `cust` | 4, or 0 from 6 letters on | 0 |
-| A word without its vowels: `ln`, `msg` | 4 | 3 |
-| A contraction: `amt`, `dept` | 3, or 2 if it keeps a vowel | 0 |
-| Initials: `dob` | 3 | 2 |
-
-| Evidence | Points |
+| What's proved | Where the proof stops |
 |-|-|
-| It's in the prose | 1, and 1 more each time the count doubles |
-| It's in a meaning in the glossary | 1 |
-| A name spells it out | 3 |
-| It's beside what a neighboring piece could be, in one of those places | 2 more than that place gives, for each neighbor |
-| The prose defines it | 4 |
-| A neighbor backed it where it won elsewhere in the names, and there's no winner here otherwise | 3 |
+| There's one label for each name, in the names' order. | |
+| A name's label and evidence are the same however the names are ordered or repeated. | That the order of the glossary's pairs doesn't matter is only tested. |
+| A label's pieces are all of its name, in order, apart from separators, so no cut changes a letter. Its text is the pieces' texts, in order, with at most a hyphen and a space between two. A name with no pieces is its own label. | Where a name is split, where the spaces go, and which hyphens stay are only tested. That includes keeping the minus of `HER2-`, since the proof takes it for a separator. |
+| Nothing is cut without `cut_apart`. | |
+| A whole word, or a piece that an entry covers, is never cut. | This is proved of a name that has only such pieces. In any other, it's only proved that `cut_from` never lists one, and it's tested that `cut_from` shows every cut. Finding whole words, the other reasons to spare a piece, which way is chosen, and `piece.ways` are only tested. |
+| With `number_shared`, no two different names get the same heading, ignoring case. | |
+| A label is numbered exactly when you ask for it and a name that sorts before it has the same heading without numbering. It then has a space and a number from 2 up, in parentheses, after the text that it would have had. Its pieces and their alternatives stay as they were. | Which number it gets, and which name it cites, are only tested. |
+| A piece's text is its chosen words, perhaps followed by the piece in parentheses. A whole word may differ from those in case. With nothing chosen, it's exactly as written. | That the parentheses only appear when they're needed is only tested, and so is which words keep their capitals. That those differ in nothing but case, and how an accent was typed, is checked as each is kept. |
+| A label has every digit, point and sign of its name's numbers, in order. Each number is there unchanged, except that a meaning from the glossary may put one hyphen or one point where the name has only separators between two. It has no other number, unless a chosen meaning from the glossary has one. | A point or a hyphen right after a letter isn't part of a number, so `p.05` is "p 05". Keeping the ending of `1st` in a meaning is only tested. That a guess has no digit is checked as each is made. |
+| If an entry covers a piece, no guess is chosen for it. A chosen meaning comes from an entry that counts for the piece, as described under "How it chooses", and whose abbreviation has the piece's numbers. If the entries that count all agree, their meaning is chosen. An entry that's written just like the piece always counts. | That an entry such as `ord_no` or `q1` is found in a name, and joins its pieces into one, is only tested. So are which other spellings an entry covers, such as another case, and tidying a meaning's spaces. |
+| A chosen guess has the piece's letters in order, ignoring case. | This is checked as each guess is made. It's proved that the check passes no bad guess, and that no guess skips it. |
+| A reading is chosen exactly when it's the clear winner among all that were found for its piece, whether or not they're listed. The alternatives are in order from the best down, and no better one is left out. | Finding and scoring the readings is only tested. That includes finding the prose's words and definitions, and whether a neighbor backs two initials or a word such as "from". So it isn't proved that the evidence is true, or that the winner is the right word. That no alternative is listed twice is only tested too. |
 
-A piece that's read as a whole word keeps its capitals if it's a single capital, as in `TYPE_A`. So
-does one of two or three capitals, perhaps with a small s after them, if its name has a small letter
-anywhere, as in `US_sales` and `orderIDs`. The parts of a cut don't.
+It's also proved that `Glossary.of` keeps every pair, and only fails on a blank abbreviation or
+meaning. The proofs rely on how the package tells a digit, a letter or a space, and on its
+way of ignoring case. Those, `heading()`, `is_complete()` and `explain()` are only tested.
 
-A guess can still be wrong, most of all when the right word is nowhere in what you passed. Words in
-any alphabet are matched, but the common words and the plurals that it knows are English.
+Most of what's only tested has generated tests as well as examples. They're in tests/:
 
-10,000 names with 1 MB of prose take about a second. Time grows with both: 100,000 names, many with
-two-letter pieces, took about 35 seconds and 600 MB. Evidence cites a name of more than 200
-characters by its first 199 and "…", so memory grows in step with a name's length: one of 81 KB
-takes about 13 MB. 22,500 definitions of one
-abbreviation take about a quarter of a second.
-
-## Cutting letters that run together
-With `cut_apart: true`, a piece of 5 to 64 letters may be cut, unless:
-- an entry covers it, alone or with the pieces beside it, or the prose defines it;
-- it's a whole word, or abbreviates one. Those are the words of the prose and the meanings, and the
-  common ones, with their plurals;
-- it's a whole word plus -able, -age, -ed, -er, -est, -ing, -ment, -or or -ship, perhaps with the
-  word's last e dropped or its last letter doubled, and perhaps with an s after the ending.
-
-A way to cut it uses all its letters, in parts of at least two. Each part has to be sure or likely.
-
-| A part is | If |
+| File | What it does |
 |-|-|
-| Sure | An entry covers it, the prose defines it, it's a whole word of three letters or more, it's at, by, is, of or to, or it's a field word. |
-| Likely | It has three letters or more, and some name has it as a piece that isn't cut, or it abbreviates a whole word that the prose or a meaning has, or that's a piece of a name before any cutting. |
+| rules.tests | It tries the rules that always hold on whole labels. |
+| lookup.tests | It sets the glossary against a plain search of its pairs. |
+| rivals.tests | It works out winners from this page's tables of points. |
+| meanings.tests | It sets a meaning's evidence against a plain count of the prose. |
+| initials.tests, qualifiers.tests | They set two initials, and words such as "from", against a plain search. |
+| definitions.tests | It defines abbreviations among rivals that they fit too. |
+| hyphens.tests, numbers.tests, capitals.tests | They try every short case, and every two kinds of piece. |
+| plurals.tests | It checks that a name such as `ship_statu` changes no other label. |
+| ways.tests | It sets cutting against a model that tries every way. |
+| numbering_model.tests | It sets numbering against a model that compares every two headings. |
+| limits.tests | It shows the limits below, apart from those on large inputs. |
 
-The field words are addr, address, amount, amt, cd, code, date, desc, dt, flag, id, key, name, nm,
-no, num, number, qty, status, time and type. Being one gives a part no meaning.
-
-A way is backed if its last part is a field word or has an entry, or if the prose has two of its
-neighboring parts, or words that they could be, beside each other. To choose:
-1. Take the ways with the fewest parts, and of those, the ones with the fewest likely parts.
-2. If any is backed, drop the rest. If none is, drop those with a likely part.
-3. If just one is left, cut there. Otherwise the piece stays whole.
-
-The parts are then pieces like any others, as if capitals had divided them. A cut is a guess, so
-`explain()` shows it, as well as any ways that were left:
-```text
-SHIPNM: ship NM
-  SHIP was cut from SHIPNM
-  SHIP = ship (0 points: a whole word)
-  NM was cut from SHIPNM
-  NM fits nothing
-TEAMSCORE: TEAMSCORE
-  TEAMSCORE fits nothing
-  TEAMSCORE could be cut as TEAM + SCORE
-  TEAMSCORE could be cut as TEAMS + CORE
-```
-
-For 10,000 names and 1 MB of prose, names that get cut took 1.2 to 2.8 times as long as the same
-names with underscores. Pieces that stay whole cost more, since each is compared with the others as
-a possible word. With hardly any cut, it was about 3 times, and 10,000 pieces of 59 letters, built
-to have 65,536 ways each, took about 8 seconds.
-
-## Numbering headings that come out the same
-With `number_shared: true`, different names get different headings, with or without cutting:
-```stet
-glossary = Glossary.of([("cust", "customer"), ("no", "number")])
-labels = spellout.expand(["cust_no", "customer_number"], glossary, number_shared: true)
-
-for label in labels { Console.print(label.heading()) }
-Console.print(labels[1].explain())
-```
-```text
-Customer number
-Customer number (2)
-customer_number: customer number (2)
-  (2) was added, since cust_no kept the plain heading
-  customer = customer (0 points: a whole word)
-  number = number (0 points: a whole word)
-```
-Headings are compared ignoring case, as in the glossary. Of the names that share one, the first
-keeps its label, and the rest get "(2)", "(3)" and so on. They go in sorted order, by code point,
-and not as you list them, so that your order never changes a label. A name that's listed twice is
-one name.
-
-A number is skipped if another name has that heading already, so `TOTAL`, `total` and `total (2)`
-are "Total", "Total (3)" and "Total (2)". For 20,000 names with one heading, numbering added about
-10 ms to 60.
+The scripts in test/ run large inputs, and check how time grows with definitions and what the two
+options add to it. Memory was only measured by hand.
 
 ## Limits
-Most of these give a wrong label that's still called complete. An entry in the glossary is the surest
-way to put one right.
+Many of these give a wrong label that's still called complete. An entry in the glossary is the
+surest way to put one right.
 
 ### Definitions that are ignored or changed
 | Limit | What you can do |
@@ -226,38 +172,139 @@ way to put one right.
 | If thousands of meanings start with the same word, as "Number of …" does in a codebook, and the prose has them too, time grows with the square of their count. | Leave that list out of the prose, since an entry with one meaning doesn't need it. |
 | The words that a piece could mean are never shortened, so a stranger's name can get a huge label by abbreviating one huge word many times. | Limit the length of the names that you accept. |
 
-## What's proved
-These are proved of what `expand` returns, for any input, with or without `cut_apart` and
-`number_shared`. That it returns, and never panics, is only tested. The claims are in spellout.stet
-and proved.stet. The rows on a label's text and its numbers leave out any "(2)" that was added.
+## Time and memory
+Time grows with both the names and the prose.
 
-| What's proved | Where the proof stops |
+| Input | What was measured |
 |-|-|
-| There's one label for each name, in the names' order. | |
-| A name's label and evidence are the same however the names are ordered or repeated. | That the order of the glossary's pairs doesn't matter is only tested. |
-| A label's pieces are all of its name, in order, apart from separators, so no cut changes a letter. Its text is the pieces' texts, in order, with at most a hyphen and a space between two. A name with no pieces is its own label. | Where a name is split, where the spaces go, and which hyphens stay are only tested. That includes keeping the minus of `HER2-`, since the proof takes it for a separator. |
-| Nothing is cut without `cut_apart`. | |
-| A whole word, or a piece that an entry covers, is never cut. | This is proved of a name that has only such pieces. In any other, it's only proved that `cut_from` never lists one, and it's tested that `cut_from` shows every cut. Finding whole words, the other reasons to spare a piece, which way is chosen, and `piece.ways` are only tested. |
-| With `number_shared`, no two different names get the same heading, ignoring case. | |
-| A label is numbered exactly when you ask for it and a name that sorts before it has the same heading without numbering. It then has a space and a number from 2 up, in parentheses, after the text that it would have had. Its pieces and their alternatives stay as they were. | Which number it gets, and which name it cites, are only tested. |
-| A piece's text is its chosen words, perhaps followed by the piece in parentheses. A whole word may differ from those in case. With nothing chosen, it's exactly as written. | That the parentheses only appear when they're needed is only tested, and so is which words keep their capitals. That those differ in nothing but case, and how an accent was typed, is checked as each is kept. |
-| A label has every digit, point and sign of its name's numbers, in order. Each number is there unchanged, except that a meaning from the glossary may put one hyphen or one point where the name has only separators between two. It has no other number, unless a chosen meaning from the glossary has one. | A point or a hyphen right after a letter isn't part of a number, so `p.05` is "p 05". Keeping the ending of `1st` in a meaning is only tested. That a guess has no digit is checked as each is made. |
-| If an entry covers a piece, no guess is chosen for it. A chosen meaning comes from an entry that counts for the piece, as described above, and whose abbreviation has the piece's numbers. If the entries that count all agree, their meaning is chosen. An entry that's written just like the piece always counts. | That an entry such as `ord_no` or `q1` is found in a name, and joins its pieces into one, is only tested. So are which other spellings an entry covers, such as another case, and tidying a meaning's spaces. |
-| A chosen guess has the piece's letters in order, ignoring case. | This is checked as each guess is made. It's proved that the check passes no bad guess, and that no guess skips it. |
-| A reading is chosen exactly when it's the clear winner among all that were found for its piece, whether or not they're listed. The alternatives are in order from the best down, and no better one is left out. | Finding and scoring the readings is only tested. That includes finding the prose's words and definitions, and whether a neighbor backs two initials or a word such as "from". So it isn't proved that the evidence is true, or that the winner is the right word. That no alternative is listed twice is only tested too. |
+| 10,000 names with 1 MB of prose | They take about a second. |
+| 100,000 names, many with two-letter pieces | They took about 35 seconds and 600 MB. |
+| One name of 81 KB | It takes about 13 MB. Evidence cites a name of more than 200 characters by its first 199 and "…", so memory grows in step with a name's length. |
+| 22,500 definitions of one abbreviation | They take about a quarter of a second. |
+| Names whose meanings all start alike, and are listed in the prose | 25,000 took 5 seconds, 50,000 took 21, and 100,000 took 116. |
+| 10,000 names with 1 MB of prose and `cut_apart` | Names that get cut took 1.2 to 2.8 times as long as the same names with underscores. With hardly any cut, it was about 3 times, since each piece that stays whole is compared with the others as a possible word. |
+| 10,000 pieces of 59 letters, built to have 65,536 ways to be cut each | They took about 8 seconds. |
+| 20,000 names with one heading and `number_shared` | Numbering added about 10 ms to 60. |
 
-It's also proved that `Glossary.of` keeps every pair, and only fails on a blank abbreviation or
-meaning. The proofs rely on how the package tells a digit, a letter or a space, and on its
-way of ignoring case. Those, `heading()`, `is_complete()` and `explain()` are only tested.
+## How it chooses
+A name is split at underscores, hyphens, dots, spaces, capitals and digits. An ß right after two
+capitals counts as a capital, so `STRAßE` is one piece. Letters that run together, as in
+`custaddr`, are one piece too, unless you ask for them to be cut.
 
-Most of what's only tested has generated tests as well as examples. tests/rules.tests tries the
-rules on whole labels, tests/lookup.tests sets the glossary against a plain search of its pairs, and
-tests/rivals.tests works out winners from the tables above. tests/meanings.tests sets a meaning's
-evidence against a plain count of the prose. tests/initials.tests sets two initials against a plain
-search of the names, and tests/qualifiers.tests does that for words such as "from".
-tests/hyphens.tests and tests/numbers.tests try every short case, and tests/capitals.tests every two
-kinds of piece. tests/plurals.tests checks that a name such as `ship_statu` changes no other label.
-tests/ways.tests sets cutting against a model that tries every way, and tests/numbering_model.tests sets
-numbering against one that compares every two headings. test/definitions.stet checks how time grows,
-and test/cutting.stet and test/numbering.stet what the options add to it. Memory was only measured
-by hand.
+A hyphen right after a letter or a digit is a symbol like `+` at the name's end, or before an
+underscore, a space, `)` or `]`. That goes for an entry too. So `rating_AA-` is "rating AA-",
+`CD4-_count` is "CD 4- count", and an entry for `HER2-` doesn't cover `HER2_status`. Between a
+letter and a number, a hyphen stays if the name has an underscore or a space, unless an entry spans
+it: `price_t-1` is "price t-1", but `line-5` is "line 5".
+
+An entry covers a piece whatever its case, and `ord_no` covers `ORDNO` too. But an entry with a
+separator doesn't cover letters that make a common English word, so `val_id` leaves `is_valid`
+alone. If some of the entries that cover a piece are divided just where it is, by separators,
+capitals or digits, only those count. So with entries for `mid` and `m_id`, `MID` gets the first and
+`mId` the second.
+
+A piece's readings fall into four ranks, and no score lifts one over a higher rank:
+1. Its meanings in the glossary come first.
+2. Next is what the prose plainly defines it as, as in "sales order (SO)", if that has one of the
+   forms below. If the prose has no such definition anywhere, two or more capitals define the word
+   just before them, if they start with its first letter and are in it in order. So "database (DB)"
+   counts, as a contraction, but "circumference (cm)" doesn't.
+3. Then comes the piece itself, if it's a *whole word*. That's a word that was found in the prose or
+   in a meaning, or a common English word.
+4. Other guesses come last.
+
+Within a rank, a clear winner is at least 2 points ahead of every rival. A guess also needs 4 points
+in all. Guesses only use words from the prose, the glossary's meanings and the names. Two initials
+that only the names spell out are offered just where a neighboring piece is beside them in such a
+name too. So `po_no` can draw on `purchase_order_no`, but `status_cd` can't on `created_date`.
+
+A piece may stand for "after", "before", "from" or "other". Those words are everywhere, so one is
+only offered where the prose defines the piece as it, or where the prose or a name has it right
+beside what a neighboring piece could be, in the same order. So "the from date" makes `frm_dt` "from
+date", but "its id from a clerk" does nothing for `frm_id`.
+
+| Form of a guess | Points, for 3 letters or more | For 2 letters |
+|-|-|-|
+| A prefix: `cust` | 4, or 0 from 6 letters on | 0 |
+| A word without its vowels: `ln`, `msg` | 4 | 3 |
+| A contraction: `amt`, `dept` | 3, or 2 if it keeps a vowel | 0 |
+| Initials: `dob` | 3 | 2 |
+
+| Evidence | Points |
+|-|-|
+| It's in the prose | 1, and 1 more each time the count doubles |
+| It's in a meaning in the glossary | 1 |
+| A name spells it out, unless it's a meaning that has a number | 3 |
+| It's beside what a neighboring piece could be, in one of those places | 2 more than that place gives, for each neighbor |
+| The prose defines it | 4 |
+| A neighbor backed it where it won elsewhere in the names, and there's no winner here otherwise | 3 |
+
+A piece that's read as a whole word keeps its capitals if it's a single capital, as in `TYPE_A`. So
+does one of two or three capitals, perhaps with a small s after them, if its name has a small letter
+anywhere, as in `US_sales` and `orderIDs`. The parts of a cut don't.
+
+Words in any alphabet are matched, but the common words and the plurals that the package knows are
+English.
+
+## Cutting letters that run together
+With `cut_apart: true`, a piece of 5 to 64 letters may be cut, unless:
+- an entry covers it, alone or with the pieces beside it, or the prose defines it;
+- it's a whole word, or abbreviates one. Those are the words of the prose and the meanings, and the
+  common ones, with their plurals;
+- it's a whole word plus -able, -age, -ed, -er, -est, -ing, -ment, -or or -ship, perhaps with the
+  word's last e dropped or its last letter doubled, and perhaps with an s after the ending.
+
+A way to cut it uses all its letters, in parts of at least two. Each part has to be sure or likely.
+
+| A part is | If |
+|-|-|
+| Sure | An entry covers it, the prose defines it, it's a whole word of three letters or more, it's at, by, is, of or to, or it's a field word. |
+| Likely | It has three letters or more, and some name has it as a piece that isn't cut, or it abbreviates a whole word that the prose or a meaning has, or that's a piece of a name before any cutting. |
+
+The field words are addr, address, amount, amt, cd, code, date, desc, dt, flag, id, key, name, nm,
+no, num, number, qty, status, time and type. Being one gives a part no meaning.
+
+A way is backed if its last part is a field word or has an entry, or if the prose has two of its
+neighboring parts, or words that they could be, beside each other. To choose:
+1. Take the ways with the fewest parts, and of those, the ones with the fewest likely parts.
+2. If any is backed, drop the rest. If none is, drop those with a likely part.
+3. If just one is left, cut there. Otherwise the piece stays whole.
+
+The parts are then pieces like any others, as if capitals had divided them. A cut is a guess, so
+`explain()` shows it, as well as any ways that were left:
+```text
+SHIPNM: ship NM
+  SHIP was cut from SHIPNM
+  SHIP = ship (0 points: a whole word)
+  NM was cut from SHIPNM
+  NM fits nothing
+TEAMSCORE: TEAMSCORE
+  TEAMSCORE fits nothing
+  TEAMSCORE could be cut as TEAM + SCORE
+  TEAMSCORE could be cut as TEAMS + CORE
+```
+
+## Numbering headings that come out the same
+With `number_shared: true`, different names get different headings, with or without cutting:
+```stet
+glossary = Glossary.of([("cust", "customer"), ("no", "number")])
+labels = spellout.expand(["cust_no", "customer_number"], glossary, number_shared: true)
+
+for label in labels { Console.print(label.heading()) }
+Console.print(labels[1].explain())
+```
+```text
+Customer number
+Customer number (2)
+customer_number: customer number (2)
+  (2) was added, since cust_no kept the plain heading
+  customer = customer (0 points: a whole word)
+  number = number (0 points: a whole word)
+```
+Headings are compared ignoring case, as in the glossary. Of the names that share one, the first
+keeps its label, and the rest get "(2)", "(3)" and so on. They go in sorted order, by code point,
+and not as you list them, so that your order never changes a label. The "(2)" may therefore be on
+the earlier column. A name that's listed twice is one name.
+
+A number is skipped if another name has that heading already, so `TOTAL`, `total` and `total (2)`
+are "Total", "Total (3)" and "Total (2)".
